@@ -1,0 +1,33 @@
+// The reasons that the package refuses its input. Every index counts from 0.
+
+// Why a path couldn't be made.
+pub type RouteError =
+  // A coordinate of this vertex is NaN, or beyond ±1e100.
+  | bad_vertex(Int)
+  // There aren't two different vertices.
+  | no_length
+
+RouteError is Shown {
+  fn text(self) -> Text {
+    match self {
+      :bad_vertex(index) => "vertex {index} needs coordinates within ±1e100"
+      :no_length => "a path needs at least two different vertices"
+    }
+  }
+}
+
+// Why a path couldn't answer a question.
+pub type QueryError =
+  // This measure or distance is before the path's start, after its end, or NaN.
+  | off_path(F64)
+  // The offset is NaN, or beyond ±1e100.
+  | bad_offset
+
+QueryError is Shown {
+  fn text(self) -> Text {
+    match self {
+      :off_path(value) => "{value} isn't between the path's start and its end"
+      :bad_offset => "an offset has to be within ±1e100"
+    }
+  }
+}

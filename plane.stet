@@ -1,0 +1,31 @@
+// Points in a flat plane, and the straight segments between them.
+
+// Distances get squared and summed, and this leaves room to do so without overflow.
+const largest_number = 1e100
+
+// Returns false for NaN and the infinities too.
+pub fn is_usable(number: F64) -> Bool { number.abs() <= largest_number }
+
+pub data Point { x: F64, y: F64 }
+
+pub fn Point.new(x: F64, y: F64) -> Point { Point { x, y } }
+
+pub fn Point.distance_to(self, other: Point) -> F64 { (other.x - @x).hypot(other.y - @y) }
+
+pub fn is_usable_point(point: Point) -> Bool { is_usable(point.x) and is_usable(point.y) }
+
+// One leg of a polyline. `start` and `end` are the distances along the whole polyline at which it
+// leaves `from` and reaches `to`, and `heading` is a unit vector.
+pub data Segment { from: Point, to: Point, start: F64, end: F64, heading: Point }
+
+// Returns the point at a distance along the polyline. The segment's own ends come back exactly.
+pub fn Segment.point_at(self, distance: F64) -> Point {
+  if distance == @end { return @to }
+  along = distance - @start
+  Point(@from.x + @heading.x * along, @from.y + @heading.y * along)
+}
+
+// Moves a point at right angles to the segment, to the left if the offset is positive.
+pub fn Segment.shift(self, point: Point, offset: F64) -> Point {
+  Point(point.x - @heading.y * offset, point.y + @heading.x * offset)
+}

@@ -1,0 +1,50 @@
+import linref { Point, Route }
+import ./samples { elbow, points }
+
+test "a measure is the distance from the start" {
+  route = Route(elbow())
+  expect route.length() == 20.0
+  expect route.point_at(0.0) == Point(0.0, 0.0)
+  expect route.point_at(2.5) == Point(2.5, 0.0)
+  expect route.point_at(13.0) == Point(10.0, 3.0)
+  expect route.point_at(20.0) == Point(10.0, 10.0)
+}
+
+test "a positive offset is to the left" {
+  route = Route(elbow())
+  expect route.point_at(4.0, 2.0) == Point(4.0, 2.0)
+  expect route.point_at(14.0, -2.0) == Point(12.0, 4.0)
+}
+
+test "an offset at a corner follows the segment that leaves it, and at the end the last one" {
+  route = Route(elbow())
+  expect route.point_at(10.0, -1.0) == Point(11.0, 0.0)
+  expect route.point_at(20.0, -1.0) == Point(11.0, 10.0)
+}
+
+test "repeated vertices change nothing" {
+  route = Route(points([(0, 0), (0, 0), (10, 0), (10, 0), (10, 10), (10, 10)]))
+  measure = each(0.0, 4.0, 10.0, 20.0)
+  expect route.point_at(measure, 1.0) == Route(elbow()).point_at(measure, 1.0)
+}
+
+test "a measure off the path is refused" {
+  expect Route(elbow()).point_at(each(-1e-9, 20.000001, F64.nan(), F64.infinity())) fails :off_path(
+    _
+  )
+}
+
+test "an unusable offset is refused" {
+  expect Route(elbow()).point_at(1.0, each(F64.nan(), F64.infinity(), -1e101)) fails :bad_offset
+}
+
+test "a path needs some length" {
+  expect Route([]) fails :no_length
+  expect Route(points([(1, 2)])) fails :no_length
+  expect Route(points([(1, 2), (1, 2)])) fails :no_length
+}
+
+test "an unusable vertex is named" {
+  bad = each(F64.nan(), F64.infinity(), -1e101)
+  expect Route([Point(0.0, 0.0), each(Point(bad, 1.0), Point(1.0, bad))]) fails :bad_vertex(1)
+}
