@@ -6,12 +6,18 @@ pub type RouteError =
   | bad_vertex(Int)
   // There aren't two different vertices.
   | no_length
+  // This mark's place isn't on the path, or its measure is NaN or too large to work with.
+  | bad_mark(Int)
+  // This mark isn't farther along than the one before it, or doesn't have a greater measure.
+  | mark_out_of_order(Int)
 
 RouteError is Shown {
   fn text(self) -> Text {
     match self {
       :bad_vertex(index) => "vertex {index} needs coordinates within ±1e100"
       :no_length => "a path needs at least two different vertices"
+      :bad_mark(index) => "mark {index} needs a place on the path and a usable measure"
+      :mark_out_of_order(index) => "mark {index} doesn't come after the one before it"
     }
   }
 }

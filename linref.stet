@@ -5,28 +5,70 @@
 
 pub module
 
+import ./calibration { Calibration }
 import ./errors
+import ./marks as marking
 import ./plane { is_usable }
 import ./polyline { Polyline }
 
 pub type Point = plane.Point
+pub type Mark = marking.Mark
+pub type Place = marking.Place
 pub type RouteError = errors.RouteError
 pub type QueryError = errors.QueryError
 
 // A polyline with a measure at each of its places. It never changes once it's made.
-pub type Route { line: Polyline }
+pub type Route {
+  line: Polyline,
+  calibration: Calibration,
+  // The measure of each vertex.
+  measures: List<F64>,
+}
 
-// Makes a route through the vertices, which may repeat.
-pub fn Route.new(vertices: [Point]) -> Route fails RouteError { Route { line: Polyline(vertices) } }
+// Makes a route through the vertices, which may repeat. The marks have to be in path order, with
+// rising measures. Measures run evenly from each mark to the next, and keep the nearest such rate
+// beyond the first and the last. One mark only shifts them, and with none, a measure is the
+// distance from the start.
+pub fn Route.new(vertices: [Point], marks: [Mark] = []) -> Route fails RouteError {
+  line = Polyline(vertices)
+  stated = marks.map(mark => mark.measure)
+  calibration = Calibration(marking.mark_distances(line, marks), stated, 2.0 * line.noise)
+  measures = line.distances.map(distance => calibration.measure_at(distance))
+
+  // A lone mark's measure can be so large that adding the path's length doesn't change it.
+  if not (measures[0] < measures[measures.size - 1]) { fail :bad_mark(0) }
+  Route { line, calibration, measures }
+}
 
 // Returns the length in the coordinates' own units.
 pub fn Route.length(self) -> F64 { @line.length() }
 
-// Returns the point at a measure, moved sideways by the offset. At a corner, sideways is at right
-// angles to the segment that leaves it.
+pub fn Route.start_measure(self) -> F64 { @measures[0] }
+
+pub fn Route.end_measure(self) -> F64 { @measures[@measures.size - 1] }
+
+// Returns the measure at a distance from the start, which is from 0 to `length()`.
+pub fn Route.measure_at(self, distance: F64) -> F64 fails QueryError {
+  if not @line.covers(distance) { fail :off_path(distance) }
+  @calibration.measure_at(distance)
+}
+
+// Returns how far from the start a measure is, in the coordinates' own units.
+pub fn Route.distance_at(self, measure: F64) -> F64 fails QueryError {
+  if not (@start_measure() <= measure <= @end_measure()) { fail :off_path(measure) }
+  if measure == @end_measure() { return @length() }
+  next = @measures.partition_point(other => other < measure)
+  if @measures[next] == measure { return @line.distances[next] }
+
+  // The measure is between these two vertices, and rounding mustn't take it past either.
+  @calibration.distance_at(measure).clamp(@line.distances[next - 1], @line.distances[next])
+}
+
+// Returns the point at a measure, moved sideways by the offset, which is in the coordinates' own
+// units. At a corner, sideways is at right angles to the segment that leaves it.
 pub fn Route.point_at(self, measure: F64, offset: F64 = 0.0) -> Point fails QueryError {
-  if not (0.0 <= measure <= @length()) { fail :off_path(measure) }
+  distance = @distance_at(measure)
   if not is_usable(offset) { fail :bad_offset }
-  segment = @line.segments[@line.segment_at(measure)]
-  segment.shift(segment.point_at(measure), offset)
+  segment = @line.segments[@line.segment_at(distance)]
+  segment.shift(segment.point_at(distance), offset)
 }

@@ -6,6 +6,9 @@ const largest_number = 1e100
 // Returns false for NaN and the infinities too.
 pub fn is_usable(number: F64) -> Bool { number.abs() <= largest_number }
 
+// Returns a bound on what a few steps of arithmetic can lose on numbers of this size.
+pub fn rounding_noise(size: F64) -> F64 { 16.0 * F64.epsilon() * size }
+
 pub data Point { x: F64, y: F64 }
 
 pub fn Point.new(x: F64, y: F64) -> Point { Point { x, y } }
@@ -13,6 +16,8 @@ pub fn Point.new(x: F64, y: F64) -> Point { Point { x, y } }
 pub fn Point.distance_to(self, other: Point) -> F64 { (other.x - @x).hypot(other.y - @y) }
 
 pub fn is_usable_point(point: Point) -> Bool { is_usable(point.x) and is_usable(point.y) }
+
+pub fn point_noise(point: Point) -> F64 { rounding_noise(max(point.x.abs(), point.y.abs())) }
 
 // One leg of a polyline. `start` and `end` are the distances along the whole polyline at which it
 // leaves `from` and reaches `to`, and `heading` is a unit vector.

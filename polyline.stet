@@ -1,6 +1,6 @@
 // The shape of a path. It knows distances along the line, and nothing of official measures.
 import ./errors { RouteError }
-import ./plane { Point, Segment, is_usable_point }
+import ./plane { Point, Segment, is_usable_point, point_noise, rounding_noise }
 
 // The squares of distances on a shorter line would underflow.
 const shortest_length = 1e-100
@@ -11,6 +11,8 @@ pub type Polyline {
   pub readonly distances: List<F64>,
   // A vertex that repeats the one before it adds no segment, so every segment has a heading.
   pub readonly segments: List<Segment>,
+  // Lengths on this line that differ by less than this may differ by rounding alone.
+  pub readonly noise: F64,
 }
 
 pub fn Polyline.new(vertices: [Point]) -> Polyline fails RouteError {
@@ -34,10 +36,14 @@ pub fn Polyline.new(vertices: [Point]) -> Polyline fails RouteError {
   }
 
   if start < shortest_length { fail :no_length }
-  Polyline { vertices, distances, segments }
+  var noise = rounding_noise(start)
+  for vertex in vertices { noise = max(noise, point_noise(vertex)) }
+  Polyline { vertices, distances, segments, noise }
 }
 
 pub fn Polyline.length(self) -> F64 { @distances[@distances.size - 1] }
+
+pub fn Polyline.covers(self, distance: F64) -> Bool { 0.0 <= distance <= @length() }
 
 // Returns the index of the segment at a distance. A vertex belongs to the segment that leaves it,
 // if one does.

@@ -1,7 +1,38 @@
 // Paths that the tests share.
-import linref { Point }
+import linref { Mark, Point, Route }
+import random
 
 pub fn points(pairs: [(Int, Int)]) -> List<Point> { pairs.map(((x, y)) => Point(F64(x), F64(y))) }
 
 // Runs 10 east, and then turns left to run 10 north.
 pub fn elbow() -> List<Point> { points([(0, 0), (10, 0), (10, 10)]) }
+
+// Wanders over a small grid, so that it often repeats a vertex, crosses itself or turns straight
+// back.
+pub fn grid_walk(edit rng: random.Rng, most_vertices: Int) -> List<Point> {
+  var vertices = points([(1, 1), (2, 3)])
+  for _ in 0..rng.below(most_vertices - 1) {
+    vertices.insert(rng.below(vertices.size + 1), Point(F64(rng.below(5)), F64(rng.below(5))))
+  }
+
+  vertices
+}
+
+// Turns and stretches a point, and moves it to coordinates like a national grid's, where nearly
+// every step of arithmetic rounds.
+pub fn surveyed(point: Point) -> Point {
+  Point(512_345.678 + 9.1 * point.x - 4.3 * point.y, 5_412_345.678 + 4.3 * point.x + 9.1 * point.y)
+}
+
+// Makes up to four marks with awkward numbers.
+pub fn random_marks(edit rng: random.Rng, vertices: [Point]) -> List<Mark> {
+  length = Route(vertices).length()
+  var marks = List<Mark>(), measure = 100.0 * rng.normal()
+  for quarter in 0..4 {
+    measure += 0.1 + 30.0 * rng.float()
+    distance = length * (F64(quarter) + 0.9 * rng.float()) / 4.0
+    if rng.chance(0.6) { marks.push(Mark(:distance(distance), measure)) }
+  }
+
+  marks
+}

@@ -1,0 +1,88 @@
+import linref { Mark, Point, Route }
+import random
+import ./samples { elbow, grid_walk, points, random_marks, surveyed }
+
+test "measures run evenly between marks" {
+  marks = [Mark(:vertex(0), 100.0), Mark(:distance(5.0), 110.0), Mark(:vertex(2), 113.0)]
+  route = Route(elbow(), marks)
+  expect route.start_measure() == 100.0 and route.end_measure() == 113.0
+  expect route.measure_at(1.0) == 102.0
+  expect route.distance_at(112.0) == 15.0
+  expect route.point_at(111.0) == Point(10.0, 0.0)
+  expect route.point_at(104.0, 3.0) == Point(2.0, 3.0)
+}
+
+test "one mark shifts the measures" {
+  route = Route(elbow(), [Mark(:vertex(1), 4.0)])
+  expect route.start_measure() == -6.0 and route.end_measure() == 14.0
+  expect route.point_at(0.0) == Point(6.0, 0.0)
+}
+
+test "beyond the marks, measures keep the nearest rate" {
+  marks = [Mark(:distance(4.0), 50.0), Mark(:distance(8.0), 52.0), Mark(:distance(10.0), 58.0)]
+  route = Route(elbow(), marks)
+  expect route.start_measure() == 48.0 and route.end_measure() == 88.0
+  expect route.point_at(49.0) == Point(2.0, 0.0)
+  expect route.point_at(73.0) == Point(10.0, 5.0)
+  expect route.point_at(each(47.9, 88.1, 10.0)) fails :off_path(_)
+  expect route.measure_at(each(-0.1, 20.1, F64.nan())) fails :off_path(_)
+}
+
+test "a mark has to be ahead of the one before it, in both place and measure" {
+  second = each(
+    Mark(:vertex(2), 4.0),
+    Mark(:vertex(2), 5.0),
+    Mark(:vertex(0), 6.0),
+    Mark(:vertex(0), 4.0),
+    Mark(:distance(10.0), 6.0),
+    Mark(:distance(10.000000000000002), 6.0),
+  )
+
+  expect Route(elbow(), [Mark(:vertex(1), 5.0), second]) fails :mark_out_of_order(1)
+}
+
+test "a repeated vertex can't have two measures" {
+  vertices = points([(0, 0), (5, 0), (5, 0), (9, 0)])
+  expect Route(vertices, [Mark(:vertex(1), 1.0), Mark(:vertex(2), 2.0)]) fails :mark_out_of_order(1)
+}
+
+test "a mark that's off the path or has no usable measure is named" {
+  second = each(
+    Mark(:vertex(3), 9.0),
+    Mark(:vertex(-1), 9.0),
+    Mark(:distance(20.5), 9.0),
+    Mark(:distance(F64.nan()), 9.0),
+    Mark(:vertex(1), F64.nan()),
+    Mark(:vertex(1), F64.infinity()),
+  )
+
+  expect Route(elbow(), [Mark(:vertex(0), 0.0), second]) fails :bad_mark(1)
+}
+
+test "a measure so large that the whole path would share it is refused" {
+  expect Route(elbow(), [Mark(:vertex(0), 1e30)]) fails :bad_mark(0)
+}
+
+test "each mark's distance and measure convert exactly, and never fall nearby" (seed: u32) {
+  var rng = random.new(seed)
+  vertices = grid_walk(edit rng, 8).map(surveyed)
+  marks = random_marks(edit rng, vertices)
+  route = Route(vertices, marks)
+  for mark in marks {
+    :distance(distance) = mark.place else panic("random marks are placed by distance")
+    expect route.measure_at(distance) == mark.measure
+    expect route.distance_at(mark.measure) == distance
+    expect route.measure_at(distance.nextafter(0.0)) <= mark.measure
+    expect route.measure_at(distance.nextafter(route.length())) >= mark.measure
+  }
+}
+
+test "the ends come back exactly, and other distances nearly" (seed: u32) {
+  var rng = random.new(seed)
+  vertices = grid_walk(edit rng, 8).map(surveyed)
+  route = Route(vertices, random_marks(edit rng, vertices))
+  expect route.point_at(route.start_measure()) == vertices.first()
+  expect route.point_at(route.end_measure()) == vertices.last()
+  distance = route.length() * rng.float()
+  expect route.distance_at(route.measure_at(distance)).is_near(distance, 1e-9)
+}
