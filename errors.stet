@@ -28,12 +28,15 @@ pub type QueryError =
   | off_path(F64)
   // The offset is NaN, or beyond ±1e100.
   | bad_offset
+  // The slice would end before it starts.
+  | backward
 
 QueryError is Shown {
   fn text(self) -> Text {
     match self {
       :off_path(value) => "{value} isn't between the path's start and its end"
       :bad_offset => "an offset has to be within ±1e100"
+      :backward => "a slice can't end before it starts"
     }
   }
 }

@@ -54,21 +54,53 @@ pub fn Route.measure_at(self, distance: F64) -> F64 fails QueryError {
 }
 
 // Returns how far from the start a measure is, in the coordinates' own units.
-pub fn Route.distance_at(self, measure: F64) -> F64 fails QueryError {
-  if not (@start_measure() <= measure <= @end_measure()) { fail :off_path(measure) }
-  if measure == @end_measure() { return @length() }
-  next = @measures.partition_point(other => other < measure)
-  if @measures[next] == measure { return @line.distances[next] }
-
-  // The measure is between these two vertices, and rounding mustn't take it past either.
-  @calibration.distance_at(measure).clamp(@line.distances[next - 1], @line.distances[next])
-}
+pub fn Route.distance_at(self, measure: F64) -> F64 fails QueryError { @cut_at(measure).distance }
 
 // Returns the point at a measure, moved sideways by the offset, which is in the coordinates' own
 // units. At a corner, sideways is at right angles to the segment that leaves it.
 pub fn Route.point_at(self, measure: F64, offset: F64 = 0.0) -> Point fails QueryError {
-  distance = @distance_at(measure)
+  cut = @cut_at(measure)
   if not is_usable(offset) { fail :bad_offset }
-  segment = @line.segments[@line.segment_at(distance)]
-  segment.shift(segment.point_at(distance), offset)
+  @line.segments[@line.segment_at(cut.distance)].shift(cut.point, offset)
+}
+
+// Returns the stretch between two measures: the point at `from`, the original vertices in between,
+// and the point at `to`. If the measures are equal, that's the same point twice.
+pub fn Route.slice(self, from: F64, to: F64) -> List<Point> fails QueryError {
+  first = @cut_at(from)
+  last = @cut_at(to)
+  if from > to { fail :backward }
+
+  var stretch: List<Point> = [first.point]
+  if from < to { stretch.extend(@line.vertices[first.after..last.before]) }
+  stretch.push(last.point)
+  stretch
+}
+
+// Where a measure divides the line. `vertices[..before]` come before the point, and
+// `vertices[after..]` come after it. If that leaves a vertex out, it's the point itself.
+type Cut { distance: F64, point: Point, before: Int, after: Int }
+
+// Several vertices can share a measure. The cut is then at the first of them, except at the end of
+// the route, so that a slice from start to end has them all.
+fn Route.cut_at(self, measure: F64) -> Cut fails QueryError {
+  if not (@start_measure() <= measure <= @end_measure()) { fail :off_path(measure) }
+  if measure == @end_measure() { return @cut_at_vertex(@measures.size - 1) }
+  next = @measures.partition_point(other => other < measure)
+  if @measures[next] == measure { return @cut_at_vertex(next) }
+
+  // The measure is between these two vertices, and rounding mustn't take it past either.
+  distance =
+    @calibration.distance_at(measure).clamp(@line.distances[next - 1], @line.distances[next])
+  point = @line.segments[@line.segment_at(distance)].point_at(distance)
+  Cut { distance, point, before: next, after: next }
+}
+
+fn Route.cut_at_vertex(self, index: Int) -> Cut {
+  Cut {
+    distance: @line.distances[index],
+    point: @line.vertices[index],
+    before: index,
+    after: index + 1,
+  }
 }
