@@ -2,14 +2,15 @@
 import ./errors { RouteError }
 import ./plane { Point, Segment, is_usable_point, point_noise, rounding_noise }
 
-// The squares of distances on a shorter line would underflow.
-const shortest_length = 1e-100
+// Far below this, the squares of distances would underflow.
+const least_noise = 1e-100
 
 pub type Polyline {
   pub readonly vertices: List<Point>,
   // How far along the line each vertex is.
   pub readonly distances: List<F64>,
-  // A vertex that repeats the one before it adds no segment, so every segment has a heading.
+  // A vertex that repeats the one before it, to within rounding, adds no segment. So every segment
+  // has a heading that means something.
   pub readonly segments: List<Segment>,
   // Lengths on this line that differ by less than this may differ by rounding alone.
   pub readonly noise: F64,
@@ -20,25 +21,26 @@ pub fn Polyline.new(vertices: [Point]) -> Polyline fails RouteError {
     fail :bad_vertex(index)
   }
 
-  var distances: List<F64> = [0.0], segments = List<Segment>(), start = 0.0
-  for index in 1..vertices.size {
-    from = vertices[index - 1]
-    to = vertices[index]
+  var from = vertices.first() else fail :no_length
+  var noise = least_noise
+  for vertex in vertices { noise = max(noise, point_noise(vertex)) }
+
+  var distances = List<F64>(), segments = List<Segment>(), start = 0.0
+  for to in vertices {
     length = from.distance_to(to)
     end = start + length
-    if end > start {
+    if length > noise and end > start {
       heading = Point((to.x - from.x) / length, (to.y - from.y) / length)
       segments.push(Segment { from, to, start, end, heading })
+      from = to
       start = end
     }
 
     distances.push(start)
   }
 
-  if start < shortest_length { fail :no_length }
-  var noise = rounding_noise(start)
-  for vertex in vertices { noise = max(noise, point_noise(vertex)) }
-  Polyline { vertices, distances, segments, noise }
+  if segments.is_empty() { fail :no_length }
+  Polyline { vertices, distances, segments, noise: max(noise, rounding_noise(start)) }
 }
 
 pub fn Polyline.length(self) -> F64 { @distances[@distances.size - 1] }

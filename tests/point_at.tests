@@ -28,6 +28,11 @@ test "repeated vertices change nothing" {
   expect route.point_at(measure, 1.0) == Route(elbow()).point_at(measure, 1.0)
 }
 
+test "a vertex that repeats to within rounding doesn't turn the offset" {
+  route = Route([Point(0.0, 7.0), Point(10.0, 7.0), Point(10.0, 7.000000000000002)])
+  expect route.point_at(route.end_measure(), 1.0).distance_to(Point(10.0, 8.0)) < 1e-14
+}
+
 test "a measure off the path is refused" {
   expect Route(elbow()).point_at(each(-1e-9, 20.000001, F64.nan(), F64.infinity())) fails :off_path(
     _
