@@ -3,21 +3,26 @@ import ./errors { RouteError }
 import ./plane { is_usable }
 
 // The marks' distances and measures, in path order.
-pub type Calibration { pub readonly distances: List<F64>, pub readonly measures: List<F64> }
+pub type Calibration {
+  pub readonly distances: List<F64>,
+  pub readonly measures: List<F64>,
+  // A place that's this near a mark can't be told from it, after rounding.
+  reach: F64,
+}
 
-// Two marks that are no more than `spacing` apart count as being in the same place.
-pub fn Calibration.new(distances: [F64], measures: [F64], spacing: F64) -> Calibration
+pub fn Calibration.new(distances: [F64], measures: [F64], noise: F64) -> Calibration
     fails RouteError {
   require distances.size == measures.size
 
+  reach = 4.0 * noise
   for index, measure in measures {
     if not is_usable(measure) { fail :bad_mark(index) }
     if index == 0 { continue }
-    is_ahead = distances[index] > distances[index - 1] + spacing
+    is_ahead = distances[index] > distances[index - 1] + 2.0 * reach
     if not (is_ahead and measure > measures[index - 1]) { fail :mark_out_of_order(index) }
   }
 
-  Calibration { distances, measures }
+  Calibration { distances, measures, reach }
 }
 
 pub fn Calibration.measure_at(self, distance: F64) -> F64 {
@@ -26,6 +31,13 @@ pub fn Calibration.measure_at(self, distance: F64) -> F64 {
 
 pub fn Calibration.distance_at(self, measure: F64) -> F64 {
   interpolate(@measures, @distances, measure)
+}
+
+// Returns a mark's own distance in place of one that differs from it only by rounding, so that
+// locating a mark's point gives exactly its measure.
+pub fn Calibration.snap(self, distance: F64) -> F64 {
+  next = @distances.partition_point(mark => mark + @reach < distance)
+  if @distances.get(next) is some(mark) and mark - @reach <= distance { mark } else { distance }
 }
 
 // Follows the straight lines between the knots (xs[i], ys[i]), and extends the first and the last

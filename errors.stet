@@ -30,6 +30,10 @@ pub type QueryError =
   | bad_offset
   // The slice would end before it starts.
   | backward
+  // A coordinate of this point is NaN, or beyond ±1e100. A lone point is number 0.
+  | bad_point(Int)
+  // The tolerance is negative or NaN.
+  | bad_tolerance
 
 QueryError is Shown {
   fn text(self) -> Text {
@@ -37,6 +41,8 @@ QueryError is Shown {
       :off_path(value) => "{value} isn't between the path's start and its end"
       :bad_offset => "an offset has to be within ±1e100"
       :backward => "a slice can't end before it starts"
+      :bad_point(index) => "point {index} needs coordinates within ±1e100"
+      :bad_tolerance => "a tolerance has to be 0 or more"
     }
   }
 }

@@ -8,7 +8,8 @@ pub module
 import ./calibration { Calibration }
 import ./errors
 import ./marks as marking
-import ./plane { is_usable }
+import ./passes { nearest_passes }
+import ./plane { is_usable, is_usable_point }
 import ./polyline { Polyline }
 
 pub type Point = plane.Point
@@ -16,6 +17,20 @@ pub type Mark = marking.Mark
 pub type Place = marking.Place
 pub type RouteError = errors.RouteError
 pub type QueryError = errors.QueryError
+
+// Where a point lies, as seen from one place on a route. Only `measure` is in the marks' units.
+pub data Placement {
+  measure: F64,
+  // How far to the left the point is, or to the right if this is negative.
+  offset: F64,
+  // How far the point is from this place. That's more than the offset's size if the point is also
+  // ahead or behind, as it is beyond either end of the route.
+  gap: F64,
+  // How far this place is from the route's start.
+  distance: F64,
+  // The place itself, on the route.
+  point: Point,
+}
 
 // A polyline with a measure at each of its places. It never changes once it's made.
 pub type Route {
@@ -32,7 +47,7 @@ pub type Route {
 pub fn Route.new(vertices: [Point], marks: [Mark] = []) -> Route fails RouteError {
   line = Polyline(vertices)
   stated = marks.map(mark => mark.measure)
-  calibration = Calibration(marking.mark_distances(line, marks), stated, 2.0 * line.noise)
+  calibration = Calibration(marking.mark_distances(line, marks), stated, line.noise)
   measures = line.distances.map(distance => calibration.measure_at(distance))
 
   // A lone mark's measure can be so large that adding the path's length doesn't change it.
@@ -77,6 +92,27 @@ pub fn Route.slice(self, from: F64, to: F64) -> List<Point> fails QueryError {
   stretch
 }
 
+// Returns the nearest place to a point. If the route makes several passes that are equally near,
+// to within rounding, it returns one placement for each, in path order. A tolerance also admits
+// passes that are up to that much farther from the point than the nearest is.
+pub fn Route.locate(self, point: Point, tolerance: F64 = 0.0) -> List<Placement> fails QueryError {
+  if not is_usable_point(point) { fail :bad_point(0) }
+  if not (tolerance >= 0.0) { fail :bad_tolerance }
+  nearest_passes(@line, point, tolerance).map(distance => @placement(point, distance))
+}
+
+fn Route.placement(self, point: Point, distance: F64) -> Placement {
+  place = @line.point_at(distance)
+  snapped = @calibration.snap(distance)
+  Placement {
+    measure: @calibration.measure_at(snapped),
+    offset: @line.offset_of(point, distance),
+    gap: point.distance_to(place),
+    distance: snapped,
+    point: place,
+  }
+}
+
 // Where a measure divides the line. `vertices[..before]` come before the point, and
 // `vertices[after..]` come after it. If that leaves a vertex out, it's the point itself.
 type Cut { distance: F64, point: Point, before: Int, after: Int }
@@ -92,8 +128,7 @@ fn Route.cut_at(self, measure: F64) -> Cut fails QueryError {
   // The measure is between these two vertices, and rounding mustn't take it past either.
   distance =
     @calibration.distance_at(measure).clamp(@line.distances[next - 1], @line.distances[next])
-  point = @line.segments[@line.segment_at(distance)].point_at(distance)
-  Cut { distance, point, before: next, after: next }
+  Cut { distance, point: @line.point_at(distance), before: next, after: next }
 }
 
 fn Route.cut_at_vertex(self, index: Int) -> Cut {

@@ -34,3 +34,21 @@ pub fn Segment.point_at(self, distance: F64) -> Point {
 pub fn Segment.shift(self, point: Point, offset: F64) -> Point {
   Point(point.x - @heading.y * offset, point.y + @heading.x * offset)
 }
+
+// Returns the distance along the polyline that's abreast of a point, as if the segment had no ends.
+pub fn Segment.abreast(self, point: Point) -> F64 {
+  @start + ((point.x - @from.x) * @heading.x + (point.y - @from.y) * @heading.y)
+}
+
+// Returns how far a point is to the left of the segment, as if it had no ends.
+pub fn Segment.offset_of(self, point: Point) -> F64 {
+  (point.y - @from.y) * @heading.x - (point.x - @from.x) * @heading.y
+}
+
+// Returns the distance from a point to the nearest place on the segment.
+pub fn Segment.gap_to(self, point: Point) -> F64 {
+  abreast = @abreast(point)
+  if abreast <= @start { return point.distance_to(@from) }
+  if abreast >= @end { return point.distance_to(@to) }
+  @offset_of(point).abs()
+}

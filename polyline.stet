@@ -52,3 +52,48 @@ pub fn Polyline.covers(self, distance: F64) -> Bool { 0.0 <= distance <= @length
 pub fn Polyline.segment_at(self, distance: F64) -> Int {
   @segments[..@segments.size - 1].partition_point(segment => segment.end <= distance)
 }
+
+pub fn Polyline.point_at(self, distance: F64) -> Point {
+  @segments[@segment_at(distance)].point_at(distance)
+}
+
+// Returns the noise in lengths that are measured between the line and a point.
+pub fn Polyline.noise_at(self, point: Point) -> F64 { max(@noise, point_noise(point)) }
+
+// Returns the distance from a point to the nearest place on the line.
+pub fn Polyline.gap_to(self, point: Point) -> F64 {
+  var gap = F64.infinity()
+  for segment in @segments { gap = min(gap, segment.gap_to(point)) }
+  gap
+}
+
+// Returns how far a point is to the left of the line, as seen from a distance along it.
+pub fn Polyline.offset_of(self, point: Point, distance: F64) -> F64 {
+  // A place that's within rounding of a vertex counts as the vertex. Where the line turns straight
+  // back, rounding would otherwise choose the offset's sign.
+  noise = @noise_at(point)
+  index = @segment_at(distance + noise)
+  segment = @segments[index]
+  sideways = segment.offset_of(point)
+  if index == 0 or distance > segment.start + noise { return sideways }
+  corner_offset(@segments[index - 1], segment, point, 2.0 * noise) else sideways
+}
+
+// A point that's outside a corner is abreast of neither segment, so its offset is its distance
+// from the vertex. Returns none for any other point, or if the line goes straight on or straight
+// back.
+fn corner_offset(entering: Segment, leaving: Segment, point: Point, noise: F64) -> F64? {
+  corner = leaving.start
+  if entering.abreast(point) < corner - noise or leaving.abreast(point) > corner + noise {
+    return none
+  }
+
+  left_turn = entering.heading.x * leaving.heading.y - entering.heading.y * leaving.heading.x
+  shorter = min(corner - entering.start, leaving.end - corner)
+  if left_turn.abs() * shorter <= noise { return none }
+
+  // To be left of a left turn, a point has to be left of both segments. At a right turn, one will
+  // do.
+  (a, b) = (entering.offset_of(point), leaving.offset_of(point))
+  point.distance_to(leaving.from).copysign(if left_turn > 0.0 { min(a, b) } else { max(a, b) })
+}

@@ -36,3 +36,9 @@ pub fn random_marks(edit rng: random.Rng, vertices: [Point]) -> List<Mark> {
 
   marks
 }
+
+// Runs 10 east, and comes back the same way.
+pub fn out_and_back() -> List<Point> { points([(0, 0), (10, 0), (0, 0)]) }
+
+// Goes once around a square with sides of 10, turning left.
+pub fn square() -> List<Point> { points([(0, 0), (10, 0), (10, 10), (0, 10), (0, 0)]) }

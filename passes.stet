@@ -1,0 +1,58 @@
+// Finds the passes that a line makes by a point. A pass is a place where the line stops getting
+// nearer to the point, and then moves away or ends.
+import ./plane { Point }
+import ./polyline { Polyline }
+
+type Pass { segment: Int, distance: F64, gap: F64 }
+
+// Returns how far along the line each pass is, in path order. It includes those that are no more
+// than `tolerance` farther from the point than the nearest one is.
+pub fn nearest_passes(line: Polyline, point: Point, tolerance: F64) -> List<F64> {
+  noise = line.noise_at(point)
+  radius = line.gap_to(point) + tolerance + noise
+  var passes = List<Pass>()
+  for index, segment in line.segments {
+    gap = segment.gap_to(point)
+    if gap > radius { continue }
+    distance = closest_approach(line, index, point) else continue
+    pass = Pass { segment: index, distance, gap }
+    if passes.last() is some(previous) and is_same_pass(line, point, previous, pass) {
+      if gap < previous.gap { passes[passes.size - 1] = pass }
+    } else {
+      passes.push(pass)
+    }
+  }
+
+  passes.map(pass => pass.distance)
+}
+
+// Returns where on a segment the line stops getting nearer to the point, if it does. A vertex
+// counts for the segment that reaches it, so that it's found only once.
+fn closest_approach(line: Polyline, index: Int, point: Point) -> F64? {
+  segment = line.segments[index]
+  abreast = segment.abreast(point)
+  if abreast <= segment.start {
+    return if index == 0 { segment.start } else { none }
+  }
+
+  if abreast < segment.end { return abreast }
+  next = line.segments.get(index + 1) else return segment.end
+  if next.abreast(point) <= next.start { segment.end } else { none }
+}
+
+// Rounding can find a pass on both sides of a vertex. They're really two if they're farther apart
+// than rounding explains, or if the line moves away from the point between them.
+fn is_same_pass(line: Polyline, point: Point, earlier: Pass, later: Pass) -> Bool {
+  noise = line.noise_at(point)
+  spread = noise * (leverage(line, earlier) + leverage(line, later))
+  if later.distance - earlier.distance > spread { return false }
+  radius = max(earlier.gap, later.gap) + noise
+  between = line.segments[earlier.segment..later.segment]
+  between.all(segment => point.distance_to(segment.to) <= radius)
+}
+
+// An error in a segment's ends tilts it, which moves the pass by more if the point is far away.
+fn leverage(line: Polyline, pass: Pass) -> F64 {
+  segment = line.segments[pass.segment]
+  1.0 + pass.gap / (segment.end - segment.start)
+}

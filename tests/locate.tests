@@ -1,0 +1,165 @@
+import linref { Mark, Placement, Point, Route }
+import random
+import ./samples { elbow, grid_walk, out_and_back, points, random_marks, square, surveyed }
+
+// Returns each pass's measure and offset.
+fn passes(vertices: [Point], x: F64, y: F64, tolerance: F64 = 0.0) -> List<(F64, F64)> {
+  Route(vertices).locate(Point(x, y), tolerance).map(pass => (pass.measure, pass.offset))
+}
+
+test "a nearby point has a measure and an offset" {
+  route = Route(elbow(), [Mark(:vertex(0), 100.0), Mark(:vertex(2), 110.0)])
+  expect route.locate(Point(12.0, 4.0)) == [
+    Placement { measure: 107.0, offset: -2.0, gap: 2.0, distance: 14.0, point: Point(10.0, 4.0) },
+  ]
+}
+
+test "beyond an end, the offset is only the sideways part of the gap" {
+  route = Route(elbow())
+  expect route.locate(Point(-4.0, 3.0)).map(at => (at.measure, at.offset, at.gap))
+    == [(0.0, 3.0, 5.0)]
+  expect route.locate(Point(10.0, 12.0)).map(at => (at.measure, at.offset, at.gap))
+    == [(20.0, 0.0, 2.0)]
+}
+
+test "a vertex is one pass" {
+  expect passes(elbow(), 10.0, 0.0) == [(10.0, 0.0)]
+  expect passes(points([(0, 0), (5, 0), (5, 0), (9, 0)]), 5.0, 2.0) == [(5.0, 2.0)]
+  expect passes(out_and_back(), 11.0, 0.0) == [(10.0, 0.0)]
+}
+
+test "outside a corner, the offset is the distance from it" {
+  expect passes(elbow(), 13.0, -4.0) == [(10.0, -5.0)]
+  expect passes(elbow(), 10.0, -4.0) == [(10.0, -4.0)]
+  expect passes(elbow(), 13.0, 0.0) == [(10.0, -3.0)]
+}
+
+test "outside a hairpin, the side is the same all the way around" {
+  y = each(-3.0, 3.0)
+  expect passes(points([(0, 0), (10, 0), (0, 1)]), 14.0, y) == [(10.0, -5.0)]
+  expect passes(points([(0, 0), (10, 0), (0, -1)]), 14.0, y) == [(10.0, 5.0)]
+}
+
+test "where the path turns straight back, the offset follows the segment that leaves" {
+  route = Route(out_and_back().map(surveyed))
+  for y in 1..50 {
+    expect route.locate(surveyed(Point(10.0, F64(y)))).map(pass => pass.offset < 0.0) == [true]
+  }
+}
+
+test "equally near passes are all listed, in path order" {
+  expect passes(out_and_back(), 3.0, 1.0) == [(3.0, 1.0), (17.0, -1.0)]
+  expect passes(elbow(), 8.0, 2.0) == [(8.0, 2.0), (12.0, 2.0)]
+  expect passes(square(), 0.0, 0.0) == [(0.0, 0.0), (40.0, 0.0)]
+  expect passes(square(), 5.0, 5.0) == [(5.0, 5.0), (15.0, 5.0), (25.0, 5.0), (35.0, 5.0)]
+}
+
+test "passes just either side of a turn are still two" {
+  route = Route(out_and_back().map(surveyed))
+  expect route.locate(surveyed(Point(9.99999, 1.0))).size == 2
+
+  hairpin = Route(points([(0, 0), (10, 0), (0, 3)]).map(surveyed))
+  expect hairpin.locate(surveyed(Point(9.99999, 1.0)), 1.0).size == 2
+}
+
+test "a pass that's only slightly farther needs a tolerance" {
+  lanes = points([(0, 0), (5, 0), (10, 0), (10, 2), (0, 2)])
+  expect passes(lanes, 4.0, 0.999999999).size == 1
+  expect passes(lanes, 4.0, 0.75, 0.4) == [(4.0, 0.75)]
+  expect passes(lanes, 4.0, 0.75, 0.5) == [(4.0, 0.75), (18.0, 1.25)]
+  expect passes(lanes, 4.0, 0.75, F64.infinity()) == [(4.0, 0.75), (10.75, 6.0), (18.0, 1.25)]
+}
+
+test "a straight line's vertex is one pass, however rounding bends it" {
+  route = Route(List.filled_by(40, index => surveyed(Point(F64(index) / 100.0, 0.0))))
+  expect route.locate(surveyed(Point(F64(each(0..40)) / 100.0, each(-50.0, 0.0, 3.0)))).size == 1
+}
+
+test "an unusable point or tolerance is refused" {
+  route = Route(elbow())
+  expect route.locate(Point(1.0, each(F64.nan(), F64.infinity(), 1e101))) fails :bad_point(0)
+  expect route.locate(Point(1.0, 1.0), each(-1.0, F64.nan())) fails :bad_tolerance
+}
+
+test "a mark's point gives exactly its measure" (seed: u32) {
+  var rng = random.new(seed)
+  vertices = grid_walk(edit rng, 8).map(surveyed)
+  marks = random_marks(edit rng, vertices)
+  route = Route(vertices, marks)
+  for mark in marks {
+    expect route.locate(route.point_at(mark.measure)).any(pass => pass.measure == mark.measure)
+  }
+}
+
+test "a point that's set off from a measure is located there again" (seed: u32) {
+  var rng = random.new(seed)
+  vertices = grid_walk(edit rng, 8).map(surveyed)
+  route = Route(vertices, random_marks(edit rng, vertices))
+  measure = route.measure_at(route.length() * rng.float())
+  offset = 10.0 * rng.normal()
+  expect route.locate(route.point_at(measure, offset), F64.infinity())
+    .any(pass => pass.measure.is_near(measure, 1e-6) and pass.offset.is_near(offset, 1e-6))
+}
+
+// On a grid, a squared gap is a fraction of integers, so the model finds ties with no rounding.
+type Nearest { over: Int, under: Int, distance: F64 }
+
+fn nearest_on_each_leg(vertices: [Point], point: Point) -> List<Nearest> {
+  var found = List<Nearest>(), start = 0.0
+  for index in 1..vertices.size {
+    (dx, dy) = whole_step(vertices[index - 1], vertices[index])
+    (px, py) = whole_step(vertices[index - 1], point)
+    squared = dx * dx + dy * dy
+    if squared == 0 { continue }
+    along = (px * dx + py * dy).clamp(0, squared)
+    found.push(Nearest {
+      over: (px * squared - along * dx).pow(2) + (py * squared - along * dy).pow(2),
+      under: squared * squared,
+      distance: start + F64(along) / F64(squared).sqrt(),
+    })
+
+    start += F64(squared).sqrt()
+  }
+
+  found
+}
+
+fn whole_step(from: Point, to: Point) -> (Int, Int) {
+  (
+    (to.x - from.x).to_int() else panic("not whole"),
+    (to.y - from.y).to_int() else panic("not whole"),
+  )
+}
+
+fn exact_passes(vertices: [Point], point: Point) -> List<F64> {
+  legs = nearest_on_each_leg(vertices, point)
+  var distances = List<F64>()
+  for leg in legs {
+    is_nearest = legs.all(other => leg.over * other.under <= other.over * leg.under)
+    if is_nearest and not distances.any(seen => seen.is_near(leg.distance, 1e-9)) {
+      distances.push(leg.distance)
+    }
+  }
+
+  distances
+}
+
+test "the passes are those that exact arithmetic finds, even after rounding" (seed: u32) {
+  var rng = random.new(seed)
+  vertices = grid_walk(edit rng, 60)
+  plain = Route(vertices)
+  rounded = Route(vertices.map(surveyed))
+  scale = F64(9.1).hypot(4.3)
+  for _ in 0..10 {
+    point = Point(F64(rng.between(-1, 5)), F64(rng.between(-1, 5)))
+    expected = exact_passes(vertices, point)
+    found = plain.locate(point)
+    moved = rounded.locate(surveyed(point))
+    expect found.size == expected.size and moved.size == expected.size
+    for index, distance in expected {
+      expect found[index].measure.is_near(distance, 1e-9)
+      expect moved[index].measure.is_near(distance * scale, 1e-6)
+      expect moved[index].offset.is_near(found[index].offset * scale, 1e-6)
+    }
+  }
+}
