@@ -10,9 +10,10 @@ type Pass { segment: Int, distance: F64, gap: F64 }
 pub fn nearest_passes(line: Polyline, point: Point, tolerance: F64) -> List<F64> {
   noise = line.noise_at(point)
   radius = line.gap_to(point) + tolerance + noise
-  var passes = List<Pass>()
-  for index, segment in line.segments {
-    gap = segment.gap_to(point)
+  var passes = List<Pass>(), from = 0
+  while line.tree.next_near(point, radius, from, line.segments.size) is some(index) {
+    from = index + 1
+    gap = line.segments[index].gap_to(point)
     if gap > radius { continue }
     distance = closest_approach(line, index, point) else continue
     pass = Pass { segment: index, distance, gap }

@@ -1,4 +1,5 @@
 // The shape of a path. It knows distances along the line, and nothing of official measures.
+import ./box_tree { BoxTree }
 import ./errors { RouteError }
 import ./plane { Point, Segment, is_usable_point, point_noise, rounding_noise }
 
@@ -12,6 +13,7 @@ pub type Polyline {
   // A vertex that repeats the one before it, to within rounding, adds no segment. So every segment
   // has a heading that means something.
   pub readonly segments: List<Segment>,
+  pub readonly tree: BoxTree,
   // Lengths on this line that differ by less than this may differ by rounding alone.
   pub readonly noise: F64,
 }
@@ -40,7 +42,8 @@ pub fn Polyline.new(vertices: [Point]) -> Polyline fails RouteError {
   }
 
   if segments.is_empty() { fail :no_length }
-  Polyline { vertices, distances, segments, noise: max(noise, rounding_noise(start)) }
+  tree = BoxTree(segments)
+  Polyline { vertices, distances, segments, tree, noise: max(noise, rounding_noise(start)) }
 }
 
 pub fn Polyline.length(self) -> F64 { @distances[@distances.size - 1] }
@@ -61,11 +64,7 @@ pub fn Polyline.point_at(self, distance: F64) -> Point {
 pub fn Polyline.noise_at(self, point: Point) -> F64 { max(@noise, point_noise(point)) }
 
 // Returns the distance from a point to the nearest place on the line.
-pub fn Polyline.gap_to(self, point: Point) -> F64 {
-  var gap = F64.infinity()
-  for segment in @segments { gap = min(gap, segment.gap_to(point)) }
-  gap
-}
+pub fn Polyline.gap_to(self, point: Point) -> F64 { @tree.gap_to(@segments, point) }
 
 // Returns how far a point is to the left of the line, as seen from a distance along it.
 pub fn Polyline.offset_of(self, point: Point, distance: F64) -> F64 {
