@@ -6,23 +6,31 @@ import ./plane { is_usable }
 pub type Calibration {
   pub readonly distances: List<F64>,
   pub readonly measures: List<F64>,
-  // A place that's this near a mark can't be told from it, after rounding.
   reach: F64,
+}
+
+// A place that's this near a mark can't be told from it, after rounding.
+fn mark_reach(noise: F64) -> F64 { 4.0 * noise }
+
+// Whether two marks are in order, and so far apart that no place is within reach of both.
+pub fn is_ahead(later: F64, earlier: F64, noise: F64) -> Bool {
+  later > earlier + 2.0 * mark_reach(noise)
 }
 
 pub fn Calibration.new(distances: [F64], measures: [F64], noise: F64) -> Calibration
     fails RouteError {
   require distances.size == measures.size
 
-  reach = 4.0 * noise
   for index, measure in measures {
     if not is_usable(measure) { fail :bad_mark(index) }
     if index == 0 { continue }
-    is_ahead = distances[index] > distances[index - 1] + 2.0 * reach
-    if not (is_ahead and measure > measures[index - 1]) { fail :mark_out_of_order(index) }
+    if measure <= measures[index - 1]
+        or not is_ahead(distances[index], distances[index - 1], noise) {
+      fail :mark_out_of_order(index)
+    }
   }
 
-  Calibration { distances, measures, reach }
+  Calibration { distances, measures, reach: mark_reach(noise) }
 }
 
 pub fn Calibration.measure_at(self, distance: F64) -> F64 {

@@ -10,6 +10,9 @@ pub type RouteError =
   | bad_mark(Int)
   // This mark isn't farther along than the one before it, or doesn't have a greater measure.
   | mark_out_of_order(Int)
+  // Several passes are equally near this mark's point, and more than one of them keeps the marks in
+  // order. Give its place as a vertex or a distance instead.
+  | ambiguous_mark(Int)
 
 RouteError is Shown {
   fn text(self) -> Text {
@@ -18,6 +21,7 @@ RouteError is Shown {
       :no_length => "a path needs at least two different vertices"
       :bad_mark(index) => "mark {index} needs a place on the path and a usable measure"
       :mark_out_of_order(index) => "mark {index} doesn't come after the one before it"
+      :ambiguous_mark(index) => "mark {index} could be on more than one pass of the path"
     }
   }
 }

@@ -1,6 +1,6 @@
 import linref { Mark, Point, Route }
 import random
-import ./samples { elbow, grid_walk, points, random_marks, surveyed }
+import ./samples { elbow, grid_walk, out_and_back, points, random_marks, square, surveyed }
 
 test "measures run evenly between marks" {
   marks = [Mark(:vertex(0), 100.0), Mark(:distance(5.0), 110.0), Mark(:vertex(2), 113.0)]
@@ -34,6 +34,7 @@ test "a mark has to be ahead of the one before it, in both place and measure" {
     Mark(:vertex(2), 5.0),
     Mark(:vertex(0), 6.0),
     Mark(:vertex(0), 4.0),
+    Mark(:point(Point(9.0, -1.0)), 6.0),
     Mark(:distance(10.0), 6.0),
     Mark(:distance(10.000000000000002), 6.0),
   )
@@ -52,6 +53,7 @@ test "a mark that's off the path or has no usable measure is named" {
     Mark(:vertex(-1), 9.0),
     Mark(:distance(20.5), 9.0),
     Mark(:distance(F64.nan()), 9.0),
+    Mark(:point(Point(F64.nan(), 0.0)), 9.0),
     Mark(:vertex(1), F64.nan()),
     Mark(:vertex(1), F64.infinity()),
   )
@@ -85,4 +87,51 @@ test "the ends come back exactly, and other distances nearly" (seed: u32) {
   expect route.point_at(route.end_measure()) == vertices.last()
   distance = route.length() * rng.float()
   expect route.distance_at(route.measure_at(distance)).is_near(distance, 1e-9)
+}
+
+fn post(x: F64, y: F64, measure: F64) -> Mark { Mark(:point(Point(x, y)), measure) }
+
+test "a mark beside the path fixes the nearest place" {
+  route = Route(elbow(), [post(3.0, -1.0, 0.1), post(12.0, 7.0, 0.3)])
+  expect route.point_at(0.1) == Point(3.0, 0.0) and route.point_at(0.3) == Point(10.0, 7.0)
+  expect route.locate(Point(12.0, 7.0)).map(pass => (pass.measure, pass.offset)) == [(0.3, -2.0)]
+}
+
+test "the marks' order settles which pass each is on" {
+  lap = Route(square(), [post(0.0, 0.0, 0.0), post(0.0, 0.0, 400.0)])
+  expect lap.locate(Point(0.0, 0.0)).map(pass => pass.measure) == [0.0, 400.0]
+
+  trip = Route(out_and_back(), [post(10.0, 0.0, 1.0), post(4.0, 1.0, 2.0)])
+  expect trip.distance_at(2.0) == 16.0
+}
+
+test "a mark that could be on either pass is refused" {
+  expect Route(out_and_back(), [post(4.0, 1.0, 2.0)]) fails :ambiguous_mark(0)
+  expect Route(out_and_back(), [post(2.0, 0.0, 1.0), post(4.0, 0.0, 2.0)]) fails :ambiguous_mark(1)
+}
+
+// Counts the ways to choose one pass for each point, each beyond the one before.
+fn orders(route: Route, posts: [Point], after: F64) -> Int fails linref.QueryError {
+  first = posts.first() else return 1
+  var count = 0
+  for pass in route.locate(first) {
+    if pass.distance > after + 1e-5 { count += orders(route, posts[1..], pass.distance) }
+  }
+
+  count
+}
+
+test "marks at points are accepted if they fit in just one way, and then are exact" (seed: u32) {
+  var rng = random.new(seed)
+  vertices = grid_walk(edit rng, 8).map(surveyed)
+  posts =
+    List.filled_by(rng.between(1, 3), _ => surveyed(Point(F64(rng.below(5)), F64(rng.below(5)))))
+  marks = List.filled_by(posts.size, index => Mark(:point(posts[index]), 0.1 + 0.7 * F64(index)))
+  match orders(Route(vertices), posts, -1.0) {
+    0 => expect Route(vertices, marks) fails :mark_out_of_order(_)
+    1 => for index, mark in marks {
+      expect Route(vertices, marks).locate(posts[index]).any(pass => pass.measure == mark.measure)
+    }
+    else => expect Route(vertices, marks) fails :ambiguous_mark(_)
+  }
 }
