@@ -11,6 +11,7 @@ import ./marks as marking
 import ./passes { nearest_passes }
 import ./plane { is_usable, is_usable_point }
 import ./polyline { Polyline }
+import ./series { place_in_order }
 
 pub type Point = plane.Point
 pub type Mark = marking.Mark
@@ -99,6 +100,19 @@ pub fn Route.locate(self, point: Point, tolerance: F64 = 0.0) -> List<Placement>
   if not is_usable_point(point) { fail :bad_point(0) }
   if not (tolerance >= 0.0) { fail :bad_tolerance }
   nearest_passes(@line, point, tolerance).map(distance => @placement(point, distance))
+}
+
+// Returns one placement for each point of a series, such as a vehicle's positions over time. They
+// never move backward, and have the least sum of squared gaps that allows. So a point that falls
+// behind shares a place with those just before it. If several answers are equally close, this is
+// the earliest.
+pub fn Route.locate_series(self, points: [Point]) -> List<Placement> fails QueryError {
+  if points.find_where(point => not is_usable_point(point)) is some(index) {
+    fail :bad_point(index)
+  }
+
+  distances = place_in_order(@line, points)
+  List.filled_by(points.size, index => @placement(points[index], distances[index]))
 }
 
 fn Route.placement(self, point: Point, distance: F64) -> Placement {

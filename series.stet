@@ -1,0 +1,146 @@
+// Places an ordered series of points along a line, so that no placement is behind the one before
+// it, and the sum of the squared gaps, which is called the cost, is as small as it can be.
+//
+// This is dynamic programming over the whole line, and not over sampled places. After each point,
+// it knows this function of d: the least cost so far, if the latest point is no farther along than
+// d. That function never rises. It's made of falling pieces of parabolas, here called slopes, and
+// is level between them. The next point either shares a place with the latest one, on a slope, or
+// moves ahead to a level stretch and leaves the others at the foot of the slope before it.
+import ./plane { Point, Segment, rounding_noise }
+import ./polyline { Polyline }
+
+// `size` consecutive points that share a place, and the groups before them.
+type Group { distance: F64, size: Int, earlier: Frozen<Group>? }
+
+// The cost of putting the latest `size` points together at a distance in `from..=to`, which is
+// within one segment.
+type Slope {
+  segment: Int,
+  from: F64,
+  to: F64,
+  size: Int,
+  // The parabola's lowest point, which may be beyond either end.
+  center: F64,
+  floor: F64,
+  earlier: Frozen<Group>?,
+}
+
+// Makes a slope with no points on it yet.
+fn Slope.level(segment: Int, from: F64, to: F64, cost: F64, take earlier: Frozen<Group>?) -> Slope {
+  Slope { segment, from, to, size: 0, center: from, floor: cost, earlier }
+}
+
+fn Slope.cost_at(self, distance: F64) -> F64 {
+  @floor + F64(@size) * (distance - @center) * (distance - @center)
+}
+
+// Adds one more point's parabola. This is Welford's update, which subtracts no large sums.
+fn Slope.joined_by(self, point: Point, segment: Segment) -> Slope {
+  abreast = segment.abreast(point)
+  offset = segment.offset_of(point)
+  pull = abreast - @center
+  share = F64(@size) / F64(@size + 1)
+  Slope {
+    ..self,
+    size: @size + 1,
+    center: abreast - share * pull,
+    floor: @floor + offset * offset + share * pull * pull,
+  }
+}
+
+// Returns the distance in `from..=to` that's nearest to the given one.
+fn Slope.nearest_to(self, distance: F64) -> F64 {
+  if distance >= @to { @to } else if distance > @from { distance } else { @from }
+}
+
+fn Slope.group_at_foot(self) -> Frozen<Group> {
+  Frozen.of(Group { distance: @to, size: @size, earlier: @earlier })
+}
+
+// The function that the top of this file describes, as its slopes in path order. `least` is its
+// value after the last of them.
+type Costs { slopes: List<Slope>, least: F64 }
+
+// Keeps the part of a parabola, if any, that falls below everything before it.
+fn Costs.offer(edit self, take slope: Slope, noise: F64) {
+  foot = slope.nearest_to(slope.center)
+  cost = slope.cost_at(foot)
+
+  // A descent that carries straight on is followed to its foot, however little that gains. Any
+  // other place has to win by more than rounding, so that the earlier of two equal passes is kept.
+  carries_on = @slopes.last() is some(last) and slope.from <= last.to + noise < foot
+  if carries_on {
+    @slopes.push(Slope { ..slope, to: foot })
+  } else if cost.sqrt() + noise < @least.sqrt() {
+    crossing = slope.center - ((@least - slope.floor) / F64(slope.size)).sqrt()
+    @slopes.push(Slope { ..slope, from: min(slope.nearest_to(crossing), foot), to: foot })
+  } else {
+    return
+  }
+
+  @least = cost
+}
+
+// Offers each place for the point on the level stretch between two slopes, or after the last one.
+fn Costs.offer_ahead(
+  edit self,
+  line: Polyline,
+  point: Point,
+  behind: Slope,
+  ahead: Slope?,
+  noise: F64,
+) {
+  end = ahead?.from else line.length()
+  if behind.to >= end { return }
+  level = behind.cost_at(behind.to)
+  earlier = behind.group_at_foot()
+  until = (ahead?.segment else line.segments.size - 1) + 1
+  var next = behind.segment
+  while next < until {
+    // A segment that's farther from the point than this can't improve on what's been found.
+    spare = @least + rounding_noise(@least) - level
+    if spare < 0.0 { return }
+    index = line.tree.next_near(point, spare.sqrt() + noise, next, until) else return
+    segment = line.segments[index]
+    from = max(segment.start, behind.to)
+    to = min(segment.end, end)
+    if from < to {
+      @offer(Slope.level(index, from, to, level, earlier).joined_by(point, segment), noise)
+    }
+
+    next = index + 1
+  }
+}
+
+// Returns the costs after one more point.
+fn Costs.after(self, line: Polyline, point: Point, noise: F64) -> Costs {
+  var next = Costs { slopes: [], least: F64.infinity() }
+  for index, slope in @slopes {
+    next.offer(slope.joined_by(point, line.segments[slope.segment]), noise)
+    next.offer_ahead(line, point, slope, @slopes.get(index + 1), noise)
+  }
+
+  next
+}
+
+// Returns the distance of each point so far, in the cheapest placement.
+fn Costs.distances(self) -> List<F64> {
+  var distances = List<F64>(), next = some(@slopes[@slopes.size - 1].group_at_foot())
+  while next is some(group) {
+    distances.grow_by(group.size, group.distance)
+    next = group.earlier
+  }
+
+  distances.reverse()
+  distances
+}
+
+// Returns how far along the line each point goes. Of equally close placements, it's the earliest.
+pub fn place_in_order(line: Polyline, points: [Point]) -> List<F64> {
+  var noise = line.noise
+  for point in points { noise = max(noise, line.noise_at(point)) }
+
+  var costs = Costs { slopes: [Slope.level(0, 0.0, 0.0, 0.0, none)], least: 0.0 }
+  for point in points { costs = costs.after(line, point, noise) }
+  costs.distances()
+}

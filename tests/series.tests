@@ -1,0 +1,123 @@
+import linref { Mark, Point, Route }
+import random
+import ./samples { elbow, grid_walk, out_and_back, points, random_marks, square, surveyed }
+
+fn measures(vertices: [Point], series: [(Int, Int)]) -> List<F64> {
+  Route(vertices).locate_series(points(series)).map(placement => placement.measure)
+}
+
+test "an empty series has no placements" { expect measures(elbow(), []) == [] }
+
+test "points that are already in order go to their nearest places" {
+  route = Route(elbow(), [Mark(:vertex(0), 100.0), Mark(:vertex(2), 110.0)])
+  series = points([(-2, 1), (3, 1), (13, -4), (12, 4), (10, 15)])
+  expect route.locate_series(series) == series.flat_map(point => route.locate(point))
+}
+
+test "the order decides which pass a point is on" {
+  expect measures(out_and_back(), [(2, 1), (9, 1), (6, 1), (2, 1)]) == [2.0, 9.0, 14.0, 18.0]
+  expect measures(square(), [(0, 0), (10, 5), (0, 0)]) == [0.0, 15.0, 40.0]
+}
+
+test "a point that falls behind meets the one before it halfway" {
+  placements = Route(elbow()).locate_series(points([(1, 0), (6, 0), (4, 0), (8, 0)]))
+  expect placements.map(at => at.measure) == [1.0, 5.0, 5.0, 8.0]
+  expect placements.map(at => (at.offset, at.gap))[1..3] == [(0.0, 1.0), (0.0, 1.0)]
+}
+
+test "one stray fix doesn't drag the rest onto a later pass" {
+  lanes = points([(0, 0), (100, 0), (100, 3), (0, 3)])
+  expect measures(lanes, [(10, 0), (20, 2), (30, 0), (40, 0)]) == [10.0, 20.0, 30.0, 40.0]
+}
+
+test "a series that runs the wrong way stays in the middle" {
+  expect measures(elbow(), [(10, 6), (10, 0), (4, 0)]).all(measure => measure == 8.0)
+}
+
+test "of equally close answers, the earliest is chosen" {
+  twice = Route((square() + square()).map(surveyed))
+  placements =
+    twice.locate_series(points([(each(1..9), 1), (11, each(1..9)), (3, 9)]).map(surveyed))
+  expect placements.all(at => at.distance < twice.length() / 2.0)
+}
+
+test "a step forward that's only rounding doesn't win a tie" {
+  vertices = points([(1, 1), (1, 3), (2, 3), (2, 2), (2, 4)]).map(surveyed)
+  series = points([(4, 1), (0, 3), (4, 1), (2, 2)]).map(surveyed)
+  expect Route(vertices).locate_series(series)[0].distance < 1e-6
+}
+
+test "an unusable point is named" {
+  series = [Point(1.0, 1.0), Point(each(F64.nan(), F64.infinity(), 1e101), 1.0)]
+  expect Route(elbow()).locate_series(series) fails :bad_point(1)
+}
+
+// Returns the least cost of putting all the points at one place on a leg, and how far along the leg
+// that is, as a fraction.
+fn together(series: [Point], from: Point, to: Point) -> (F64, F64) {
+  (dx, dy) = (to.x - from.x, to.y - from.y)
+  var along = 0.0, cost = 0.0
+  for point in series { along += (point.x - from.x) * dx + (point.y - from.y) * dy }
+  fraction = if from == to {
+    0.0
+  } else {
+    (along / F64(series.size) / (dx * dx + dy * dy)).clamp(0.0, 1.0)
+  }
+
+  for point in series {
+    cost += (point.x - from.x - fraction * dx).powi(2) + (point.y - from.y - fraction * dy).powi(2)
+  }
+
+  (cost, fraction)
+}
+
+// Tries every way to split the series into runs that share a place, and every leg for each run.
+// In the best answer, each run is at its own best place on its leg, or else it could move there.
+fn least_cost(vertices: [Point], series: [Point], first_leg: Int, least_fraction: F64) -> F64 {
+  if series.is_empty() { return 0.0 }
+  var least = F64.infinity()
+  for size in 1..=series.size {
+    for leg in first_leg..vertices.size - 1 {
+      (cost, fraction) = together(series[..size], vertices[leg], vertices[leg + 1])
+      if cost < least and (leg > first_leg or fraction >= least_fraction) {
+        least = min(least, cost + least_cost(vertices, series[size..], leg, fraction))
+      }
+    }
+  }
+
+  least
+}
+
+test "no placement that keeps the order is closer" (seed: u32) {
+  var rng = random.new(seed)
+  vertices = grid_walk(edit rng, 8)
+  jitter = if rng.chance(0.5) { 0.0 } else { rng.float() }
+  series = List.filled_by(
+    rng.between(1, 6),
+    _ => Point(
+      F64(rng.below(5)) + jitter * rng.normal(),
+      F64(rng.below(5)) + jitter * rng.normal(),
+    ),
+  )
+
+  route = Route(vertices, random_marks(edit rng, vertices))
+  placements = route.locate_series(series)
+  expect placements.size == series.size
+  var cost = 0.0, previous = route.start_measure()
+  for index, at in placements {
+    expect at.measure >= previous
+    expect route.point_at(at.measure).distance_to(series[index]).is_near(at.gap, 1e-9)
+    previous = at.measure
+    cost += at.gap * at.gap
+  }
+
+  expect cost.is_near(least_cost(vertices, series, 0, 0.0), 1e-9)
+
+  // Rounding doesn't change the answer, even where there are ties.
+  if jitter == 0.0 {
+    moved = Route(vertices.map(surveyed)).locate_series(series.map(surveyed))
+    for index, at in placements {
+      expect moved[index].distance.is_near(at.distance * F64(9.1).hypot(4.3), 1e-6)
+    }
+  }
+}
