@@ -6,6 +6,7 @@
 // d. That function never rises. It's made of falling pieces of parabolas, here called slopes, and
 // is level between them. The next point either shares a place with the latest one, on a slope, or
 // moves ahead to a level stretch and leaves the others at the foot of the slope before it.
+import math
 import ./plane { Point, Segment, rounding_noise }
 import ./polyline { Polyline }
 
@@ -58,7 +59,7 @@ fn Slope.group_at_foot(self) -> Frozen<Group> {
 }
 
 // The function that the top of this file describes, as its slopes in path order. `least` is its
-// value after the last of them.
+// value after the last of them, or the limit while there are none.
 type Costs { slopes: List<Slope>, least: F64 }
 
 // Keeps the part of a parabola, if any, that falls below everything before it.
@@ -112,9 +113,9 @@ fn Costs.offer_ahead(
   }
 }
 
-// Returns the costs after one more point.
-fn Costs.after(self, line: Polyline, point: Point, noise: F64) -> Costs {
-  var next = Costs { slopes: [], least: F64.infinity() }
+// Returns the costs after one more point, leaving out every place that costs more than the limit.
+fn Costs.after(self, line: Polyline, point: Point, limit: F64, noise: F64) -> Costs {
+  var next = Costs { slopes: [], least: limit }
   for index, slope in @slopes {
     next.offer(slope.joined_by(point, line.segments[slope.segment]), noise)
     next.offer_ahead(line, point, slope, @slopes.get(index + 1), noise)
@@ -135,12 +136,44 @@ fn Costs.distances(self) -> List<F64> {
   distances
 }
 
+// A placement's excess is what it costs over putting each point at its own nearest place. It can
+// only grow as points are added, so whatever is over budget can be dropped at once, and that leaves
+// just a few slopes near the answer.
+type Attempt =
+  | placed(List<F64>)
+  // Everything was dropped at some point, where the least excess would have been this.
+  | over_budget(F64)
+
+// `gaps` has each point's distance from its own nearest place.
+fn attempt(line: Polyline, points: [Point], gaps: [F64], budget: F64, noise: F64) -> Attempt {
+  var costs = Costs { slopes: [Slope.level(0, 0.0, 0.0, 0.0, none)], least: 0.0 }, unavoidable = 0.0
+  for index, point in points {
+    unavoidable += gaps[index] * gaps[index]
+    next = costs.after(line, point, unavoidable + budget, noise)
+    if next.slopes.is_empty() {
+      return :over_budget(costs.after(line, point, F64.infinity(), noise).least - unavoidable)
+    }
+
+    costs = next
+  }
+
+  :placed(costs.distances())
+}
+
 // Returns how far along the line each point goes. Of equally close placements, it's the earliest.
 pub fn place_in_order(line: Polyline, points: [Point]) -> List<F64> {
   var noise = line.noise
   for point in points { noise = max(noise, line.noise_at(point)) }
+  gaps = points.map(point => line.gap_to(point))
 
-  var costs = Costs { slopes: [Slope.level(0, 0.0, 0.0, 0.0, none)], least: 0.0 }
-  for point in points { costs = costs.after(line, point, noise) }
-  costs.distances()
+  // The budget starts with only what rounding needs. Any budget that's enough gives the best
+  // answer.
+  margin = 4.0 * noise * (math.dot(gaps, gaps).sqrt() + noise)
+  var budget = margin
+  loop {
+    match take attempt(line, points, gaps, budget, noise) {
+      :placed(distances) => return distances
+      :over_budget(excess) => budget = 4.0 * max(budget, excess) + margin
+    }
+  }
 }

@@ -1,0 +1,115 @@
+// Runs each call on large routes, checks the answers, and prints how long they took. An argument
+// sets the number of vertices and of points.
+import linref { Mark, Point, Route }
+import math { tau }
+import random
+
+data Wrong { what: Text }
+
+Wrong is Shown {
+  fn text(self) -> Text { "wrong: {@what}" }
+}
+
+fn check(what: Str, holds: Bool) {
+  if not holds { fail Wrong { what } }
+}
+
+// A winding road with a vertex every 10 m, in coordinates like a national grid's.
+fn road(edit rng: random.Rng, size: Int) -> List<Point> {
+  var place = Point(500_000.0, 5_000_000.0), heading = 0.0
+  List.filled_by(size, _ => {
+    heading += 0.1 * rng.normal()
+    place = Point(place.x + 10.0 * heading.cos(), place.y + 10.0 * heading.sin())
+    place
+  })
+}
+
+// Goes around the same circle many times.
+fn laps(size: Int, lap_size: Int) -> List<Point> {
+  List.filled_by(size, index => {
+    angle = tau * F64(index % lap_size) / F64(lap_size)
+    Point(F64(lap_size) * angle.cos(), F64(lap_size) * angle.sin())
+  })
+}
+
+// Returns evenly spaced places on the route, and a fix for each that's about 5 m off.
+fn drive(edit rng: random.Rng, route: Route, size: Int) -> (List<Point>, List<Point>) {
+  places = List.filled_by(
+    size,
+    index => route.point_at(route.measure_at(route.length() * F64(index) / F64(size))),
+  )
+  (places, places.map(at => Point(at.x + 5.0 * rng.normal(), at.y + 5.0 * rng.normal())))
+}
+
+// `known` is some placement that keeps the order, so the answer has to be at least as close.
+fn time_series(name: Str, route: Route, fixes: [Point], known: [Point]) {
+  start = Clock.monotonic()
+  placements = route.locate_series(fixes)
+  Console.print("{name}, {fixes.size} points: {Clock.monotonic() - start}")
+
+  var cost = 0.0, known_cost = 0.0
+  for index, at in placements {
+    check("{name} moved backward", index == 0 or placements[index - 1].measure <= at.measure)
+    cost += at.gap * at.gap
+    known_cost += fixes[index].distance_to(known[index]).powi(2)
+  }
+
+  check("{name} isn't the closest", placements.size == fixes.size and cost <= known_cost)
+}
+
+fn time_lookups(route: Route, marks: [Mark], vertices: [Point], fixes: [Point]) {
+  var start = Clock.monotonic()
+  for fix in fixes {
+    check("a fix wasn't located", route.locate(fix)[0].gap < 50.0)
+  }
+
+  Console.print("locate, {fixes.size} points: {Clock.monotonic() - start}")
+
+  start = Clock.monotonic()
+  var joined: List<Point> = [vertices[0]], from = route.start_measure()
+  for mark in marks {
+    passes = route.locate(route.point_at(mark.measure))
+    check("a mark isn't exact", passes.any(pass => pass.measure == mark.measure))
+    joined.extend(route.slice(from, mark.measure)[1..])
+    from = mark.measure
+  }
+
+  joined.extend(route.slice(from, route.end_measure())[1..])
+  check("slices lost a vertex", joined == vertices)
+  Console.print("point_at, locate and slice, {marks.size} marks: {Clock.monotonic() - start}")
+}
+
+fn main() {
+  size = match Env.args() {
+    [text] => text.to_int() else fail Wrong { what: "the size isn't a number" }
+    else => 100_000
+  }
+
+  var rng = random.new(1)
+  vertices = road(edit rng, size)
+  marks = List.filled_by(size / 100, index => Mark(:vertex(100 * index + 50), 1.003 * F64(index)))
+  start = Clock.monotonic()
+  route = Route(vertices, marks)
+  Console.print("new, {size} vertices: {Clock.monotonic() - start}")
+
+  (places, fixes) = drive(edit rng, route, size)
+  time_lookups(route, marks, vertices, fixes)
+  time_series("a drive", route, fixes, places)
+
+  var strays = copy fixes
+  for index in size / 20..size by size / 10 { strays[index].x += 2000.0 }
+  time_series("a drive with ten fixes 2 km out", route, strays, places)
+
+  parked = List.filled(size, places[size / 2])
+  jitter = parked.map(at => Point(at.x + 5.0 * rng.normal(), at.y + 5.0 * rng.normal()))
+  time_series("parked", route, jitter, parked)
+
+  track = Route(laps(size / 5, size / 500))
+  (lap_places, lap_fixes) = drive(edit rng, track, size / 5)
+  time_series("100 laps", track, lap_fixes, lap_places)
+
+  // A series that doesn't follow the route at all is the slow case.
+  short = Route(vertices[..min(size / 50, 10_000)])
+  (_, forward) = drive(edit rng, short, min(size / 50, 10_000))
+  time_series("the wrong way", short, forward.reversed(), List.filled(forward.size, vertices[0]))
+}
