@@ -42,7 +42,11 @@ pub fn BoxTree.gap_to(self, segments: [Segment], point: Point) -> F64 {
   @gap_below(1, segments, point, far)
 }
 
+// allow(deep-input): the tree is balanced, so it has fewer than 64 levels.
 fn BoxTree.gap_below(self, node: Int, segments: [Segment], point: Point, best: F64) -> F64 {
+  require node >= 1
+  decreases max(@first_leaf - node, 0)
+
   if node >= @first_leaf { return min(best, segments[node - @first_leaf].gap_to(point)) }
 
   // Trying the nearer child first usually rules out the other.

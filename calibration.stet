@@ -8,6 +8,9 @@ pub type Calibration {
   pub readonly measures: List<F64>,
   reach: F64,
 }
+  claim @distances.size == @measures.size
+  claim are_knots(@distances) and are_knots(@measures)
+  claim @reach >= 0.0
 
 // A place that's this near a mark can't be told from it, after rounding.
 fn mark_reach(noise: F64) -> F64 { 4.0 * noise }
@@ -19,9 +22,20 @@ pub fn is_ahead(later: F64, earlier: F64, noise: F64) -> Bool {
 
 pub fn Calibration.new(distances: [F64], measures: [F64], noise: F64) -> Calibration
     fails RouteError {
-  require distances.size == measures.size
+  require distances.size == measures.size, distances.all(is_in_range), noise >= 0.0
+
+  claim succeeds
+    == (measures.all(is_usable) and every i in 1..measures.size {
+      measures[i - 1] < measures[i] and is_ahead(distances[i], distances[i - 1], noise)
+    })
+
+  claim if succeeds {
+    identical(result.distances, distances) and identical(result.measures, measures)
+  }
 
   for index, measure in measures {
+    invariant are_knots(distances[..index]) and are_knots(measures[..index])
+
     if not is_usable(measure) { fail :bad_mark(index) }
     if index == 0 { continue }
     if measure <= measures[index - 1]
@@ -34,6 +48,10 @@ pub fn Calibration.new(distances: [F64], measures: [F64], noise: F64) -> Calibra
 }
 
 pub fn Calibration.measure_at(self, distance: F64) -> F64 {
+  claim every i, mark in @distances {
+    if distance == mark { result == @measures[i] }
+  }
+
   interpolate(@distances, @measures, distance)
 }
 
@@ -44,22 +62,150 @@ pub fn Calibration.distance_at(self, measure: F64) -> F64 {
 // Returns a mark's own distance in place of one that differs from it only by rounding, so that
 // locating a mark's point gives exactly its measure.
 pub fn Calibration.snap(self, distance: F64) -> F64 {
-  next = @distances.partition_point(mark => mark + @reach < distance)
-  if @distances.get(next) is some(mark) and mark - @reach <= distance { mark } else { distance }
+  next = knots_up_to(@distances, distance)
+  if @distances.get(next - 1) is some(behind) and distance <= behind + @reach { return behind }
+  if @distances.get(next) is some(ahead) and distance >= ahead - @reach { return ahead }
+  distance
 }
 
 // Follows the straight lines between the knots (xs[i], ys[i]), and extends the first and the last
 // of them. With fewer than two knots, the slope is 1.
 fn interpolate(xs: [F64], ys: [F64], x: F64) -> F64 {
+  proved require xs.size == ys.size, are_knots(xs), are_knots(ys)
+
+  claim every i, knot in xs {
+    if x == knot { result == ys[i] }
+  }
+
   if xs.is_empty() { return x }
-  next = xs.partition_point(knot => knot <= x)
+  next = knots_up_to(xs, x)
   base = max(next - 1, 0)
   if x == xs[base] { return ys[base] }
   if xs.size == 1 { return ys[0] + (x - xs[0]) }
 
   low = min(base, xs.size - 2)
-  y = ys[base] + (x - xs[base]) * (ys[low + 1] - ys[low]) / (xs[low + 1] - xs[low])
+  y = on_line(xs[base], ys[base], xs[low + 1] - xs[low], ys[low + 1] - ys[low], x)
 
   // Rounding could otherwise carry y past the next knot, and measures would run backward there.
   if next < xs.size { min(y, ys[next]) } else { y }
+}
+
+fn knots_up_to(xs: [F64], x: F64) -> Int { xs.partition_point(knot => knot <= x) }
+
+// Multiplying first keeps round numbers exact.
+fn on_line(x0: F64, y0: F64, run: F64, rise: F64, x: F64) -> F64 { y0 + (x - x0) * rise / run }
+
+// The difference of two such numbers is finite. The limit on coordinates keeps every distance far
+// below this.
+fn is_in_range(x: F64) -> Bool { x.abs() <= 1e300 }
+
+spec fn are_knots(xs: [F64]) -> Bool {
+  (every x in xs { is_in_range(x) }) and every j in 0..xs.size {
+    every i in 0..j { xs[i] < xs[j] }
+  }
+}
+
+// However they round, a place that's farther along never has a smaller measure.
+pub proof fn measures_never_fall(calibration: Calibration, a: F64, b: F64) {
+  require a <= b
+
+  claim calibration.measure_at(a) <= calibration.measure_at(b)
+
+  xs = calibration.distances
+  ys = calibration.measures
+  if xs.size == 1 {
+    subtracting_keeps_order(a, b, xs[0])
+    adding_keeps_order(a - xs[0], b - xs[0], ys[0])
+  } else if xs.size >= 2 {
+    stays_between_knots(xs, ys, a)
+    stays_between_knots(xs, ys, b)
+    piece_rises(xs, ys, max(knots_up_to(xs, a) - 1, 0), a, b)
+  }
+}
+
+proof fn stays_between_knots(xs: [F64], ys: [F64], x: F64) {
+  require xs.size == ys.size, 2 <= xs.size <= 1 << 48, are_knots(xs), are_knots(ys), x == x
+
+  claim every i, knot in xs {
+    if knot <= x { ys[i] <= interpolate(xs, ys, x) }
+  }
+
+  claim every i, knot in xs {
+    if x <= knot { interpolate(xs, ys, x) <= ys[i] }
+  }
+
+  piece_rises(xs, ys, max(knots_up_to(xs, x) - 1, 0), x, x)
+}
+
+spec fn on_piece(xs: [F64], ys: [F64], base: Int, x: F64) -> F64 {
+  require xs.size == ys.size, xs.size >= 2, 0 <= base < xs.size
+
+  low = min(base, xs.size - 2)
+  on_line(xs[base], ys[base], xs[low + 1] - xs[low], ys[low + 1] - ys[low], x)
+}
+
+proof fn piece_rises(xs: [F64], ys: [F64], base: Int, a: F64, b: F64) {
+  require xs.size == ys.size,
+    xs.size >= 2,
+    are_knots(xs),
+    are_knots(ys),
+    0 <= base < xs.size,
+    a <= b
+
+  claim on_piece(xs, ys, base, a) <= on_piece(xs, ys, base, b)
+  claim if a >= xs[base] {
+    on_piece(xs, ys, base, a) >= ys[base]
+  } else {
+    on_piece(xs, ys, base, a) <= ys[base]
+  }
+
+  low = min(base, xs.size - 2)
+  step_is_finite(xs[low], xs[low + 1])
+  step_is_finite(ys[low], ys[low + 1])
+  line_rises(xs[base], ys[base], xs[low + 1] - xs[low], ys[low + 1] - ys[low], a, b)
+}
+
+proof fn line_rises(x0: F64, y0: F64, run: F64, rise: F64, a: F64, b: F64) {
+  require x0.is_finite(), y0.is_finite(), run.is_finite(), rise.is_finite()
+  require run > 0.0, rise > 0.0, a <= b
+
+  claim on_line(x0, y0, run, rise, a) <= on_line(x0, y0, run, rise, b)
+  claim if a >= x0 {
+    on_line(x0, y0, run, rise, a) >= y0
+  } else {
+    on_line(x0, y0, run, rise, a) <= y0
+  }
+}
+
+proof fn step_is_finite(a: F64, b: F64) {
+  require is_in_range(a), is_in_range(b), a < b
+
+  claim (b - a).is_finite() and b - a > 0.0
+
+  subtracting_keeps_order(b, 1e300, a)
+  subtracting_more_leaves_less(1e300, -1e300, a)
+}
+
+proof fn subtracting_more_leaves_less(c: F64, a: F64, b: F64) {
+  require a <= b, c.is_finite()
+
+  claim c - b <= c - a
+}
+
+proof fn adding_keeps_order(a: F64, b: F64, c: F64) {
+  require a <= b, c.is_finite()
+
+  claim c + a <= c + b
+}
+
+proof fn subtracting_keeps_order(a: F64, b: F64, c: F64) {
+  require a <= b, c.is_finite()
+
+  claim a - c <= b - c
+}
+
+pub proof fn snapping_keeps_order(calibration: Calibration, a: F64, b: F64) {
+  require a <= b
+
+  claim calibration.snap(a) <= calibration.snap(b)
 }
