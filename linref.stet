@@ -5,11 +5,11 @@
 
 pub module
 
-import ./calibration { Calibration }
+import ./calibration { Calibration, measures_never_fall }
 import ./errors
 import ./marks as marking
 import ./passes { nearest_passes }
-import ./plane { is_usable, is_usable_point }
+import ./plane { is_usable, is_usable_point, never_falls }
 import ./polyline { Polyline }
 import ./series { place_in_order }
 
@@ -40,16 +40,47 @@ pub type Route {
   // The measure of each vertex.
   measures: List<F64>,
 }
+  claim @measures.size == @line.vertices.size and never_falls(@measures)
+  claim @measures[0] < @measures[@measures.size - 1]
 
 // Makes a route through the vertices, which may repeat. The marks have to be in path order, with
 // rising measures. Measures run evenly from each mark to the next, and keep the nearest such rate
 // beyond the first and the last. One mark only shifts them, and with none, a measure is the
 // distance from the start.
 pub fn Route.new(vertices: [Point], marks: [Mark] = []) -> Route fails RouteError {
+  claim if succeeds { identical(result.line.vertices, vertices) }
+
+  // Every mark is kept, at the place that it names, and gives exactly its measure there.
+  claim if succeeds {
+    result.calibration.distances.size == marks.size and every i, mark in marks {
+      marking.is_at(result.line, mark.place, result.calibration.distances[i])
+        and result.calibration.measure_at(result.calibration.distances[i]) == mark.measure
+    }
+  }
+
+  claim if succeeds {
+    every mark in marks {
+      if mark.place is :vertex(index) { result.measures[index] == mark.measure }
+    }
+  }
+
+  // Marks that are out of order, in either place or measure, are refused.
+  claim if succeeds {
+    every i in 1..marks.size {
+      result.calibration.distances[i - 1] < result.calibration.distances[i]
+        and marks[i - 1].measure < marks[i].measure
+    }
+  }
+
   line = Polyline(vertices)
   stated = marks.map(mark => mark.measure)
   calibration = Calibration(marking.mark_distances(line, marks), stated, line.noise)
   measures = line.distances.map(distance => calibration.measure_at(distance))
+  prove every j in 0..measures.size {
+    every i in 0..=j { measures[i] <= measures[j] }
+  } by {
+    measures_never_fall(calibration, line.distances[i], line.distances[j])
+  }
 
   // A lone mark's measure can be so large that adding the path's length doesn't change it.
   if not (measures[0] < measures[measures.size - 1]) { fail :bad_mark(0) }
@@ -59,12 +90,17 @@ pub fn Route.new(vertices: [Point], marks: [Mark] = []) -> Route fails RouteErro
 // Returns the length in the coordinates' own units.
 pub fn Route.length(self) -> F64 { @line.length() }
 
+pub spec fn Route.vertices(self) -> [Point] { @line.vertices }
+
 pub fn Route.start_measure(self) -> F64 { @measures[0] }
 
 pub fn Route.end_measure(self) -> F64 { @measures[@measures.size - 1] }
 
 // Returns the measure at a distance from the start, which is from 0 to `length()`.
 pub fn Route.measure_at(self, distance: F64) -> F64 fails QueryError {
+  claim succeeds == (0.0 <= distance <= @length())
+  claim if succeeds { identical(result, @calibration.measure_at(distance)) }
+
   if not @line.covers(distance) { fail :off_path(distance) }
   @calibration.measure_at(distance)
 }
@@ -75,6 +111,8 @@ pub fn Route.distance_at(self, measure: F64) -> F64 fails QueryError { @cut_at(m
 // Returns the point at a measure, moved sideways by the offset, which is in the coordinates' own
 // units. At a corner, sideways is at right angles to the segment that leaves it.
 pub fn Route.point_at(self, measure: F64, offset: F64 = 0.0) -> Point fails QueryError {
+  claim succeeds == (@start_measure() <= measure <= @end_measure() and offset.abs() <= 1e100)
+
   cut = @cut_at(measure)
   if not is_usable(offset) { fail :bad_offset }
   @line.segments[@line.segment_at(cut.distance)].shift(cut.point, offset)
@@ -83,6 +121,17 @@ pub fn Route.point_at(self, measure: F64, offset: F64 = 0.0) -> Point fails Quer
 // Returns the stretch between two measures: the point at `from`, the original vertices in between,
 // and the point at `to`. If the measures are equal, that's the same point twice.
 pub fn Route.slice(self, from: F64, to: F64) -> List<Point> fails QueryError {
+  claim succeeds == (@start_measure() <= from <= to <= @end_measure())
+
+  // A slice has every vertex from its start up to its end, and the route's last slice has the rest.
+  claim if succeeds and from < to {
+    every i, measure in @measures {
+      if from <= measure and (measure < to or to == @end_measure()) {
+        any kept in result { identical(kept, @line.vertices[i]) }
+      }
+    }
+  }
+
   first = @cut_at(from)
   last = @cut_at(to)
   if from > to { fail :backward }
@@ -134,6 +183,8 @@ type Cut { distance: F64, point: Point, before: Int, after: Int }
 // Several vertices can share a measure. The cut is then at the first of them, except at the end of
 // the route, so that a slice from start to end has them all.
 fn Route.cut_at(self, measure: F64) -> Cut fails QueryError {
+  claim succeeds == (@start_measure() <= measure <= @end_measure())
+
   if not (@start_measure() <= measure <= @end_measure()) { fail :off_path(measure) }
   if measure == @end_measure() { return @cut_at_vertex(@measures.size - 1) }
   next = @measures.partition_point(other => other < measure)

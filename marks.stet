@@ -22,14 +22,26 @@ pub fn Mark.new(place: Place, measure: F64) -> Mark { Mark { place, measure } }
 // Returns how far along the line each mark is. A point that the line passes more than once is
 // accepted if only one of those passes keeps the marks in order.
 pub fn mark_distances(line: Polyline, marks: [Mark]) -> List<F64> fails RouteError {
+  claim if succeeds {
+    result.size == marks.size and every i, mark in marks { is_at(line, mark.place, result[i]) }
+  }
+
   var choices = List<List<F64>>()
   for index, mark in marks {
+    invariant choices.size == index
+    invariant every i in 0..index {
+      every pass in choices[i] { is_at(line, marks[i].place, pass) }
+    }
+
     choices.push(possible_distances(line, mark.place) else fail :bad_mark(index))
   }
 
   // Put each mark as early as it can go.
   var distances = List<F64>(), previous = -F64.infinity()
   for index, passes in choices {
+    invariant distances.size == index
+    invariant every i in 0..index { is_at(line, marks[i].place, distances[i]) }
+
     previous = passes.first_where(pass => is_ahead(pass, previous, line.noise))
       else fail :mark_out_of_order(index)
     distances.push(previous)
@@ -52,5 +64,14 @@ fn possible_distances(line: Polyline, place: Place) -> List<F64>? {
     :vertex(index) => [try line.distances.get(index)]
     :distance(distance) => if line.covers(distance) { [distance] } else { none }
     :point(point) => if is_usable_point(point) { nearest_passes(line, point, 0.0) } else { none }
+  }
+}
+
+// This says nothing of a point, since finding its nearest place is only tested.
+pub spec fn is_at(line: Polyline, place: Place, distance: F64) -> Bool {
+  match place {
+    :vertex(index) => 0 <= index < line.distances.size and line.distances[index] == distance
+    :distance(stated) => stated == distance
+    :point(_) => true
   }
 }

@@ -52,3 +52,10 @@ pub fn Segment.gap_to(self, point: Point) -> F64 {
   if abreast >= @end { return point.distance_to(@to) }
   @offset_of(point).abs()
 }
+
+// This also rules out NaN, which isn't even equal to itself.
+pub spec fn never_falls(xs: [F64]) -> Bool {
+  every j in 0..xs.size {
+    every i in 0..=j { xs[i] <= xs[j] }
+  }
+}

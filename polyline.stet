@@ -1,7 +1,7 @@
 // The shape of a path. It knows distances along the line, and nothing of official measures.
 import ./box_tree { BoxTree }
 import ./errors { RouteError }
-import ./plane { Point, Segment, is_usable_point, point_noise, rounding_noise }
+import ./plane { Point, Segment, is_usable_point, never_falls, point_noise, rounding_noise }
 
 // Far below this, the squares of distances would underflow.
 const least_noise = 1e-100
@@ -17,8 +17,12 @@ pub type Polyline {
   // Lengths on this line that differ by less than this may differ by rounding alone.
   pub readonly noise: F64,
 }
+  claim @distances.size == @vertices.size and @vertices.size > 0 and @segments.size > 0
+  claim never_falls(@distances)
 
 pub fn Polyline.new(vertices: [Point]) -> Polyline fails RouteError {
+  claim if succeeds { identical(result.vertices, vertices) }
+
   if vertices.find_where(vertex => not is_usable_point(vertex)) is some(index) {
     fail :bad_vertex(index)
   }
@@ -28,7 +32,10 @@ pub fn Polyline.new(vertices: [Point]) -> Polyline fails RouteError {
   for vertex in vertices { noise = max(noise, point_noise(vertex)) }
 
   var distances = List<F64>(), segments = List<Segment>(), start = 0.0
-  for to in vertices {
+  for index, to in vertices {
+    invariant distances.size == index and never_falls(distances) and start >= 0.0
+    invariant every distance in distances { distance <= start }
+
     length = from.distance_to(to)
     end = start + length
     if length > noise and end > start {

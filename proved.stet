@@ -1,0 +1,27 @@
+// Laws about several calls. This file has no `pub module` line, so users can't import it.
+import ./linref { Route }
+
+// Slices that adjoin meet at one point.
+pub fn slices_meet(route: Route, from: F64, cut: F64, to: F64) -> ProofOnly<Bool> {
+  claim if succeeds { result }
+
+  first = route.slice(from, cut)
+  second = route.slice(cut, to)
+  proof_only(first.size >= 2 and second.size >= 2 and identical(first[first.size - 1], second[0]))
+}
+
+// Cutting a route in two and joining the halves gives every vertex once, in order, with at most the
+// cut's own point added.
+pub fn halves_join(route: Route, cut: F64) -> ProofOnly<Bool> {
+  require route.start_measure() < cut < route.end_measure()
+
+  claim succeeds and result
+
+  first = route.slice(route.start_measure(), cut)
+  second = route.slice(cut, route.end_measure())
+  at = first.size - 1
+  proof_only(
+    identical(first + second[1..], route.vertices())
+      or identical(first[..at] + second[1..], route.vertices())
+  )
+}
