@@ -62,6 +62,8 @@ fn BoxTree.gap_below(self, node: Int, segments: [Segment], point: Point, best: F
 
 // Returns the first segment in `from..until` whose bounds are within a radius of the point.
 pub fn BoxTree.next_near(self, point: Point, radius: F64, from: Int, until: Int) -> Int? {
+  claim if result is some(found) { from <= found < until }
+
   // The node covers `width` segments, starting at `index`.
   var node = @first_leaf + from, index = from, width = 1
   while index < until {

@@ -5,7 +5,7 @@
 
 pub module
 
-import ./calibration { Calibration, measures_never_fall }
+import ./calibration { Calibration, measures_never_fall, snapping_keeps_order }
 import ./errors
 import ./marks as marking
 import ./passes { nearest_passes }
@@ -146,9 +146,19 @@ pub fn Route.slice(self, from: F64, to: F64) -> List<Point> fails QueryError {
 // to within rounding, it returns one placement for each, in path order. A tolerance also admits
 // passes that are up to that much farther from the point than the nearest is.
 pub fn Route.locate(self, point: Point, tolerance: F64 = 0.0) -> List<Placement> fails QueryError {
+  claim succeeds == (is_usable_point(point) and tolerance >= 0.0)
+  claim if succeeds { is_in_path_order(result) }
+
   if not is_usable_point(point) { fail :bad_point(0) }
   if not (tolerance >= 0.0) { fail :bad_tolerance }
-  nearest_passes(@line, point, tolerance).map(distance => @placement(point, distance))
+  distances = nearest_passes(@line, point, tolerance)
+  prove every j in 0..distances.size {
+    every i in 0..=j { @keeps_order(distances[i], distances[j]) }
+  } by {
+    order_is_kept(self, distances[i], distances[j])
+  }
+
+  distances.map(distance => @placement(point, distance))
 }
 
 // Returns one placement for each point of a series, such as a vehicle's positions over time. They
@@ -156,15 +166,27 @@ pub fn Route.locate(self, point: Point, tolerance: F64 = 0.0) -> List<Placement>
 // behind shares a place with those just before it. If several answers are equally close, this is
 // the earliest.
 pub fn Route.locate_series(self, points: [Point]) -> List<Placement> fails QueryError {
+  claim succeeds == points.all(is_usable_point)
+  claim if succeeds { result.size == points.size and is_in_path_order(result) }
+
   if points.find_where(point => not is_usable_point(point)) is some(index) {
     fail :bad_point(index)
   }
 
   distances = place_in_order(@line, points)
+  prove every j in 0..distances.size {
+    every i in 0..=j { @keeps_order(distances[i], distances[j]) }
+  } by {
+    order_is_kept(self, distances[i], distances[j])
+  }
+
   List.filled_by(points.size, index => @placement(points[index], distances[index]))
 }
 
 fn Route.placement(self, point: Point, distance: F64) -> Placement {
+  claim identical(result.distance, @calibration.snap(distance))
+  claim identical(result.measure, @calibration.measure_at(result.distance))
+
   place = @line.point_at(distance)
   snapped = @calibration.snap(distance)
   Placement {
@@ -203,4 +225,25 @@ fn Route.cut_at_vertex(self, index: Int) -> Cut {
     before: index,
     after: index + 1,
   }
+}
+
+pub spec fn is_in_path_order(placements: [Placement]) -> Bool {
+  every i in 1..placements.size {
+    placements[i - 1].distance <= placements[i].distance
+      and placements[i - 1].measure <= placements[i].measure
+  }
+}
+
+spec fn Route.keeps_order(self, a: F64, b: F64) -> Bool {
+  (first, second) = (@calibration.snap(a), @calibration.snap(b))
+  first <= second and @calibration.measure_at(first) <= @calibration.measure_at(second)
+}
+
+proof fn order_is_kept(route: Route, a: F64, b: F64) {
+  require a <= b
+
+  claim route.keeps_order(a, b)
+
+  snapping_keeps_order(route.calibration, a, b)
+  measures_never_fall(route.calibration, route.calibration.snap(a), route.calibration.snap(b))
 }

@@ -1,6 +1,6 @@
 // Finds the passes that a line makes by a point. A pass is a place where the line stops getting
 // nearer to the point, and then moves away or ends.
-import ./plane { Point }
+import ./plane { Point, never_falls }
 import ./polyline { Polyline }
 
 type Pass { segment: Int, distance: F64, gap: F64 }
@@ -8,10 +8,22 @@ type Pass { segment: Int, distance: F64, gap: F64 }
 // Returns how far along the line each pass is, in path order. It includes those that are no more
 // than `tolerance` farther from the point than the nearest one is.
 pub fn nearest_passes(line: Polyline, point: Point, tolerance: F64) -> List<F64> {
+  claim never_falls(result)
+
   noise = line.noise_at(point)
   radius = line.gap_to(point) + tolerance + noise
   var passes = List<Pass>(), from = 0
   while line.tree.next_near(point, radius, from, line.segments.size) is some(index) {
+    invariant every j in 0..passes.size {
+      every i in 0..=j { passes[i].distance <= passes[j].distance }
+    }
+
+    invariant from >= 0 and every pass in passes {
+      0 <= pass.segment < from
+        and pass.segment < line.segments.size
+        and pass.distance <= line.segments[pass.segment].end
+    }
+
     from = index + 1
     gap = line.segments[index].gap_to(point)
     if gap > radius { continue }

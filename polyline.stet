@@ -18,7 +18,13 @@ pub type Polyline {
   pub readonly noise: F64,
 }
   claim @distances.size == @vertices.size and @vertices.size > 0 and @segments.size > 0
-  claim never_falls(@distances)
+  claim never_falls(@distances) and are_in_order(@segments)
+
+spec fn are_in_order(segments: [Segment]) -> Bool {
+  every j, segment in segments {
+    segment.start < segment.end and every i in 0..j { segments[i].end <= segment.start }
+  }
+}
 
 pub fn Polyline.new(vertices: [Point]) -> Polyline fails RouteError {
   claim if succeeds { identical(result.vertices, vertices) }
@@ -35,6 +41,7 @@ pub fn Polyline.new(vertices: [Point]) -> Polyline fails RouteError {
   for index, to in vertices {
     invariant distances.size == index and never_falls(distances) and start >= 0.0
     invariant every distance in distances { distance <= start }
+    invariant are_in_order(segments) and every segment in segments { segment.end <= start }
 
     length = from.distance_to(to)
     end = start + length

@@ -7,11 +7,16 @@
 // is level between them. The next point either shares a place with the latest one, on a slope, or
 // moves ahead to a level stretch and leaves the others at the foot of the slope before it.
 import math
-import ./plane { Point, Segment, rounding_noise }
+import ./plane { Point, Segment, never_falls, rounding_noise }
 import ./polyline { Polyline }
 
 // `size` consecutive points that share a place, and the groups before them.
 type Group { distance: F64, size: Int, earlier: Frozen<Group>? }
+  claim @distance >= 0.0 and is_behind(@earlier, @distance)
+
+spec fn is_behind(earlier: Frozen<Group>?, distance: F64) -> Bool {
+  if earlier is some(group) { group.distance <= distance } else { true }
+}
 
 // The cost of putting the latest `size` points together at a distance in `from..=to`, which is
 // within one segment.
@@ -25,9 +30,12 @@ type Slope {
   floor: F64,
   earlier: Frozen<Group>?,
 }
+  claim 0.0 <= @from <= @to and is_behind(@earlier, @from)
 
 // Makes a slope with no points on it yet.
 fn Slope.level(segment: Int, from: F64, to: F64, cost: F64, take earlier: Frozen<Group>?) -> Slope {
+  proved require 0.0 <= from <= to, is_behind(earlier, from)
+
   Slope { segment, from, to, size: 0, center: from, floor: cost, earlier }
 }
 
@@ -126,8 +134,16 @@ fn Costs.after(self, line: Polyline, point: Point, limit: F64, noise: F64) -> Co
 
 // Returns the distance of each point so far, in the cheapest placement.
 fn Costs.distances(self) -> List<F64> {
+  claim never_falls(result)
+
   var distances = List<F64>(), next = some(@slopes[@slopes.size - 1].group_at_foot())
   while next is some(group) {
+    invariant every j in 0..distances.size {
+      every i in 0..=j { distances[i] >= distances[j] }
+    }
+
+    invariant every distance in distances { is_behind(next, distance) }
+
     distances.grow_by(group.size, group.distance)
     next = group.earlier
   }
@@ -146,6 +162,8 @@ type Attempt =
 
 // `gaps` has each point's distance from its own nearest place.
 fn attempt(line: Polyline, points: [Point], gaps: [F64], budget: F64, noise: F64) -> Attempt {
+  claim if result is :placed(distances) { never_falls(distances) }
+
   var costs = Costs { slopes: [Slope.level(0, 0.0, 0.0, 0.0, none)], least: 0.0 }, unavoidable = 0.0
   for index, point in points {
     unavoidable += gaps[index] * gaps[index]
@@ -162,6 +180,8 @@ fn attempt(line: Polyline, points: [Point], gaps: [F64], budget: F64, noise: F64
 
 // Returns how far along the line each point goes. Of equally close placements, it's the earliest.
 pub fn place_in_order(line: Polyline, points: [Point]) -> List<F64> {
+  claim never_falls(result)
+
   var noise = line.noise
   for point in points { noise = max(noise, line.noise_at(point)) }
   gaps = points.map(point => line.gap_to(point))
