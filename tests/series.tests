@@ -121,3 +121,12 @@ test "no placement that keeps the order is closer" (seed: u32) {
     }
   }
 }
+
+test "a series through the marks gives exactly their measures" (seed: u32) {
+  var rng = random.new(seed)
+  vertices = elbow().map(surveyed)
+  marks = random_marks(edit rng, vertices)
+  route = Route(vertices, marks)
+  placements = route.locate_series(marks.map(mark => route.point_at(mark.measure)))
+  expect placements.map(at => at.measure) == marks.map(mark => mark.measure)
+}

@@ -1,0 +1,53 @@
+// Numbers from the ends of the allowed range, mixed with ordinary ones.
+import linref { Mark, Placement, Point, Route }
+import random
+import ./samples { grid_walk }
+
+fn awkward(edit rng: random.Rng) -> F64 {
+  sizes = [0.0, 5e-324, 1e-200, 1e-99, 1e-15, 1.0, 1.0000000000000002, 3.0, 1e15, 1e99, 1e100]
+  sizes[rng.below(sizes.size)] * if rng.chance(0.5) { 1.0 } else { -1.0 }
+}
+
+fn awkward_points(edit rng: random.Rng) -> List<Point> {
+  List.filled_by(rng.between(2, 6), _ => Point(awkward(edit rng), awkward(edit rng)))
+}
+
+fn is_on(route: Route, at: Placement) -> Bool {
+  route.start_measure() <= at.measure <= route.end_measure()
+    and [at.measure, at.offset, at.gap, at.point.x, at.point.y].all(number => number.is_finite())
+}
+
+test "any route that's accepted answers every call with finite numbers" (seed: u32) {
+  var rng = random.new(seed)
+  vertices = awkward_points(edit rng)
+  marks = List.filled_by(rng.below(3), index => Mark(:vertex(index), awkward(edit rng)))
+  route = Route(vertices, marks) catch _ { return }
+  expect route.slice(route.start_measure(), route.end_measure()) == vertices
+
+  series = awkward_points(edit rng)
+  for point in series {
+    passes = route.locate(point)
+    expect not passes.is_empty() and passes.all(at => is_on(route, at))
+  }
+
+  for at in route.locate_series(series) {
+    expect is_on(route, at)
+    point = route.point_at(at.measure, awkward(edit rng))
+    expect point.x.is_finite() and point.y.is_finite()
+  }
+}
+
+test "the unit of length doesn't change the answers" (seed: u32) {
+  var rng = random.new(seed)
+  vertices = grid_walk(edit rng, 8)
+  series = grid_walk(edit rng, 6)
+  scale = F64(1.0).ldexp(each(-250, 300))
+  plain = Route(vertices)
+  scaled = Route(vertices.map(point => Point(point.x * scale, point.y * scale)))
+  moved = series.map(point => Point(point.x * scale, point.y * scale))
+  expect scaled.locate(moved[0]).size == plain.locate(series[0]).size
+  expected = plain.locate_series(series)
+  for index, at in scaled.locate_series(moved) {
+    expect (at.measure / scale).is_near(expected[index].measure, 1e-9)
+  }
+}
