@@ -16,3 +16,20 @@
 4. My series never moves backward, and no other placement that keeps its order is closer.
 5. Adjoining slices meet at one point, and together keep every vertex that I gave.
 6. A measure that's off the path, or a number that isn't one, is refused and never clamped.
+
+## Other rules that a user would notice
+- Coordinates, offsets and marks' measures have to be within ±1e100, so that squares can't overflow.
+- "Equally near" means to within rounding: about 4e-15 of the largest coordinate or of the route's
+  length, whichever is more, and at least 1e-100. In a series, the farthest point sets this for all.
+- A place that's within four times that of a mark gets the mark's measure. Two marks within eight
+  times that count as one place, and are refused as out of order, even if their measures are equal.
+- A vertex that repeats the one before it, to within rounding, adds no length, and slices keep it.
+  A path with no length at all is refused.
+- A lone mark is refused if its measure is so large that the whole route would share it.
+- A pass is a place where the path stops nearing the point. So a point that's inside a corner, and
+  equally near both sides, has two.
+- At a vertex, an offset goes by the segment that leaves it. But a point that's outside a corner is
+  located at the vertex, with its whole distance as the offset.
+- A point that's beyond an end is located at that end. Its offset is only the sideways part of its
+  gap, as it is for a point that a series holds back.
+- A slice from a measure to itself is that point twice.
