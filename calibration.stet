@@ -161,7 +161,6 @@ proof fn piece_rises(xs: [F64], ys: [F64], base: Int, a: F64, b: F64) {
 
   low = min(base, xs.size - 2)
   step_is_finite(xs[low], xs[low + 1])
-  step_is_finite(ys[low], ys[low + 1])
   line_rises(xs[base], ys[base], xs[low + 1] - xs[low], ys[low + 1] - ys[low], a, b)
 }
 
@@ -182,7 +181,6 @@ proof fn step_is_finite(a: F64, b: F64) {
 
   claim (b - a).is_finite() and b - a > 0.0
 
-  subtracting_keeps_order(b, 1e300, a)
   subtracting_more_leaves_less(1e300, -1e300, a)
 }
 

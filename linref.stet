@@ -227,6 +227,8 @@ fn Route.cut_at_vertex(self, index: Int) -> Cut {
   }
 }
 
+// The rest of this file is only for the claims above, and is never compiled.
+
 pub spec fn is_in_path_order(placements: [Placement]) -> Bool {
   every i in 1..placements.size {
     placements[i - 1].distance <= placements[i].distance
@@ -244,6 +246,7 @@ proof fn order_is_kept(route: Route, a: F64, b: F64) {
 
   claim route.keeps_order(a, b)
 
+  // A placement's measure comes from two steps, and each of them keeps the order.
   snapping_keeps_order(route.calibration, a, b)
   measures_never_fall(route.calibration, route.calibration.snap(a), route.calibration.snap(b))
 }

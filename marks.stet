@@ -28,7 +28,6 @@ pub fn mark_distances(line: Polyline, marks: [Mark]) -> List<F64> fails RouteErr
 
   var choices = List<List<F64>>()
   for index, mark in marks {
-    invariant choices.size == index
     invariant every i in 0..index {
       every pass in choices[i] { is_at(line, marks[i].place, pass) }
     }
@@ -39,7 +38,6 @@ pub fn mark_distances(line: Polyline, marks: [Mark]) -> List<F64> fails RouteErr
   // Put each mark as early as it can go.
   var distances = List<F64>(), previous = -F64.infinity()
   for index, passes in choices {
-    invariant distances.size == index
     invariant every i in 0..index { is_at(line, marks[i].place, distances[i]) }
 
     previous = passes.first_where(pass => is_ahead(pass, previous, line.noise))

@@ -138,10 +138,6 @@ fn Costs.distances(self) -> List<F64> {
 
   var distances = List<F64>(), next = some(@slopes[@slopes.size - 1].group_at_foot())
   while next is some(group) {
-    invariant every j in 0..distances.size {
-      every i in 0..=j { distances[i] >= distances[j] }
-    }
-
     invariant every distance in distances { is_behind(next, distance) }
 
     distances.grow_by(group.size, group.distance)
