@@ -1,6 +1,6 @@
 // Finds the passes that a line makes by a point. A pass is a place where the line stops getting
 // nearer to the point, and then moves away or ends.
-import ./plane { Point, never_falls }
+import ./plane { Point, Segment, never_falls }
 import ./polyline { Polyline }
 
 type Pass { segment: Int, distance: F64, gap: F64 }
@@ -29,6 +29,7 @@ pub fn nearest_passes(line: Polyline, point: Point, tolerance: F64) -> List<F64>
     if gap > radius { continue }
     distance = closest_approach(line, index, point) else continue
     pass = Pass { segment: index, distance, gap }
+    if is_on_the_way(line, point, pass) { continue }
     if passes.last() is some(previous) and is_same_pass(line, point, previous, pass) {
       if gap < previous.gap { passes[passes.size - 1] = pass }
     } else {
@@ -53,19 +54,42 @@ fn closest_approach(line: Polyline, index: Int, point: Point) -> F64? {
   if next.abreast(point) <= next.start { segment.end } else { none }
 }
 
+// If a point is abreast of a corner, rounding can find a pass just beside it, though the line is
+// nearer on the corner's other side. Returns true for such a pass.
+fn is_on_the_way(line: Polyline, point: Point, pass: Pass) -> Bool {
+  noise = line.noise_at(point)
+  segment = line.segments[pass.segment]
+  slack = drift(segment, pass.gap, noise)
+  as_near = pass.gap + noise / 2.0
+  if segment.end - pass.distance <= slack
+      and line.segments.get(pass.segment + 1) is some(next)
+      and next.abreast(point) > next.start
+      and next.gap_to(point) <= as_near {
+    return true
+  }
+
+  // A pass at the very end of the previous segment may have given way to this one, so it's not
+  // counted.
+  pass.distance - segment.start <= slack
+    and line.segments.get(pass.segment - 1) is some(previous)
+    and previous.end - previous.abreast(point) > drift(previous, previous.gap_to(point), noise)
+    and previous.gap_to(point) <= as_near
+}
+
 // Rounding can find a pass on both sides of a vertex. They're really two if they're farther apart
 // than rounding explains, or if the line moves away from the point between them.
 fn is_same_pass(line: Polyline, point: Point, earlier: Pass, later: Pass) -> Bool {
   noise = line.noise_at(point)
-  spread = noise * (leverage(line, earlier) + leverage(line, later))
+  spread = drift(line.segments[earlier.segment], earlier.gap, noise)
+    + drift(line.segments[later.segment], later.gap, noise)
   if later.distance - earlier.distance > spread { return false }
   radius = max(earlier.gap, later.gap) + noise
   between = line.segments[earlier.segment..later.segment]
   between.all(segment => point.distance_to(segment.to) <= radius)
 }
 
-// An error in a segment's ends tilts it, which moves the pass by more if the point is far away.
-fn leverage(line: Polyline, pass: Pass) -> F64 {
-  segment = line.segments[pass.segment]
-  1.0 + pass.gap / (segment.end - segment.start)
+// Returns how far rounding can move a pass along a segment. An error in the segment's ends tilts
+// it, which moves the pass by more if the point is far away.
+fn drift(segment: Segment, gap: F64, noise: F64) -> F64 {
+  noise * (1.0 + gap / (segment.end - segment.start))
 }

@@ -70,6 +70,15 @@ test "a pass that's only slightly farther needs a tolerance" {
   expect passes(lanes, 4.0, 0.75, F64.infinity()) == [(4.0, 0.75), (10.75, 6.0), (18.0, 1.25)]
 }
 
+test "a corner isn't a pass if the path gets nearer beyond it" {
+  expect passes(points([(0, 0), (2, 0), (2, 4)]), 2.0, 1.0, 2.0) == [(3.0, 0.0)]
+
+  // The point is exactly abreast of the corner, but on a slant that doesn't come out exact.
+  slanted = points([(2, -4), (4, -2), (0, 2)])
+  route = Route(each(slanted, slanted.reversed()))
+  expect route.locate(Point(3.0, -1.0), 2.0).map(pass => pass.gap < 1e-14) == [true]
+}
+
 test "a straight line's vertex is one pass, however rounding bends it" {
   route = Route(List.filled_by(40, index => surveyed(Point(F64(index) / 100.0, 0.0))))
   expect route.locate(surveyed(Point(F64(each(0..40)) / 100.0, each(-50.0, 0.0, 3.0)))).size == 1
@@ -102,7 +111,7 @@ test "a point that's set off from a measure is located there again" (seed: u32) 
 }
 
 // On a grid, a squared gap is a fraction of integers, so the model finds ties with no rounding.
-type Nearest { over: Int, under: Int, distance: F64 }
+type Nearest { over: Int, under: Int, distance: F64, is_at_start: Bool, is_at_end: Bool }
 
 fn nearest_on_each_leg(vertices: [Point], point: Point) -> List<Nearest> {
   var found = List<Nearest>(), start = 0.0
@@ -116,6 +125,8 @@ fn nearest_on_each_leg(vertices: [Point], point: Point) -> List<Nearest> {
       over: (px * squared - along * dx).pow(2) + (py * squared - along * dy).pow(2),
       under: squared * squared,
       distance: start + F64(along) / F64(squared).sqrt(),
+      is_at_start: along == 0,
+      is_at_end: along == squared,
     })
 
     start += F64(squared).sqrt()
@@ -160,6 +171,53 @@ test "the passes are those that exact arithmetic finds, even after rounding" (se
       expect found[index].measure.is_near(distance, 1e-9)
       expect moved[index].measure.is_near(distance * scale, 1e-6)
       expect moved[index].offset.is_near(found[index].offset * scale, 1e-6)
+    }
+  }
+}
+
+// The path stops nearing the point at a place that's the nearest on every leg that it's part of.
+fn exact_local_passes(vertices: [Point], point: Point) -> List<Nearest> {
+  legs = nearest_on_each_leg(vertices, point)
+  var found = List<Nearest>()
+  for index, leg in legs {
+    // A vertex is left to the leg that reaches it.
+    if leg.is_at_start and index > 0 { continue }
+    if leg.is_at_end and legs.get(index + 1) is some(next) and not next.is_at_start { continue }
+    found.push(leg)
+  }
+
+  found
+}
+
+// Whether √a <= √b + t for the two squared gaps, which is when a - b - t² <= 2t√b.
+fn is_within(a: Nearest, b: Nearest, tolerance: Int) -> Bool {
+  under = i128(a.under * b.under)
+  excess = i128(a.over * b.under - b.over * a.under) - tolerance * tolerance * under
+  excess <= 0 or excess * excess <= 4 * tolerance * tolerance * b.over * a.under * under
+}
+
+test "with a tolerance too, the passes are those that exact arithmetic finds" (seed: u32) {
+  var rng = random.new(seed)
+  vertices = grid_walk(edit rng, 30)
+  plain = Route(vertices)
+  rounded = Route(vertices.map(surveyed))
+  scale = F64(9.1).hypot(4.3)
+  for _ in 0..10 {
+    // A point that's far away makes the most of any error in a leg's heading.
+    reach = if rng.chance(0.8) { 1 } else { 40 }
+    point = Point(F64(rng.between(-reach, 4 + reach)), F64(rng.between(-reach, 4 + reach)))
+    all = exact_local_passes(vertices, point)
+    for tolerance in [0, 1, 2, 100] {
+      expected = all.filter(pass => all.all(other => is_within(pass, other, tolerance)))
+      found = plain.locate(point, F64(tolerance))
+      moved = rounded.locate(surveyed(point), F64(tolerance) * scale)
+      expect found.size == expected.size and moved.size == expected.size
+      for index, pass in expected {
+        expect found[index].measure.is_near(pass.distance, 1e-9)
+        expect found[index].gap.is_near((F64(pass.over) / F64(pass.under)).sqrt(), 1e-9)
+        expect moved[index].measure.is_near(pass.distance * scale, 1e-6)
+        expect moved[index].offset.is_near(found[index].offset * scale, 1e-6)
+      }
     }
   }
 }
