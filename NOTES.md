@@ -21,8 +21,9 @@
 - Coordinates, offsets and marks' measures have to be within ±1e100, so that squares can't overflow.
 - "Equally near" means to within rounding: about 4e-15 of the largest coordinate or of the route's
   length, whichever is more, and at least 1e-100. In a series, the farthest point sets this for all.
-- A place that's within four times that of a mark gets the mark's measure. Two marks within eight
-  times that count as one place, and are refused as out of order, even if their measures are equal.
+- A place that's within four times that of a mark gets the mark's measure, and two passes that both
+  do are listed as one. Two marks within eight times that count as one place, and are refused as out
+  of order, even if their measures are equal.
 - A vertex that repeats the one before it, to within rounding, adds no length, and slices keep it.
   A path with no length at all is refused.
 - A lone mark is refused if its measure is so large that the whole route would share it.

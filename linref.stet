@@ -149,6 +149,12 @@ pub fn Route.locate(self, point: Point, tolerance: F64 = 0.0) -> List<Placement>
   claim succeeds == (is_usable_point(point) and tolerance >= 0.0)
   claim if succeeds { is_in_path_order(result) }
 
+  // There's always a pass, and no place is listed twice.
+  claim if succeeds {
+    not result.is_empty()
+      and every i in 1..result.size { result[i - 1].distance < result[i].distance }
+  }
+
   if not is_usable_point(point) { fail :bad_point(0) }
   if not (tolerance >= 0.0) { fail :bad_tolerance }
   distances = nearest_passes(@line, point, tolerance)
@@ -158,7 +164,10 @@ pub fn Route.locate(self, point: Point, tolerance: F64 = 0.0) -> List<Placement>
     order_is_kept(self, distances[i], distances[j])
   }
 
-  distances.map(distance => @placement(point, distance))
+  // Passes on either side of a mark can be so near it that they both get its place.
+  var placements = distances.map(distance => @placement(point, distance))
+  placements.dedup_by(at => at.distance)
+  placements
 }
 
 // Returns one placement for each point of a series, such as a vehicle's positions over time. They

@@ -1,6 +1,6 @@
 // Finds the passes that a line makes by a point. A pass is a place where the line stops getting
 // nearer to the point, and then moves away or ends.
-import ./plane { Point, Segment, never_falls }
+import ./plane { Point, Segment, always_rises }
 import ./polyline { Polyline }
 
 type Pass { segment: Int, distance: F64, gap: F64 }
@@ -8,20 +8,21 @@ type Pass { segment: Int, distance: F64, gap: F64 }
 // Returns how far along the line each pass is, in path order. It includes those that are no more
 // than `tolerance` farther from the point than the nearest one is.
 pub fn nearest_passes(line: Polyline, point: Point, tolerance: F64) -> List<F64> {
-  claim never_falls(result)
+  claim not result.is_empty() and always_rises(result)
+  claim every distance in result { line.covers(distance) }
 
   noise = line.noise_at(point)
   radius = line.gap_to(point) + tolerance + noise
   var passes = List<Pass>(), from = 0
   while line.tree.next_near(point, radius, from, line.segments.size) is some(index) {
     invariant every j in 0..passes.size {
-      every i in 0..=j { passes[i].distance <= passes[j].distance }
+      every i in 0..j { passes[i].distance < passes[j].distance }
     }
 
     invariant from >= 0 and every pass in passes {
       0 <= pass.segment < from
         and pass.segment < line.segments.size
-        and pass.distance <= line.segments[pass.segment].end
+        and 0.0 <= pass.distance <= line.segments[pass.segment].end
     }
 
     from = index + 1
@@ -37,7 +38,17 @@ pub fn nearest_passes(line: Polyline, point: Point, tolerance: F64) -> List<F64>
     }
   }
 
+  // Only rounding could hide every pass, and no input is known where it does.
+  if passes.is_empty() { return [nearest_by_scan(line, point)] }
   passes.map(pass => pass.distance)
+}
+
+// Returns how far along the line one of its nearest places is, without asking if it's a pass.
+fn nearest_by_scan(line: Polyline, point: Point) -> F64 {
+  claim line.covers(result)
+
+  segment = line.segments.min_by(segment => segment.gap_to(point)) else never
+  segment.abreast(point).max_ignoring_nan(segment.start).min_ignoring_nan(segment.end)
 }
 
 // Returns where on a segment the line stops getting nearer to the point, if it does. A vertex

@@ -59,3 +59,9 @@ pub spec fn never_falls(xs: [F64]) -> Bool {
     every i in 0..=j { xs[i] <= xs[j] }
   }
 }
+
+pub spec fn always_rises(xs: [F64]) -> Bool {
+  every j in 0..xs.size {
+    every i in 0..j { xs[i] < xs[j] }
+  }
+}

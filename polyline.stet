@@ -19,6 +19,9 @@ pub type Polyline {
 }
   claim @distances.size == @vertices.size and @vertices.size > 0 and @segments.size > 0
   claim never_falls(@distances) and are_in_order(@segments)
+  claim every segment in @segments {
+    0.0 <= segment.start and segment.end <= @distances[@distances.size - 1]
+  }
 
 spec fn are_in_order(segments: [Segment]) -> Bool {
   every j, segment in segments {
@@ -41,7 +44,9 @@ pub fn Polyline.new(vertices: [Point]) -> Polyline fails RouteError {
   for index, to in vertices {
     invariant distances.size == index and never_falls(distances) and start >= 0.0
     invariant every distance in distances { distance <= start }
-    invariant are_in_order(segments) and every segment in segments { segment.end <= start }
+    invariant index == 0 or distances[index - 1] == start
+    invariant are_in_order(segments)
+      and every segment in segments { 0.0 <= segment.start and segment.end <= start }
 
     length = from.distance_to(to)
     end = start + length

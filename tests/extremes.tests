@@ -51,3 +51,35 @@ test "the unit of length doesn't change the answers" (seed: u32) {
     expect (at.measure / scale).is_near(expected[index].measure, 1e-9)
   }
 }
+
+// Takes steps of every size down to mere rounding, and often the same step many times over.
+fn stumble(edit rng: random.Rng) -> List<Point> {
+  var place = Point(1.0, 1.0), step = Point(1.0, 0.0)
+  List.filled_by(rng.between(2, 200), _ => {
+    if rng.chance(0.2) {
+      size = F64(10.0).powi(if rng.chance(0.7) { -rng.between(13, 15) } else { -rng.below(13) })
+      step = Point(size * rng.normal(), size * rng.normal())
+    }
+
+    place = Point(place.x + step.x, place.y + step.y)
+    place
+  })
+}
+
+test "among steps as small as rounding, a nearest pass is found, and none twice" (seed: u32) {
+  var rng = random.new(seed)
+  vertices = [Point(0.0, 0.0)] + stumble(edit rng)
+  route = Route(vertices, [Mark(:vertex(rng.below(vertices.size)), 0.0)])
+  for _ in 0..10 {
+    near = vertices[rng.below(vertices.size)]
+    away = F64(10.0).powi(-rng.below(16))
+    point = Point(near.x + away * rng.normal(), near.y + away * rng.normal())
+    passes = route.locate(point)
+    expect not passes.is_empty()
+    for index in 1..passes.size { expect passes[index - 1].distance < passes[index].distance }
+
+    rounding = 2e-14 * (route.length() + point.x.abs() + point.y.abs())
+    nearest_vertex = vertices.map(vertex => vertex.distance_to(point)).min() else never
+    expect passes.all(pass => pass.gap <= nearest_vertex + rounding)
+  }
+}

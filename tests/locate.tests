@@ -62,6 +62,14 @@ test "passes just either side of a turn are still two" {
   expect hairpin.locate(surveyed(Point(9.99999, 1.0)), 1.0).size == 2
 }
 
+test "passes that both get a mark's place are listed once" {
+  route = Route(out_and_back(), [Mark(:vertex(1), 7.0)])
+  for step in 0..300 {
+    found = route.locate(Point(10.0 - 2e-15 * F64(step), 1.0)).map(pass => pass.measure)
+    expect found == [7.0] or (found.size == 2 and found[0] < found[1])
+  }
+}
+
 test "a pass that's only slightly farther needs a tolerance" {
   lanes = points([(0, 0), (5, 0), (10, 0), (10, 2), (0, 2)])
   expect passes(lanes, 4.0, 0.999999999).size == 1
