@@ -27,6 +27,9 @@
 - A vertex that repeats the one before it, to within rounding, adds no length, and slices keep it.
   A path with no length at all is refused.
 - A lone mark is refused if its measure is so large that the whole route would share it.
+- Vertices that are close together can round to one measure. A slice is then cut at the first of
+  them, or at the last if they end the route. So is `point_at`, unless one of them has a `:vertex`
+  mark, which it goes to instead. `distance_at` of any mark's measure is that mark's own distance.
 - A pass is a place where the path stops nearing the point. So a point that's inside a corner, and
   equally near both sides, has two.
 - At a vertex, an offset goes by the segment that leaves it. But a point that's outside a corner is

@@ -59,9 +59,20 @@ pub fn Calibration.distance_at(self, measure: F64) -> F64 {
   interpolate(@measures, @distances, measure)
 }
 
+// Returns the index of the mark that states this measure, if one does.
+pub fn Calibration.mark_with(self, measure: F64) -> Int? {
+  claim every i, stated in @measures { (stated == measure) == (result == some(i)) }
+  claim if result is some(index) { 0 <= index < @measures.size }
+
+  index = knots_up_to(@measures, measure) - 1
+  if index >= 0 and @measures[index] == measure { index } else { none }
+}
+
 // Returns a mark's own distance in place of one that differs from it only by rounding, so that
 // locating a mark's point gives exactly its measure.
 pub fn Calibration.snap(self, distance: F64) -> F64 {
+  claim if @distances.has(distance) { result == distance }
+
   next = knots_up_to(@distances, distance)
   if @distances.get(next - 1) is some(behind) and distance <= behind + @reach { return behind }
   if @distances.get(next) is some(ahead) and distance >= ahead - @reach { return ahead }
@@ -111,8 +122,22 @@ pub proof fn measures_never_fall(calibration: Calibration, a: F64, b: F64) {
 
   claim calibration.measure_at(a) <= calibration.measure_at(b)
 
-  xs = calibration.distances
-  ys = calibration.measures
+  interpolating_keeps_order(calibration.distances, calibration.measures, a, b)
+}
+
+pub proof fn distances_never_fall(calibration: Calibration, a: F64, b: F64) {
+  require a <= b
+
+  claim calibration.distance_at(a) <= calibration.distance_at(b)
+
+  interpolating_keeps_order(calibration.measures, calibration.distances, a, b)
+}
+
+proof fn interpolating_keeps_order(xs: [F64], ys: [F64], a: F64, b: F64) {
+  require xs.size == ys.size, xs.size <= 1 << 48, are_knots(xs), are_knots(ys), a <= b
+
+  claim interpolate(xs, ys, a) <= interpolate(xs, ys, b)
+
   if xs.size == 1 {
     subtracting_keeps_order(a, b, xs[0])
     adding_keeps_order(a - xs[0], b - xs[0], ys[0])

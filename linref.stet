@@ -5,7 +5,9 @@
 
 pub module
 
-import ./calibration { Calibration, measures_never_fall, snapping_keeps_order }
+import ./calibration {
+  Calibration, distances_never_fall, measures_never_fall, snapping_keeps_order,
+}
 import ./errors
 import ./marks as marking
 import ./passes { nearest_passes }
@@ -36,19 +38,28 @@ pub data Placement {
 // A polyline with a measure at each of its places. It never changes once it's made.
 pub type Route {
   line: Polyline,
+  marks: List<Mark>,
   calibration: Calibration,
   // The measure of each vertex.
   measures: List<F64>,
 }
   claim @measures.size == @line.vertices.size and never_falls(@measures)
   claim @measures[0] < @measures[@measures.size - 1]
+  claim every i, measure in @measures { measure == @calibration.measure_at(@line.distances[i]) }
+  claim @marks.size == @calibration.distances.size and every i, mark in @marks {
+    marking.is_at(@line, mark.place, @calibration.distances[i])
+      and mark.measure == @calibration.measures[i]
+      and @measures[0] <= mark.measure <= @measures[@measures.size - 1]
+  }
 
 // Makes a route through the vertices, which may repeat. The marks have to be in path order, with
 // rising measures. Measures run evenly from each mark to the next, and keep the nearest such rate
 // beyond the first and the last. One mark only shifts them, and with none, a measure is the
 // distance from the start.
 pub fn Route.new(vertices: [Point], marks: [Mark] = []) -> Route fails RouteError {
-  claim if succeeds { identical(result.line.vertices, vertices) }
+  claim if succeeds {
+    identical(result.line.vertices, vertices) and identical(result.marks, marks)
+  }
 
   // Every mark is kept, at the place that it names, and gives exactly its measure there.
   claim if succeeds {
@@ -82,9 +93,16 @@ pub fn Route.new(vertices: [Point], marks: [Mark] = []) -> Route fails RouteErro
     measures_never_fall(calibration, line.distances[i], line.distances[j])
   }
 
+  prove every i, distance in calibration.distances {
+    measures[0] <= stated[i] <= measures[measures.size - 1]
+  } by {
+    measures_never_fall(calibration, line.distances[0], distance)
+    measures_never_fall(calibration, distance, line.length())
+  }
+
   // A lone mark's measure can be so large that adding the path's length doesn't change it.
   if not (measures[0] < measures[measures.size - 1]) { fail :bad_mark(0) }
-  Route { line, calibration, measures }
+  Route { line, marks, calibration, measures }
 }
 
 // Returns the length in the coordinates' own units.
@@ -106,15 +124,37 @@ pub fn Route.measure_at(self, distance: F64) -> F64 fails QueryError {
 }
 
 // Returns how far from the start a measure is, in the coordinates' own units.
-pub fn Route.distance_at(self, measure: F64) -> F64 fails QueryError { @cut_at(measure).distance }
+pub fn Route.distance_at(self, measure: F64) -> F64 fails QueryError {
+  claim succeeds == (@start_measure() <= measure <= @end_measure())
+  claim if succeeds { 0.0 <= result <= @length() }
+  claim every i, mark in @marks {
+    if measure == mark.measure { succeeds and result == @calibration.distances[i] }
+  }
+
+  // A vertex beside a mark can round to the mark's measure, and then the cut is at that vertex.
+  if @calibration.mark_with(measure) is some(mark) { return @calibration.distances[mark] }
+  @cut_at(measure).distance
+}
 
 // Returns the point at a measure, moved sideways by the offset, which is in the coordinates' own
 // units. At a corner, sideways is at right angles to the segment that leaves it.
 pub fn Route.point_at(self, measure: F64, offset: F64 = 0.0) -> Point fails QueryError {
   claim succeeds == (@start_measure() <= measure <= @end_measure() and offset.abs() <= 1e100)
+  claim every mark in @marks {
+    if mark.place is :vertex(index) and measure == mark.measure and offset == 0.0 {
+      succeeds and identical(result, @line.vertices[index])
+    }
+  }
 
-  cut = @cut_at(measure)
+  // Of the vertices that share a measure, one with a mark is the one that's meant.
+  cut = if @marked_vertex(measure) is some(index) {
+    @cut_at_vertex(index)
+  } else {
+    @cut_at(measure)
+  }
+
   if not is_usable(offset) { fail :bad_offset }
+  if offset == 0.0 { return cut.point }
   @line.segments[@line.segment_at(cut.distance)].shift(cut.point, offset)
 }
 
@@ -155,6 +195,15 @@ pub fn Route.locate(self, point: Point, tolerance: F64 = 0.0) -> List<Placement>
       and every i in 1..result.size { result[i - 1].distance < result[i].distance }
   }
 
+  // The point of a mark gives exactly its measure.
+  claim if succeeds and identical(tolerance, 0.0) {
+    every mark in @marks {
+      if mark.place is :point(post) and identical(post, point) {
+        any pass in result { pass.measure == mark.measure }
+      }
+    }
+  }
+
   if not is_usable_point(point) { fail :bad_point(0) }
   if not (tolerance >= 0.0) { fail :bad_tolerance }
   distances = nearest_passes(@line, point, tolerance)
@@ -166,7 +215,19 @@ pub fn Route.locate(self, point: Point, tolerance: F64 = 0.0) -> List<Placement>
 
   // Passes on either side of a mark can be so near it that they both get its place.
   var placements = distances.map(distance => @placement(point, distance))
+  spec all = placements
   placements.dedup_by(at => at.distance)
+  prove every at in all {
+    any kept in placements { kept.distance == at.distance }
+  }
+
+  prove every kept in placements { kept.measure == @calibration.measure_at(kept.distance) }
+  prove every i, _ in @marks {
+    if distances.has(@calibration.distances[i]) {
+      any at in all { at.distance == @calibration.distances[i] }
+    }
+  }
+
   placements
 }
 
@@ -207,6 +268,12 @@ fn Route.placement(self, point: Point, distance: F64) -> Placement {
   }
 }
 
+// Returns the index of the vertex that a mark gives this measure to, if one does.
+fn Route.marked_vertex(self, measure: F64) -> Int? {
+  mark = @marks[try @calibration.mark_with(measure)]
+  if mark.place is :vertex(index) { index } else { none }
+}
+
 // Where a measure divides the line. `vertices[..before]` come before the point, and
 // `vertices[after..]` come after it. If that leaves a vertex out, it's the point itself.
 type Cut { distance: F64, point: Point, before: Int, after: Int }
@@ -215,6 +282,7 @@ type Cut { distance: F64, point: Point, before: Int, after: Int }
 // the route, so that a slice from start to end has them all.
 fn Route.cut_at(self, measure: F64) -> Cut fails QueryError {
   claim succeeds == (@start_measure() <= measure <= @end_measure())
+  claim if succeeds { @line.covers(result.distance) }
 
   if not (@start_measure() <= measure <= @end_measure()) { fail :off_path(measure) }
   if measure == @end_measure() { return @cut_at_vertex(@measures.size - 1) }
@@ -222,6 +290,7 @@ fn Route.cut_at(self, measure: F64) -> Cut fails QueryError {
   if @measures[next] == measure { return @cut_at_vertex(next) }
 
   // The measure is between these two vertices, and rounding mustn't take it past either.
+  proof distances_never_fall(@calibration, measure, measure)
   distance =
     @calibration.distance_at(measure).clamp(@line.distances[next - 1], @line.distances[next])
   Cut { distance, point: @line.point_at(distance), before: next, after: next }
@@ -242,6 +311,40 @@ pub spec fn is_in_path_order(placements: [Placement]) -> Bool {
   every i in 1..placements.size {
     placements[i - 1].distance <= placements[i].distance
       and placements[i - 1].measure <= placements[i].measure
+  }
+}
+
+// A greater measure is never nearer the start.
+pub proof fn distance_at_keeps_order(route: Route, a: F64, b: F64) {
+  require route.start_measure() <= a <= b <= route.end_measure()
+
+  claim route.distance_at(a) <= route.distance_at(b)
+
+  distances_never_fall(route.calibration, a, b)
+  is_between_vertices(route, a)
+  is_between_vertices(route, b)
+}
+
+proof fn is_between_vertices(route: Route, measure: F64) {
+  require route.start_measure() <= measure <= route.end_measure()
+
+  claim every i, other in route.measures {
+    (if other < measure { route.line.distances[i] <= route.distance_at(measure) })
+      and (if other > measure { route.line.distances[i] >= route.distance_at(measure) })
+  }
+
+  distances_never_fall(route.calibration, measure, measure)
+  distance = route.distance_at(measure)
+  prove every other in route.line.distances {
+    (if other <= distance {
+      route.calibration.measure_at(other) <= route.calibration.measure_at(distance)
+    })
+      and (if other >= distance {
+        route.calibration.measure_at(other) >= route.calibration.measure_at(distance)
+      })
+  } by {
+    if other <= distance { measures_never_fall(route.calibration, other, distance) }
+    if other >= distance { measures_never_fall(route.calibration, distance, other) }
   }
 }
 

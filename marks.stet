@@ -65,11 +65,12 @@ fn possible_distances(line: Polyline, place: Place) -> List<F64>? {
   }
 }
 
-// This says nothing of a point, since finding its nearest place is only tested.
+// A point is at one of the passes that were found for it. That those are its nearest is only
+// tested.
 pub spec fn is_at(line: Polyline, place: Place, distance: F64) -> Bool {
-  match place {
+  line.covers(distance) and match place {
     :vertex(index) => 0 <= index < line.distances.size and line.distances[index] == distance
     :distance(stated) => stated == distance
-    :point(_) => true
+    :point(point) => is_usable_point(point) and nearest_passes(line, point, 0.0).has(distance)
   }
 }

@@ -18,7 +18,7 @@ pub type Polyline {
   pub readonly noise: F64,
 }
   claim @distances.size == @vertices.size and @vertices.size > 0 and @segments.size > 0
-  claim never_falls(@distances) and are_in_order(@segments)
+  claim @distances[0] == 0.0 and never_falls(@distances) and are_in_order(@segments)
   claim every segment in @segments {
     0.0 <= segment.start and segment.end <= @distances[@distances.size - 1]
   }
@@ -40,14 +40,15 @@ pub fn Polyline.new(vertices: [Point]) -> Polyline fails RouteError {
   var noise = least_noise
   for vertex in vertices { noise = max(noise, point_noise(vertex)) }
 
-  var distances = List<F64>(), segments = List<Segment>(), start = 0.0
-  for index, to in vertices {
+  var distances: List<F64> = [0.0], segments = List<Segment>(), start = 0.0
+  for index in 1..vertices.size {
     invariant distances.size == index and never_falls(distances) and start >= 0.0
     invariant every distance in distances { distance <= start }
-    invariant index == 0 or distances[index - 1] == start
+    invariant distances[0] == 0.0 and distances[index - 1] == start
     invariant are_in_order(segments)
       and every segment in segments { 0.0 <= segment.start and segment.end <= start }
 
+    to = vertices[index]
     length = from.distance_to(to)
     end = start + length
     if length > noise and end > start {

@@ -1,5 +1,26 @@
 // Laws about several calls. This file has no `pub module` line, so users can't import it.
-import ./linref { Route }
+import ./linref { Mark, Point, Route }
+
+// A mark's measure leads to its place, and its place gives that measure back.
+pub fn mark_is_exact(vertices: [Point], marks: [Mark], which: Int) -> ProofOnly<Bool> {
+  require 0 <= which < marks.size
+
+  claim succeeds and result
+
+  route = Route(vertices, marks) catch _ { return proof_only(true) }
+  mark = marks[which]
+  distance = route.distance_at(mark.measure)
+  measure = route.measure_at(distance)
+  point = route.point_at(mark.measure)
+  passes = if mark.place is :point(post) { route.locate(post) } else { [] }
+  proof_only(
+    measure == mark.measure and match mark.place {
+      :vertex(index) => identical(point, vertices[index])
+      :distance(stated) => distance == stated
+      :point(_) => any pass in passes { pass.measure == mark.measure }
+    }
+  )
+}
 
 // Slices that adjoin meet at one point.
 pub fn slices_meet(route: Route, from: F64, cut: F64, to: F64) -> ProofOnly<Bool> {

@@ -79,6 +79,25 @@ test "each mark's distance and measure convert exactly, and never fall nearby" (
   }
 }
 
+test "a mark's measure leads to the mark, even if a vertex beside it rounds to that measure" {
+  beside = each(9.999999999999998, 10.000000000000002)
+  expect Route(elbow(), [Mark(:distance(beside), 1000.0)]).distance_at(1000.0) == beside
+
+  // Measures this large only come in eighths, so the whole of each cluster shares one.
+  vertices = points([(0, 0), (1, 0), (2, 0), (50, 0), (51, 0), (52, 0), (98, 0), (99, 0), (100, 0)])
+  marks = [Mark(:vertex(1), 1e15), Mark(:vertex(4), 1e15 + 0.5), Mark(:vertex(7), 1e15 + 1.0)]
+  route = Route(vertices, marks)
+  expect marks.map(mark => route.distance_at(mark.measure)) == [1.0, 51.0, 99.0]
+  expect marks.map(mark => route.point_at(mark.measure)) == points([(1, 0), (51, 0), (99, 0)])
+  expect route.slice(route.start_measure(), route.end_measure()) == vertices
+}
+
+test "a mark's measure leads to its own vertex, and not to one that repeats it to within rounding" {
+  vertices = [Point(0.0, 0.0), Point(10.0, 0.0), Point(10.0, 1e-30), Point(20.0, 0.0)]
+  index = each(0..4)
+  expect Route(vertices, [Mark(:vertex(index), 3.0)]).point_at(3.0) == vertices[index]
+}
+
 test "the ends come back exactly, and other distances nearly" (seed: u32) {
   var rng = random.new(seed)
   vertices = grid_walk(edit rng, 8).map(surveyed)
