@@ -32,8 +32,8 @@
   mark, which it goes to instead. `distance_at` of any mark's measure is that mark's own distance.
 - A pass is a place where the path stops nearing the point. So a point that's inside a corner, and
   equally near both sides, has two.
-- At a vertex, an offset goes by the segment that leaves it. But a point that's outside a corner is
-  located at the vertex, with its whole distance as the offset.
+- At a vertex, or within rounding of one, an offset goes by the segment that leaves it. But a point
+  that's outside a corner is located at the vertex, with its whole distance as the offset.
 - A point that's beyond an end is located at that end. Its offset is only the sideways part of its
   gap, as it is for a point that a series holds back.
 - A slice from a measure to itself is that point twice.

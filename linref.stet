@@ -155,7 +155,9 @@ pub fn Route.point_at(self, measure: F64, offset: F64 = 0.0) -> Point fails Quer
 
   if not is_usable(offset) { fail :bad_offset }
   if offset == 0.0 { return cut.point }
-  @line.segments[@line.segment_at(cut.distance)].shift(cut.point, offset)
+
+  // A place that's within rounding of a corner counts as the corner, as it does for `locate`.
+  @line.segments[@line.segment_at(cut.distance + @line.noise)].shift(cut.point, offset)
 }
 
 // Returns the stretch between two measures: the point at `from`, the original vertices in between,

@@ -116,6 +116,14 @@ test "a mark beside the path fixes the nearest place" {
   expect route.locate(Point(12.0, 7.0)).map(pass => (pass.measure, pass.offset)) == [(0.3, -2.0)]
 }
 
+test "a mark at a corner's coordinates is at that corner, so an offset goes by the next segment" {
+  for x in 1..40 {
+    vertices = points([(0, 0), (x, 7), (x, 20)])
+    route = Route(vertices, [Mark(:vertex(0), 0.0), post(F64(x), 7.0, 1.0)])
+    expect route.point_at(1.0, -2.0).distance_to(Point(F64(x) + 2.0, 7.0)) < 1e-12
+  }
+}
+
 test "the marks' order settles which pass each is on" {
   lap = Route(square(), [post(0.0, 0.0, 0.0), post(0.0, 0.0, 400.0)])
   expect lap.locate(Point(0.0, 0.0)).map(pass => pass.measure) == [0.0, 400.0]
