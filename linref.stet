@@ -83,6 +83,13 @@ pub fn Route.new(vertices: [Point], marks: [Mark] = []) -> Route fails RouteErro
     }
   }
 
+  // Marks that are in order are accepted.
+  claim if Polyline(vertices) returns line
+      and marking.are_ahead(line, marks)
+      and have_good_measures(line, marks) {
+    succeeds
+  }
+
   line = Polyline(vertices)
   stated = marks.map(mark => mark.measure)
   calibration = Calibration(marking.mark_distances(line, marks), stated, line.noise)
@@ -308,6 +315,15 @@ fn Route.cut_at_vertex(self, index: Int) -> Cut {
 }
 
 // The rest of this file is only for the claims above, and is never compiled.
+
+spec fn have_good_measures(line: Polyline, marks: [Mark]) -> Bool {
+  (every mark in marks { mark.measure.abs() <= 1e100 })
+    and (every i in 1..marks.size { marks[i - 1].measure < marks[i].measure })
+    // A lone mark mustn't be so large that the whole route would share it.
+    and (marks.size != 1
+      or (marking.only_distance(line, marks[0].place) is some(at)
+        and marks[0].measure + (0.0 - at) < marks[0].measure + (line.length() - at)))
+}
 
 pub spec fn is_in_path_order(placements: [Placement]) -> Bool {
   every i in 1..placements.size {

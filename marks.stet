@@ -26,23 +26,41 @@ pub fn mark_distances(line: Polyline, marks: [Mark]) -> List<F64> fails RouteErr
     result.size == marks.size and every i, mark in marks { is_at(line, mark.place, result[i]) }
   }
 
+  claim if succeeds {
+    every i, mark in marks {
+      if only_distance(line, mark.place) is some(only) { identical(result[i], only) }
+    }
+  }
+
+  // Marks are only refused if one is off the line, out of order or on several passes.
+  claim if are_ahead(line, marks) { succeeds }
+
   var choices = List<List<F64>>()
   for index, mark in marks {
     invariant every i in 0..index {
       every pass in choices[i] { is_at(line, marks[i].place, pass) }
     }
 
+    invariant every i in 0..index {
+      if only_distance(line, marks[i].place) is some(only) {
+        choices[i].size == 1 and identical(choices[i][0], only)
+      }
+    }
+
     choices.push(possible_distances(line, mark.place) else fail :bad_mark(index))
   }
 
   // Put each mark as early as it can go.
-  var distances = List<F64>(), previous = -F64.infinity()
+  var distances = List<F64>()
   for index, passes in choices {
     invariant every i in 0..index { is_at(line, marks[i].place, distances[i]) }
+    invariant every i in 0..index {
+      if only_distance(line, marks[i].place) is some(only) { identical(distances[i], only) }
+    }
 
-    previous = passes.first_where(pass => is_ahead(pass, previous, line.noise))
-      else fail :mark_out_of_order(index)
-    distances.push(previous)
+    earliest =
+      passes.first_where(pass => index == 0 or is_ahead(pass, distances[index - 1], line.noise))
+    distances.push(earliest else fail :mark_out_of_order(index))
   }
 
   // If there's another way to place them, then its last difference is a mark that can move alone.
@@ -72,5 +90,28 @@ pub spec fn is_at(line: Polyline, place: Place, distance: F64) -> Bool {
     :vertex(index) => 0 <= index < line.distances.size and line.distances[index] == distance
     :distance(stated) => stated == distance
     :point(point) => is_usable_point(point) and nearest_passes(line, point, 0.0).has(distance)
+  }
+}
+
+// Where a place is, or none if it's off the line or could be on several passes.
+pub spec fn only_distance(line: Polyline, place: Place) -> F64? {
+  match place {
+    :vertex(index) => line.distances.get(index)
+    :distance(distance) => if 0.0 <= distance <= line.length() { distance } else { none }
+    :point(point) => {
+      if not is_usable_point(point) { return none }
+      passes = nearest_passes(line, point, 0.0)
+      if passes.size == 1 { passes[0] } else { none }
+    }
+  }
+}
+
+// Each mark has one place, which is more than rounding beyond that of the mark before it.
+pub spec fn are_ahead(line: Polyline, marks: [Mark]) -> Bool {
+  every i, mark in marks {
+    only_distance(line, mark.place) is some(later)
+      and (i == 0
+        or (only_distance(line, marks[i - 1].place) is some(earlier)
+          and later > earlier + 2.0 * (4.0 * line.noise)))
   }
 }

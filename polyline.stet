@@ -6,6 +6,9 @@ import ./plane { Point, Segment, is_usable_point, never_falls, point_noise, roun
 // Far below this, the squares of distances would underflow.
 const least_noise = 1e-100
 
+// No list could hold enough usable vertices to make a line this long.
+const longest = 1e300
+
 pub type Polyline {
   pub readonly vertices: List<Point>,
   // How far along the line each vertex is.
@@ -19,6 +22,7 @@ pub type Polyline {
 }
   claim @distances.size == @vertices.size and @vertices.size > 0 and @segments.size > 0
   claim @distances[0] == 0.0 and never_falls(@distances) and are_in_order(@segments)
+  claim @noise >= least_noise and @distances[@distances.size - 1] <= longest
   claim every segment in @segments {
     0.0 <= segment.start and segment.end <= @distances[@distances.size - 1]
   }
@@ -29,8 +33,42 @@ spec fn are_in_order(segments: [Segment]) -> Bool {
   }
 }
 
+pub spec fn fits_within(vertices: [Point], size: F64) -> Bool {
+  every vertex in vertices { vertex.x.abs() <= size and vertex.y.abs() <= size }
+}
+
+// What NOTES.md says that rounding can come to, for coordinates and lengths up to this size.
+pub spec fn most_noise(size: F64) -> F64 { max(4e-15 * size, 1e-100) }
+
+proof fn noise_is_bounded(number: F64) {
+  require 0.0 <= number <= longest
+
+  claim rounding_noise(number) >= 0.0
+  claim every size: F64 {
+    if number <= size { rounding_noise(number) <= most_noise(size) }
+  }
+}
+
 pub fn Polyline.new(vertices: [Point]) -> Polyline fails RouteError {
   claim if succeeds { identical(result.vertices, vertices) }
+
+  // Any usable vertices will do, if one of them is more than rounding away from the first.
+  claim every size: F64 {
+    if fits_within(vertices, size)
+        and size <= 1e100
+        and any i in 1..vertices.size { vertices[0].distance_to(vertices[i]) > most_noise(size) } {
+      succeeds
+    }
+  }
+
+  // Rounding is never taken to be more than it says in NOTES.md.
+  claim if succeeds {
+    every size: F64 {
+      if fits_within(vertices, size) and result.length() <= size {
+        result.noise <= most_noise(size)
+      }
+    }
+  }
 
   if vertices.find_where(vertex => not is_usable_point(vertex)) is some(index) {
     fail :bad_vertex(index)
@@ -38,7 +76,15 @@ pub fn Polyline.new(vertices: [Point]) -> Polyline fails RouteError {
 
   var from = vertices.first() else fail :no_length
   var noise = least_noise
-  for vertex in vertices { noise = max(noise, point_noise(vertex)) }
+  for index, vertex in vertices {
+    invariant noise >= least_noise
+    invariant every size: F64 {
+      if fits_within(vertices, size) { noise <= most_noise(size) }
+    }
+
+    proof noise_is_bounded(max(vertex.x.abs(), vertex.y.abs()))
+    noise = max(noise, point_noise(vertex))
+  }
 
   var distances: List<F64> = [0.0], segments = List<Segment>(), start = 0.0
   for index in 1..vertices.size {
@@ -47,6 +93,11 @@ pub fn Polyline.new(vertices: [Point]) -> Polyline fails RouteError {
     invariant distances[0] == 0.0 and distances[index - 1] == start
     invariant are_in_order(segments)
       and every segment in segments { 0.0 <= segment.start and segment.end <= start }
+    invariant if segments.is_empty() {
+      start == 0.0
+        and identical(from, vertices[0])
+        and every i in 1..index { not (from.distance_to(vertices[i]) > noise) }
+    }
 
     to = vertices[index]
     length = from.distance_to(to)
@@ -62,6 +113,8 @@ pub fn Polyline.new(vertices: [Point]) -> Polyline fails RouteError {
   }
 
   if segments.is_empty() { fail :no_length }
+  if not (start <= longest) { panic("usable vertices made a line of unusable length") }
+  proof noise_is_bounded(start)
   tree = BoxTree(segments)
   Polyline { vertices, distances, segments, tree, noise: max(noise, rounding_noise(start)) }
 }

@@ -42,6 +42,13 @@ test "a mark has to be ahead of the one before it, in both place and measure" {
   expect Route(elbow(), [Mark(:vertex(1), 5.0), second]) fails :mark_out_of_order(1)
 }
 
+test "marks are accepted as soon as they're more than rounding apart" {
+  // Rounding is taken as 4e-15 of the length, which is 20, and marks need eight times that.
+  marks = [Mark(:distance(5.0), 1.0), Mark(:distance(5.0 + 6.4e-13), F64(1.0).nextafter(2.0))]
+  route = Route(elbow(), marks)
+  expect route.distance_at(marks[1].measure) == 5.0 + 6.4e-13
+}
+
 test "a repeated vertex can't have two measures" {
   vertices = points([(0, 0), (5, 0), (5, 0), (9, 0)])
   expect Route(vertices, [Mark(:vertex(1), 1.0), Mark(:vertex(2), 2.0)]) fails :mark_out_of_order(1)
