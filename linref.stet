@@ -181,6 +181,16 @@ pub fn Route.slice(self, from: F64, to: F64) -> List<Point> fails QueryError {
     }
   }
 
+  // Between its two ends, it has just those vertices, once each and in order.
+  claim if succeeds and from < to {
+    identical(result[1..result.size - 1], @line.vertices[@first_beyond(from)..@first_reaching(to)])
+  }
+
+  claim if succeeds { result.size >= 2 and (from < to or result.size == 2) }
+  claim if succeeds {
+    @is_cut_point(from, result[0]) and @is_cut_point(to, result[result.size - 1])
+  }
+
   first = @cut_at(from)
   last = @cut_at(to)
   if from > to { fail :backward }
@@ -323,6 +333,30 @@ spec fn have_good_measures(line: Polyline, marks: [Mark]) -> Bool {
     and (marks.size != 1
       or (marking.only_distance(line, marks[0].place) is some(at)
         and marks[0].measure + (0.0 - at) < marks[0].measure + (line.length() - at)))
+}
+
+// The first vertex that's at or after a measure. The route's end counts as its last vertex.
+spec fn Route.first_reaching(self, measure: F64) -> Int {
+  if measure == @end_measure() { return @measures.size - 1 }
+  @measures.find_where(other => other >= measure) else @measures.size
+}
+
+// The same, but passing over a vertex that a slice from this measure would start on.
+spec fn Route.first_beyond(self, measure: F64) -> Int {
+  index = @first_reaching(measure)
+  if @measures.get(index) == some(measure) { index + 1 } else { index }
+}
+
+// A slice is cut on a vertex if one has the measure. The cut is what `point_at` gives, except that
+// a mark can send `point_at` to another vertex with the same measure.
+spec fn Route.is_cut_point(self, measure: F64, point: Point) -> Bool {
+  index = @first_reaching(measure)
+  if @measures.get(index) == some(measure) {
+    if not identical(point, @line.vertices[index]) { return false }
+    if any mark in @marks { mark.measure == measure and mark.place is :vertex(_) } { return true }
+  }
+
+  @point_at(measure) returns found and identical(point, found)
 }
 
 pub spec fn is_in_path_order(placements: [Placement]) -> Bool {

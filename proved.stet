@@ -46,3 +46,16 @@ pub fn halves_join(route: Route, cut: F64) -> ProofOnly<Bool> {
       or identical(first[..at] + second[1..], route.vertices())
   )
 }
+
+// The same goes for any stretch: cutting it in two adds at most the cut's own point.
+pub fn slices_join(route: Route, from: F64, cut: F64, to: F64) -> ProofOnly<Bool> {
+  require route.start_measure() <= from < cut < to <= route.end_measure()
+
+  claim succeeds and result
+
+  whole = route.slice(from, to)
+  first = route.slice(from, cut)
+  second = route.slice(cut, to)
+  at = first.size - 1
+  proof_only(identical(first + second[1..], whole) or identical(first[..at] + second[1..], whole))
+}

@@ -1,12 +1,18 @@
 import linref { Mark, Point, Route }
 import random
-import ./samples { elbow, grid_walk, points, random_marks, surveyed }
+import ./samples { elbow, grid_walk, points, random_marks, square, surveyed }
 
 test "a slice has its two ends and the vertices between them" {
   route = Route(elbow())
   expect route.slice(2.0, 7.0) == points([(2, 0), (7, 0)])
   expect route.slice(2.0, 13.0) == points([(2, 0), (10, 0), (10, 3)])
   expect route.slice(0.0, 20.0) == elbow()
+}
+
+test "a slice from the middle has no other vertices" {
+  route = Route(square())
+  expect route.slice(12.0, 33.0) == points([(10, 2), (10, 10), (0, 10), (0, 7)])
+  expect route.slice(10.0, 30.0) == points([(10, 0), (10, 10), (0, 10)])
 }
 
 test "a cut at a vertex doesn't repeat it" {
