@@ -3,6 +3,7 @@
 import linref { Mark, Point, Route }
 import math { tau }
 import random
+import ./models/closest { closest_placement }
 
 data Wrong { what: Text }
 
@@ -55,6 +56,25 @@ fn time_series(name: Str, route: Route, fixes: [Point], known: [Point]) {
   }
 
   check("{name} isn't the closest", placements.size == fixes.size and cost <= known_cost)
+}
+
+// Checks the cost against a slow search that's sure to find the least.
+fn compare_series(name: Str, vertices: [Point], fixes: [Point]) {
+  cost = Route(vertices).locate_series(fixes).sum(at => at.gap * at.gap)
+  least = closest_placement(vertices, fixes).cost
+  check("{name} costs {cost}, and the least is {least}", cost.is_near(least, 1e-8 * least))
+}
+
+fn compare_with_search(edit rng: random.Rng) {
+  for (name, vertices) in [("a road", road(edit rng, 300)), ("six laps", laps(300, 50))] {
+    (_, fixes) = drive(edit rng, Route(vertices), 600)
+    compare_series(name, vertices, fixes)
+    compare_series("{name}, turning back", vertices, fixes[..400] + fixes[200..400].reversed())
+
+    var strays = copy fixes
+    for index in 30..strays.size by 60 { strays[index].x += 500.0 }
+    compare_series("{name} with ten fixes 500 m out", vertices, strays)
+  }
 }
 
 fn time_lookups(route: Route, marks: [Mark], vertices: [Point], fixes: [Point]) {
@@ -112,4 +132,5 @@ fn main() {
   short = Route(vertices[..min(size / 50, 10_000)])
   (_, forward) = drive(edit rng, short, min(size / 50, 10_000))
   time_series("the wrong way", short, forward.reversed(), List.filled(forward.size, vertices[0]))
+  compare_with_search(edit rng)
 }
