@@ -67,6 +67,9 @@ pub fn BoxTree.next_near(self, point: Point, radius: F64, from: Int, until: Int)
   // The node covers `width` segments, starting at `index`.
   var node = @first_leaf + from, index = from, width = 1
   while index < until {
+    invariant width >= 1
+    decreases (max(until - index, 0), width)
+
     if @nodes[node].squared_gap_to(point) <= radius * radius {
       if width == 1 { return index }
       node *= 2

@@ -5,6 +5,8 @@
 
 pub module
 
+must terminate
+
 import ./calibration {
   Calibration, distances_never_fall, measures_never_fall, snapping_keeps_order,
 }

@@ -70,6 +70,10 @@ fn Slope.group_at_foot(self) -> Frozen<Group> {
 // value after the last of them, or the limit while there are none.
 type Costs { slopes: List<Slope>, least: F64 }
 
+fn Costs.of_no_points() -> Costs {
+  Costs { slopes: [Slope.level(0, 0.0, 0.0, 0.0, none)], least: 0.0 }
+}
+
 // Keeps the part of a parabola, if any, that falls below everything before it.
 fn Costs.offer(edit self, take slope: Slope, noise: F64) {
   foot = slope.nearest_to(slope.center)
@@ -160,7 +164,7 @@ type Attempt =
 fn attempt(line: Polyline, points: [Point], gaps: [F64], budget: F64, noise: F64) -> Attempt {
   claim if result is :placed(distances) { never_falls(distances) }
 
-  var costs = Costs { slopes: [Slope.level(0, 0.0, 0.0, 0.0, none)], least: 0.0 }, unavoidable = 0.0
+  var costs = Costs.of_no_points(), unavoidable = 0.0
   for index, point in points {
     unavoidable += gaps[index] * gaps[index]
     next = costs.after(line, point, unavoidable + budget, noise)
@@ -174,6 +178,19 @@ fn attempt(line: Polyline, points: [Point], gaps: [F64], budget: F64, noise: F64
   :placed(costs.distances())
 }
 
+// Gives the same answer as an attempt that succeeds, but keeps every slope, which is slow.
+fn place_without_budget(line: Polyline, points: [Point], noise: F64) -> List<F64> {
+  claim never_falls(result)
+
+  var costs = Costs.of_no_points()
+  for point in points { costs = costs.after(line, point, F64.infinity(), noise) }
+  costs.distances()
+}
+
+// Each attempt has at least four times the budget of the one before. After about 75 of them, that's
+// more than any series can cost, so this limit is only here to make plain that the search ends.
+const most_attempts = 100
+
 // Returns how far along the line each point goes. Of equally close placements, it's the earliest.
 pub fn place_in_order(line: Polyline, points: [Point]) -> List<F64> {
   claim never_falls(result)
@@ -186,10 +203,12 @@ pub fn place_in_order(line: Polyline, points: [Point]) -> List<F64> {
   // answer.
   margin = 4.0 * noise * (math.dot(gaps, gaps).sqrt() + noise)
   var budget = margin
-  loop {
+  for _ in 0..most_attempts {
     match take attempt(line, points, gaps, budget, noise) {
       :placed(distances) => return distances
       :over_budget(excess) => budget = 4.0 * max(budget, excess) + margin
     }
   }
+
+  place_without_budget(line, points, noise)
 }

@@ -16,9 +16,7 @@ test "the budget doesn't change the answer" (seed: u32) {
     Point(place.x + error * rng.normal(), place.y + error * rng.normal())
   })
 
-  gaps = points.map(point => line.gap_to(point))
-  :placed(expected) =
-    attempt(line, points, gaps, F64.infinity(), line.noise) else panic("an infinite budget ran out")
+  expected = place_without_budget(line, points, line.noise)
   found = place_in_order(line, points)
   expect found.size == size
   for index, distance in expected { expect found[index].is_near(distance, 1e-9) }
