@@ -21,9 +21,13 @@ fn Bounds.squared_gap_to(self, point: Point) -> F64 {
 }
 
 // Node 1 is the root, and node n's children are 2n and 2n + 1. Segment i is node `first_leaf + i`.
-pub type BoxTree { nodes: List<Bounds>, first_leaf: Int }
+// So there are `first_leaf` leaves, and any beyond the last segment are empty.
+pub type BoxTree { nodes: List<Bounds>, pub readonly first_leaf: Size }
+  where first_leaf >= 1 and nodes.size == 2 * first_leaf
 
 pub fn BoxTree.new(segments: [Segment]) -> BoxTree {
+  claim result.first_leaf >= segments.size
+
   var first_leaf = 1
   while first_leaf < segments.size { first_leaf *= 2 }
 
@@ -47,7 +51,10 @@ fn BoxTree.gap_below(self, node: Int, segments: [Segment], point: Point, best: F
   require node >= 1
   decreases max(@first_leaf - node, 0)
 
-  if node >= @first_leaf { return min(best, segments[node - @first_leaf].gap_to(point)) }
+  if node >= @first_leaf {
+    segment = segments.get(node - @first_leaf) else return best
+    return min(best, segment.gap_to(point))
+  }
 
   // Trying the nearer child first usually rules out the other.
   left = (2 * node, @nodes[2 * node].squared_gap_to(point))
@@ -62,12 +69,15 @@ fn BoxTree.gap_below(self, node: Int, segments: [Segment], point: Point, best: F
 
 // Returns the first segment in `from..until` whose bounds are within a radius of the point.
 pub fn BoxTree.next_near(self, point: Point, radius: F64, from: Int, until: Int) -> Int? {
+  require 0 <= from <= until <= @first_leaf
+
   claim if result is some(found) { from <= found < until }
 
   // The node covers `width` segments, starting at `index`.
   var node = @first_leaf + from, index = from, width = 1
   while index < until {
-    invariant width >= 1
+    invariant index >= from and node >= 1 and width >= 1 and node * width <= @first_leaf + index
+    invariant width <= @first_leaf + index
     decreases (max(until - index, 0), width)
 
     if @nodes[node].squared_gap_to(point) <= radius * radius {

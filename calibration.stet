@@ -7,8 +7,7 @@ pub type Calibration {
   pub readonly distances: List<F64>,
   pub readonly measures: List<F64>,
   reach: F64,
-}
-  claim @distances.size == @measures.size
+} where distances.size == measures.size
   claim are_knots(@distances) and are_knots(@measures)
   claim @reach >= 0.0
 
@@ -22,7 +21,8 @@ pub fn is_ahead(later: F64, earlier: F64, noise: F64) -> Bool {
 
 pub fn Calibration.new(distances: [F64], measures: [F64], noise: F64) -> Calibration
     fails RouteError {
-  require distances.size == measures.size, distances.all(is_in_range), noise >= 0.0
+  require distances.size == measures.size
+  proved require distances.all(is_in_range), noise >= 0.0
 
   claim succeeds
     == (measures.all(is_usable) and every i in 1..measures.size {
@@ -82,7 +82,8 @@ pub fn Calibration.snap(self, distance: F64) -> F64 {
 // Follows the straight lines between the knots (xs[i], ys[i]), and extends the first and the last
 // of them. With fewer than two knots, the slope is 1.
 fn interpolate(xs: [F64], ys: [F64], x: F64) -> F64 {
-  proved require xs.size == ys.size, are_knots(xs), are_knots(ys)
+  require xs.size == ys.size
+  proved require are_knots(xs), are_knots(ys)
 
   claim every i, knot in xs {
     if x == knot { result == ys[i] }
@@ -101,7 +102,11 @@ fn interpolate(xs: [F64], ys: [F64], x: F64) -> F64 {
   if next < xs.size { min(y, ys[next]) } else { y }
 }
 
-fn knots_up_to(xs: [F64], x: F64) -> Int { xs.partition_point(knot => knot <= x) }
+fn knots_up_to(xs: [F64], x: F64) -> Int {
+  claim 0 <= result <= xs.size
+
+  xs.partition_point(knot => knot <= x)
+}
 
 // Multiplying first keeps round numbers exact.
 fn on_line(x0: F64, y0: F64, run: F64, rise: F64, x: F64) -> F64 { y0 + (x - x0) * rise / run }

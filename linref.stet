@@ -44,11 +44,11 @@ pub type Route {
   calibration: Calibration,
   // The measure of each vertex.
   measures: List<F64>,
-}
-  claim @measures.size == @line.vertices.size and never_falls(@measures)
+} where measures.size == line.vertices.size and marks.size == calibration.distances.size
+  claim never_falls(@measures)
   claim @measures[0] < @measures[@measures.size - 1]
   claim every i, measure in @measures { measure == @calibration.measure_at(@line.distances[i]) }
-  claim @marks.size == @calibration.distances.size and every i, mark in @marks {
+  claim every i, mark in @marks {
     marking.is_at(@line, mark.place, @calibration.distances[i])
       and mark.measure == @calibration.measures[i]
       and @measures[0] <= mark.measure <= @measures[@measures.size - 1]
@@ -107,6 +107,16 @@ pub fn Route.new(vertices: [Point], marks: [Mark] = []) -> Route fails RouteErro
   } by {
     measures_never_fall(calibration, line.distances[0], distance)
     measures_never_fall(calibration, distance, line.length())
+  }
+
+  // Good marks leave the route's end with a greater measure than its start.
+  prove if marks.is_empty() { measures[0] < measures[measures.size - 1] }
+  prove if marks.size >= 2 {
+    measures[0] <= stated[0] < stated[1] <= measures[measures.size - 1]
+  }
+
+  prove if marks.size == 1 and have_good_measures(line, marks) {
+    measures[0] < measures[measures.size - 1]
   }
 
   // A lone mark's measure can be so large that adding the path's length doesn't change it.
@@ -198,7 +208,7 @@ pub fn Route.slice(self, from: F64, to: F64) -> List<Point> fails QueryError {
   if from > to { fail :backward }
 
   var stretch: List<Point> = [first.point]
-  if from < to { stretch.extend(@line.vertices[first.after..last.before]) }
+  if first.after < last.before { stretch.extend(@line.vertices[first.after..last.before]) }
   stretch.push(last.point)
   stretch
 }
@@ -291,24 +301,26 @@ fn Route.placement(self, point: Point, distance: F64) -> Placement {
 
 // Returns the index of the vertex that a mark gives this measure to, if one does.
 fn Route.marked_vertex(self, measure: F64) -> Int? {
-  mark = @marks[try @calibration.mark_with(measure)]
-  if mark.place is :vertex(index) { index } else { none }
+  claim if result is some(index) { 0 <= index < @measures.size }
+
+  marking.named_vertex(@line, @marks[try @calibration.mark_with(measure)].place)
 }
 
 // Where a measure divides the line. `vertices[..before]` come before the point, and
 // `vertices[after..]` come after it. If that leaves a vertex out, it's the point itself.
-type Cut { distance: F64, point: Point, before: Int, after: Int }
+type Cut { distance: F64, point: Point, before: Size, after: Size }
 
 // Several vertices can share a measure. The cut is then at the first of them, except at the end of
 // the route, so that a slice from start to end has them all.
 fn Route.cut_at(self, measure: F64) -> Cut fails QueryError {
   claim succeeds == (@start_measure() <= measure <= @end_measure())
   claim if succeeds { @line.covers(result.distance) }
+  claim if succeeds { result.before <= @measures.size }
 
   if not (@start_measure() <= measure <= @end_measure()) { fail :off_path(measure) }
   if measure == @end_measure() { return @cut_at_vertex(@measures.size - 1) }
-  next = @measures.partition_point(other => other < measure)
-  if @measures[next] == measure { return @cut_at_vertex(next) }
+  next = @measures[..@measures.size - 1].partition_point(other => other < measure)
+  if next == 0 or @measures[next] == measure { return @cut_at_vertex(next) }
 
   // The measure is between these two vertices, and rounding mustn't take it past either.
   proof distances_never_fall(@calibration, measure, measure)
@@ -318,6 +330,10 @@ fn Route.cut_at(self, measure: F64) -> Cut fails QueryError {
 }
 
 fn Route.cut_at_vertex(self, index: Int) -> Cut {
+  require 0 <= index < @measures.size
+
+  claim result.before == index
+
   Cut {
     distance: @line.distances[index],
     point: @line.vertices[index],

@@ -74,10 +74,17 @@ pub fn mark_distances(line: Polyline, marks: [Mark]) -> List<F64> fails RouteErr
   distances
 }
 
+// Returns the index of the line's vertex that a place names, if it names one.
+pub fn named_vertex(line: Polyline, place: Place) -> Int? {
+  claim if result is some(index) { 0 <= index < line.vertices.size }
+
+  if place is :vertex(index) and 0 <= index < line.vertices.size { index } else { none }
+}
+
 // Returns the distances in path order, or none if the place isn't usable.
 fn possible_distances(line: Polyline, place: Place) -> List<F64>? {
   match place {
-    :vertex(index) => [try line.distances.get(index)]
+    :vertex(_) => [line.distances[try named_vertex(line, place)]]
     :distance(distance) => if line.covers(distance) { [distance] } else { none }
     :point(point) => if is_usable_point(point) { nearest_passes(line, point, 0.0) } else { none }
   }

@@ -19,11 +19,9 @@ pub fn nearest_passes(line: Polyline, point: Point, tolerance: F64) -> List<F64>
       every i in 0..j { passes[i].distance < passes[j].distance }
     }
 
-    invariant from >= 0 and every pass in passes {
-      0 <= pass.segment < from
-        and pass.segment < line.segments.size
-        and 0.0 <= pass.distance <= line.segments[pass.segment].end
-    }
+    invariant 0 <= from <= line.segments.size
+    invariant every pass in passes { 0 <= pass.segment < from }
+    invariant every pass in passes { 0.0 <= pass.distance <= line.segments[pass.segment].end }
 
     from = index + 1
     gap = line.segments[index].gap_to(point)
@@ -47,13 +45,21 @@ pub fn nearest_passes(line: Polyline, point: Point, tolerance: F64) -> List<F64>
 fn nearest_by_scan(line: Polyline, point: Point) -> F64 {
   claim line.covers(result)
 
-  segment = line.segments.min_by(segment => segment.gap_to(point)) else never
+  var segment = line.segments[0]
+  for other in line.segments {
+    invariant 0.0 <= segment.start < segment.end <= line.length()
+
+    if other.gap_to(point) < segment.gap_to(point) { segment = other }
+  }
+
   segment.abreast(point).max_ignoring_nan(segment.start).min_ignoring_nan(segment.end)
 }
 
 // Returns where on a segment the line stops getting nearer to the point, if it does. A vertex
 // counts for the segment that reaches it, so that it's found only once.
 fn closest_approach(line: Polyline, index: Int, point: Point) -> F64? {
+  require 0 <= index < line.segments.size
+
   segment = line.segments[index]
   abreast = segment.abreast(point)
   if abreast <= segment.start {
@@ -68,6 +74,8 @@ fn closest_approach(line: Polyline, index: Int, point: Point) -> F64? {
 // If a point is abreast of a corner, rounding can find a pass just beside it, though the line is
 // nearer on the corner's other side. Returns true for such a pass.
 fn is_on_the_way(line: Polyline, point: Point, pass: Pass) -> Bool {
+  require 0 <= pass.segment < line.segments.size
+
   noise = line.noise_at(point)
   segment = line.segments[pass.segment]
   slack = drift(segment, pass.gap, noise)
@@ -90,6 +98,8 @@ fn is_on_the_way(line: Polyline, point: Point, pass: Pass) -> Bool {
 // Rounding can find a pass on both sides of a vertex. They're really two if they're farther apart
 // than rounding explains, or if the line moves away from the point between them.
 fn is_same_pass(line: Polyline, point: Point, earlier: Pass, later: Pass) -> Bool {
+  require 0 <= earlier.segment <= later.segment < line.segments.size
+
   noise = line.noise_at(point)
   spread = drift(line.segments[earlier.segment], earlier.gap, noise)
     + drift(line.segments[later.segment], later.gap, noise)

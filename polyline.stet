@@ -20,7 +20,9 @@ pub type Polyline {
   // Lengths on this line that differ by less than this may differ by rounding alone.
   pub readonly noise: F64,
 }
-  claim @distances.size == @vertices.size and @vertices.size > 0 and @segments.size > 0
+  where distances.size == vertices.size
+    and vertices.size > 0
+    and 0 < segments.size <= tree.first_leaf
   claim @distances[0] == 0.0 and never_falls(@distances) and are_in_order(@segments)
   claim @noise >= least_noise and @distances[@distances.size - 1] <= longest
   claim every segment in @segments {
@@ -126,6 +128,8 @@ pub fn Polyline.covers(self, distance: F64) -> Bool { 0.0 <= distance <= @length
 // Returns the index of the segment at a distance. A vertex belongs to the segment that leaves it,
 // if one does.
 pub fn Polyline.segment_at(self, distance: F64) -> Int {
+  claim 0 <= result < @segments.size
+
   @segments[..@segments.size - 1].partition_point(segment => segment.end <= distance)
 }
 
