@@ -5,6 +5,7 @@
 
 pub module
 
+must only panic explicitly
 must terminate
 
 import ./calibration {

@@ -10,9 +10,18 @@ import math
 import ./plane { Point, Segment, never_falls, rounding_noise }
 import ./polyline { Polyline }
 
+// No list can be longer than this.
+const most_points = 1 << 48
+
 // `size` consecutive points that share a place, and the groups before them.
-type Group { distance: F64, size: Int, earlier: Frozen<Group>? }
+type Group { distance: F64, size: Size, earlier: Frozen<Group>? }
   claim @distance >= 0.0 and is_behind(@earlier, @distance)
+
+spec fn points_in(groups: Frozen<Group>?) -> Int {
+  claim result >= 0
+
+  if groups is some(group) { group.size + points_in(group.earlier) } else { 0 }
+}
 
 spec fn is_behind(earlier: Frozen<Group>?, distance: F64) -> Bool {
   if earlier is some(group) { group.distance <= distance } else { true }
@@ -21,10 +30,10 @@ spec fn is_behind(earlier: Frozen<Group>?, distance: F64) -> Bool {
 // The cost of putting the latest `size` points together at a distance in `from..=to`, which is
 // within one segment.
 type Slope {
-  segment: Int,
+  segment: Size,
   from: F64,
   to: F64,
-  size: Int,
+  size: Size,
   // The parabola's lowest point, which may be beyond either end.
   center: F64,
   floor: F64,
@@ -33,7 +42,13 @@ type Slope {
   claim 0.0 <= @from <= @to and is_behind(@earlier, @from)
 
 // Makes a slope with no points on it yet.
-fn Slope.level(segment: Int, from: F64, to: F64, cost: F64, take earlier: Frozen<Group>?) -> Slope {
+fn Slope.level(
+  segment: Size,
+  from: F64,
+  to: F64,
+  cost: F64,
+  take earlier: Frozen<Group>?,
+) -> Slope {
   proved require 0.0 <= from <= to, is_behind(earlier, from)
 
   Slope { segment, from, to, size: 0, center: from, floor: cost, earlier }
@@ -45,6 +60,8 @@ fn Slope.cost_at(self, distance: F64) -> F64 {
 
 // Adds one more point's parabola. This is Welford's update, which subtracts no large sums.
 fn Slope.joined_by(self, point: Point, segment: Segment) -> Slope {
+  proved require @size < most_points
+
   abreast = segment.abreast(point)
   offset = segment.offset_of(point)
   pull = abreast - @center
@@ -70,6 +87,17 @@ fn Slope.group_at_foot(self) -> Frozen<Group> {
 // value after the last of them, or the limit while there are none.
 type Costs { slopes: List<Slope>, least: F64 }
 
+// Whether every slope is on the line, and places this many points along with the groups before it.
+spec fn Costs.places(self, line: Polyline, count: Int) -> Bool {
+  every slope in @slopes {
+    slope.segment < line.segments.size
+      and slope.to <= line.length()
+      and slope.size + points_in(slope.earlier) == count
+  }
+}
+
+spec fn Costs.count(self) -> Int { @slopes[0].size + points_in(@slopes[0].earlier) }
+
 fn Costs.of_no_points() -> Costs {
   Costs { slopes: [Slope.level(0, 0.0, 0.0, 0.0, none)], least: 0.0 }
 }
@@ -84,7 +112,7 @@ fn Costs.offer(edit self, take slope: Slope, noise: F64) {
   carries_on = @slopes.last() is some(last) and slope.from <= last.to + noise < foot
   if carries_on {
     @slopes.push(Slope { ..slope, to: foot })
-  } else if cost.sqrt() + noise < @least.sqrt() {
+  } else if @least == F64.infinity() or cost.sqrt() + noise < @least.sqrt() {
     crossing = slope.center - ((@least - slope.floor) / F64(slope.size)).sqrt()
     @slopes.push(Slope { ..slope, from: min(slope.nearest_to(crossing), foot), to: foot })
   } else {
@@ -103,6 +131,15 @@ fn Costs.offer_ahead(
   ahead: Slope?,
   noise: F64,
 ) {
+  proved require behind.segment < line.segments.size
+  proved require if ahead is some(slope) {
+    slope.segment < line.segments.size and slope.from <= line.length()
+  }
+
+  spec count = behind.size + points_in(behind.earlier) + 1
+  claim if (old self).places(line, count) { @places(line, count) }
+  claim @slopes.size >= old @slopes.size
+
   end = ahead?.from else line.length()
   if behind.to >= end { return }
   level = behind.cost_at(behind.to)
@@ -110,6 +147,9 @@ fn Costs.offer_ahead(
   until = (ahead?.segment else line.segments.size - 1) + 1
   var next = behind.segment
   while next < until {
+    invariant if (old self).places(line, count) { @places(line, count) }
+    invariant @slopes.size >= old @slopes.size
+
     // A segment that's farther from the point than this can't improve on what's been found.
     spare = @least + rounding_noise(@least) - level
     if spare < 0.0 { return }
@@ -127,8 +167,18 @@ fn Costs.offer_ahead(
 
 // Returns the costs after one more point, leaving out every place that costs more than the limit.
 fn Costs.after(self, line: Polyline, point: Point, limit: F64, noise: F64) -> Costs {
+  proved require not @slopes.is_empty() and @places(line, @count()) and @count() < most_points
+
+  claim result.places(line, @count() + 1)
+  claim if limit == F64.infinity() { not result.slopes.is_empty() }
+
   var next = Costs { slopes: [], least: limit }
   for index, slope in @slopes {
+    invariant next.places(line, @count() + 1)
+    invariant if next.slopes.is_empty() and limit == F64.infinity() {
+      index == 0 and next.least == limit
+    }
+
     next.offer(slope.joined_by(point, line.segments[slope.segment]), noise)
     next.offer_ahead(line, point, slope, @slopes.get(index + 1), noise)
   }
@@ -138,11 +188,20 @@ fn Costs.after(self, line: Polyline, point: Point, limit: F64, noise: F64) -> Co
 
 // Returns the distance of each point so far, in the cheapest placement.
 fn Costs.distances(self) -> List<F64> {
-  claim never_falls(result)
+  require not @slopes.is_empty()
+
+  spec last = @slopes[@slopes.size - 1]
+  claim never_falls(result) and result.size == last.size + points_in(last.earlier)
+  claim every distance in result { 0.0 <= distance <= last.to }
 
   var distances = List<F64>(), next = some(@slopes[@slopes.size - 1].group_at_foot())
   while next is some(group) {
-    invariant every distance in distances { is_behind(next, distance) }
+    invariant every distance in distances {
+      is_behind(next, distance) and 0.0 <= distance <= last.to
+    }
+
+    invariant is_behind(next, last.to)
+    invariant distances.size + points_in(next) == last.size + points_in(last.earlier)
 
     distances.grow_by(group.size, group.distance)
     next = group.earlier
@@ -162,10 +221,14 @@ type Attempt =
 
 // `gaps` has each point's distance from its own nearest place.
 fn attempt(line: Polyline, points: [Point], gaps: [F64], budget: F64, noise: F64) -> Attempt {
-  claim if result is :placed(distances) { never_falls(distances) }
+  require gaps.size == points.size
+
+  claim if result is :placed(distances) { is_placement(line, points, distances) }
 
   var costs = Costs.of_no_points(), unavoidable = 0.0
   for index, point in points {
+    invariant not costs.slopes.is_empty() and costs.places(line, index)
+
     unavoidable += gaps[index] * gaps[index]
     next = costs.after(line, point, unavoidable + budget, noise)
     if next.slopes.is_empty() {
@@ -180,10 +243,15 @@ fn attempt(line: Polyline, points: [Point], gaps: [F64], budget: F64, noise: F64
 
 // Gives the same answer as an attempt that succeeds, but keeps every slope, which is slow.
 fn place_without_budget(line: Polyline, points: [Point], noise: F64) -> List<F64> {
-  claim never_falls(result)
+  claim is_placement(line, points, result)
 
   var costs = Costs.of_no_points()
-  for point in points { costs = costs.after(line, point, F64.infinity(), noise) }
+  for index, point in points {
+    invariant not costs.slopes.is_empty() and costs.places(line, index)
+
+    costs = costs.after(line, point, F64.infinity(), noise)
+  }
+
   costs.distances()
 }
 
@@ -193,7 +261,7 @@ const most_attempts = 100
 
 // Returns how far along the line each point goes. Of equally close placements, it's the earliest.
 pub fn place_in_order(line: Polyline, points: [Point]) -> List<F64> {
-  claim never_falls(result)
+  claim is_placement(line, points, result)
 
   var noise = line.noise
   for point in points { noise = max(noise, line.noise_at(point)) }
@@ -211,4 +279,11 @@ pub fn place_in_order(line: Polyline, points: [Point]) -> List<F64> {
   }
 
   place_without_budget(line, points, noise)
+}
+
+// Each point has a place on the line, and none is behind the one before it.
+spec fn is_placement(line: Polyline, points: [Point], distances: [F64]) -> Bool {
+  distances.size == points.size
+    and never_falls(distances)
+    and every distance in distances { line.covers(distance) }
 }
