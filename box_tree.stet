@@ -46,10 +46,9 @@ pub fn BoxTree.gap_to(self, segments: [Segment], point: Point) -> F64 {
   @gap_below(1, segments, point, far)
 }
 
-// allow(deep-input): the tree is balanced, so it has fewer than 64 levels.
 fn BoxTree.gap_below(self, node: Int, segments: [Segment], point: Point, best: F64) -> F64 {
   require node >= 1
-  decreases max(@first_leaf - node, 0)
+  decreases u64(node).leading_zeros()
 
   if node >= @first_leaf {
     segment = segments.get(node - @first_leaf) else return best
