@@ -220,6 +220,9 @@ pub fn Route.slice(self, from: F64, to: F64) -> List<Point> fails QueryError {
 pub fn Route.locate(self, point: Point, tolerance: F64 = 0.0) -> List<Placement> fails QueryError {
   claim succeeds == (is_usable_point(point) and tolerance >= 0.0)
   claim if succeeds { is_in_path_order(result) }
+  claim if succeeds {
+    every at in result { @has(at) }
+  }
 
   // There's always a pass, and no place is listed twice.
   claim if succeeds {
@@ -270,6 +273,9 @@ pub fn Route.locate(self, point: Point, tolerance: F64 = 0.0) -> List<Placement>
 pub fn Route.locate_series(self, points: [Point]) -> List<Placement> fails QueryError {
   claim succeeds == points.all(is_usable_point)
   claim if succeeds { result.size == points.size and is_in_path_order(result) }
+  claim if succeeds {
+    every at in result { @has(at) }
+  }
 
   if points.find_where(point => not is_usable_point(point)) is some(index) {
     fail :bad_point(index)
@@ -288,9 +294,15 @@ pub fn Route.locate_series(self, points: [Point]) -> List<Placement> fails Query
 fn Route.placement(self, point: Point, distance: F64) -> Placement {
   claim identical(result.distance, @calibration.snap(distance))
   claim identical(result.measure, @calibration.measure_at(result.distance))
+  claim if @line.covers(distance) { @has(result) }
 
   place = @line.point_at(distance)
   snapped = @calibration.snap(distance)
+  proof if @line.covers(snapped) {
+    measures_never_fall(@calibration, @line.distances[0], snapped)
+    measures_never_fall(@calibration, snapped, @length())
+  }
+
   Placement {
     measure: @calibration.measure_at(snapped),
     offset: @line.offset_of(point, distance),
@@ -376,6 +388,11 @@ spec fn Route.is_cut_point(self, measure: F64, point: Point) -> Bool {
   }
 
   @point_at(measure) returns found and identical(point, found)
+}
+
+// A placement is on the route, so the other calls accept its measure and its distance.
+pub spec fn Route.has(self, at: Placement) -> Bool {
+  @start_measure() <= at.measure <= @end_measure() and 0.0 <= at.distance <= @length()
 }
 
 pub spec fn is_in_path_order(placements: [Placement]) -> Bool {

@@ -15,7 +15,11 @@ pub fn Point.new(x: F64, y: F64) -> Point { Point { x, y } }
 
 pub fn Point.distance_to(self, other: Point) -> F64 { (other.x - @x).hypot(other.y - @y) }
 
-pub fn is_usable_point(point: Point) -> Bool { is_usable(point.x) and is_usable(point.y) }
+pub fn is_usable_point(point: Point) -> Bool {
+  claim result == (-1e100 <= point.x <= 1e100 and -1e100 <= point.y <= 1e100)
+
+  is_usable(point.x) and is_usable(point.y)
+}
 
 pub fn point_noise(point: Point) -> F64 { rounding_noise(max(point.x.abs(), point.y.abs())) }
 
