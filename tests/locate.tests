@@ -92,6 +92,40 @@ test "a straight line's vertex is one pass, however rounding bends it" {
   expect route.locate(surveyed(Point(F64(each(0..40)) / 100.0, each(-50.0, 0.0, 3.0)))).size == 1
 }
 
+test "a straight line is one pass, even if rounding makes its tiny steps zigzag" {
+  route = Route(List.filled_by(400, index => surveyed(Point(F64(index) * 1e-5, 0.0))))
+  for index in 0..400 by 10 {
+    expect route.locate(surveyed(Point(F64(index) * 1e-5, 50.0)), 1.0).size == 1
+  }
+}
+
+test "passes on tiny segments are still two if the path moves away between them" {
+  tiny = [Point(-1e-10, 0.0), Point(1e-10, 0.0)]
+  expect Route(tiny + [Point(0.0, -1.0)] + tiny).locate(Point(0.0, 1000.0)).size == 2
+}
+
+test "passes tie for a point that's far away too" {
+  route = Route(points([(0, 0), (3, 7), (-6, -14)]))
+  for step in 1..100 {
+    (along, away) = (F64(step) / 100.0, 1234.5 * F64(step))
+    point = Point(3.0 * along - 7.0 * away, 7.0 * along + 3.0 * away)
+    expect route.locate(point).size == 2
+  }
+}
+
+test "a pass at a vertex is exactly at that vertex" {
+  for x in 1..40 {
+    vertices = points([(0, 0), (x, 7)])
+    expect Route(vertices).locate(Point(50.0, 50.0)).map(pass => pass.point) == [vertices[1]]
+  }
+}
+
+test "a place that's more than rounding away from a mark keeps its own measure" {
+  x = each(5.0 - 4e-13, 5.0 + 4e-13)
+  route = Route(elbow(), [Mark(:distance(5.0), 5.0)])
+  expect route.locate(Point(x, 1.0)).map(pass => pass.measure) == [x]
+}
+
 test "an unusable point or tolerance is refused" {
   route = Route(elbow())
   expect route.locate(Point(1.0, each(F64.nan(), F64.infinity(), 1e101))) fails :bad_point(0)

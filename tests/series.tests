@@ -48,6 +48,25 @@ test "a step forward that's only rounding doesn't win a tie" {
   expect Route(vertices).locate_series(series)[0].distance < 1e-6
 }
 
+test "a later pass wins if it's closer by more than rounding" {
+  lanes = points([(0, 0), (10, 0), (10, 2), (0, 2)])
+  expect Route(lanes).locate_series([Point(4.0, 1.0 + 1e-13)])[0].measure == 18.0
+}
+
+test "a point just past a vertex isn't left at the vertex, though that's all but as close" {
+  route = Route(points([(0, 0), (10, 0), (20, 0)]))
+  expect route.locate_series([Point(10.00000001, 1.0)])[0].measure == 10.00000001
+}
+
+test "the earliest of equal passes is chosen for a point that's far away too" {
+  route = Route(points([(0, 0), (3, 7), (-6, -14)]))
+  for step in 1..100 {
+    (along, away) = (F64(step) / 100.0, 1234.5 * F64(step))
+    point = Point(3.0 * along - 7.0 * away, 7.0 * along + 3.0 * away)
+    expect route.locate_series([point])[0].distance.is_near(along * F64(58.0).sqrt(), 1e-6)
+  }
+}
+
 test "an unusable point is named" {
   series = [Point(1.0, 1.0), Point(each(F64.nan(), F64.infinity(), 1e101), 1.0)]
   expect Route(elbow()).locate_series(series) fails :bad_point(1)
