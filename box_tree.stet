@@ -76,7 +76,6 @@ pub fn BoxTree.next_near(self, point: Point, radius: F64, from: Int, until: Int)
   var node = @first_leaf + from, index = from, width = 1
   while index < until {
     invariant index >= from and node >= 1 and width >= 1 and node * width <= @first_leaf + index
-    invariant width <= @first_leaf + index
     decreases (max(until - index, 0), width)
 
     if @nodes[node].squared_gap_to(point) <= radius * radius {

@@ -144,7 +144,6 @@ proof fn interpolating_keeps_order(xs: [F64], ys: [F64], a: F64, b: F64) {
   claim interpolate(xs, ys, a) <= interpolate(xs, ys, b)
 
   if xs.size == 1 {
-    subtracting_keeps_order(a, b, xs[0])
     adding_keeps_order(a - xs[0], b - xs[0], ys[0])
   } else if xs.size >= 2 {
     stays_between_knots(xs, ys, a)
@@ -224,12 +223,6 @@ proof fn adding_keeps_order(a: F64, b: F64, c: F64) {
   require a <= b, c.is_finite()
 
   claim c + a <= c + b
-}
-
-proof fn subtracting_keeps_order(a: F64, b: F64, c: F64) {
-  require a <= b, c.is_finite()
-
-  claim a - c <= b - c
 }
 
 pub proof fn snapping_keeps_order(calibration: Calibration, a: F64, b: F64) {

@@ -298,6 +298,8 @@ fn Route.placement(self, point: Point, distance: F64) -> Placement {
 
   place = @line.point_at(distance)
   snapped = @calibration.snap(distance)
+
+  // A place between the route's ends has a measure between theirs.
   proof if @line.covers(snapped) {
     measures_never_fall(@calibration, @line.distances[0], snapped)
     measures_never_fall(@calibration, snapped, @length())
@@ -421,7 +423,6 @@ proof fn is_between_vertices(route: Route, measure: F64) {
       and (if other > measure { route.line.distances[i] >= route.distance_at(measure) })
   }
 
-  distances_never_fall(route.calibration, measure, measure)
   distance = route.distance_at(measure)
   prove every other in route.line.distances {
     (if other <= distance {

@@ -19,7 +19,6 @@ pub fn nearest_passes(line: Polyline, point: Point, tolerance: F64) -> List<F64>
       every i in 0..j { passes[i].distance < passes[j].distance }
     }
 
-    invariant 0 <= from <= line.segments.size
     invariant every pass in passes { 0 <= pass.segment < from }
     invariant every pass in passes { 0.0 <= pass.distance <= line.segments[pass.segment].end }
 

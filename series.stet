@@ -147,9 +147,6 @@ fn Costs.offer_ahead(
   until = (ahead?.segment else line.segments.size - 1) + 1
   var next = behind.segment
   while next < until {
-    invariant if (old self).places(line, count) { @places(line, count) }
-    invariant @slopes.size >= old @slopes.size
-
     // A segment that's farther from the point than this can't improve on what's been found.
     spare = @least + rounding_noise(@least) - level
     if spare < 0.0 { return }
@@ -174,7 +171,7 @@ fn Costs.after(self, line: Polyline, point: Point, limit: F64, noise: F64) -> Co
 
   var next = Costs { slopes: [], least: limit }
   for index, slope in @slopes {
-    invariant next.places(line, @count() + 1)
+    // With no limit, the first slope that's offered is always kept.
     invariant if next.slopes.is_empty() and limit == F64.infinity() {
       index == 0 and next.least == limit
     }
