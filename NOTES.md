@@ -10,8 +10,10 @@
 - **Are coordinates flat?** Here they are. Longitudes and latitudes have to be projected first.
 
 ## Rules that must always hold
-1. A calibration mark gives back exactly the measure that I stated for it.
-2. Marks that are out of order are refused, and never sorted or dropped for me.
+1. A calibration mark gives back exactly the measure that I stated for it, and that measure leads
+   back to the mark's place.
+2. Marks that are out of order are refused, and never sorted or dropped for me. Good ones are
+   accepted.
 3. If several passes are equally near my point, I get all of them, once each, in path order.
 4. My series never moves backward, and no other placement that keeps its order is closer.
 5. Adjoining slices meet at one point, and together keep every vertex that I gave.

@@ -66,21 +66,54 @@ to points times vertices: 10,000 of each, run the wrong way, take 4 s. test/larg
 
 ## What's proved
 These hold for the floating-point numbers themselves, with no tolerance.
-- Every mark is kept, and `measure_at` gives exactly its stated measure at its place. Finding the
-  place of a `:point` mark is only tested.
+
+**Marks**
+- Every mark is kept, and is exact both ways: `measure_at` of its place is its stated measure, and
+  `distance_at` of that measure is its place. `point_at` of a `:vertex` mark's measure is that very
+  vertex, and `locate` of a `:point` mark's point lists its measure. A `:point` mark is on one of the
+  passes that were found for it. That those are the nearest is only tested.
 - Marks that are out of order, by place or by measure, are refused.
-- A place that's farther along never has a smaller measure.
-- The measures that `locate` and `locate_series` return never move backward, and a series has as
-  many placements as points.
-- A slice has every vertex from its start up to its end, and adjoining slices meet at one point. A
-  route that's cut in two joins back into its vertices, in order, with at most the cut added.
-- `point_at`, `slice`, `measure_at`, `locate` and `locate_series` fail exactly when a measure or a
-  distance is off the route, a slice runs backward, or a point, offset or tolerance is out of range.
+- Marks are accepted if each has just one place on the path, their measures rise and are within
+  ±1e100, and each is farther along than the one before by more than rounding. NOTES.md says how
+  much that is, and when a lone mark is too large. Choosing among several passes is only tested.
+- Vertices are accepted if they're within ±1e100, and one is more than rounding away from the first.
+- A place that's farther along never has a smaller measure, and a greater measure is never nearer the
+  start.
+
+**Slices**
+- A slice is its two ends, with exactly the vertices between them, once each and in order. Its ends
+  are the points that `point_at` gives, unless a marked vertex shares its measure with another
+  (NOTES.md). Then the end is one of those vertices.
+- Adjoining slices meet at one point. Any stretch that's cut in two joins back into itself, with at
+  most the cut added, and the halves of a whole route join back into its vertices.
+
+**Locating**
+- `locate` returns at least one placement, and each is farther along than the one before. So no place
+  is listed twice.
+- A series has as many placements as points, and never moves backward.
+- Every placement's measure and distance are on the route.
+
+**Every call**
+- `point_at`, `slice`, `measure_at`, `distance_at`, `locate` and `locate_series` fail exactly when a
+  measure or a distance is off the route, a slice runs backward, or a point, offset or tolerance is
+  out of range.
+- Every call ends, and no index or integer in the package goes out of range. That doesn't limit time
+  or memory.
+
+## What's checked at run time
+`Route` panics if the path's length comes to more than 1e300. No list has room for enough vertices to
+do that, but the prover can't follow `hypot`. This is the one panic that `stet add` mentions.
 
 ## What's only tested
-- That `locate` finds all the nearest passes, once each. It's compared with exact integer arithmetic,
-  also after moving the path to coordinates where everything rounds.
-- That a series is the closest one. It's compared with a search of every way to place a short one.
-- That locating a mark's point gives exactly its measure, and that good marks are accepted.
-- The coordinates, offsets and gaps that are returned, and the measures between marks.
-- That no call panics or runs forever. Indexes are checked at run time.
+- That `locate` finds all the nearest passes and no others, and that rounding doesn't split a pass
+  into two that are a hair apart. It's compared with exact integer arithmetic, with and without a
+  tolerance, also after moving the path to coordinates where everything rounds.
+- That a series is the closest one, and the earliest of those. Short ones are compared with a search
+  of every way to place them. Longer ones are compared with a search that goes leg by leg
+  (test/models/closest.stet): random ones of up to 80 points, and six of 600 points on 300 vertices.
+  Beyond that, a series is only checked to be as close as the places that it was made from.
+- That `locate` of the point at a `:vertex` or `:distance` mark gives exactly its measure, and that a
+  series through the marks does.
+- That a `:point` mark on several passes is accepted just when the order settles which is meant.
+- The lengths, coordinates, offsets and gaps that are returned, and the measures between marks.
+- Which error a refusal gives, and the vertex, mark or point that it names.
