@@ -131,6 +131,13 @@ test "a mark at a corner's coordinates is at that corner, so an offset goes by t
   }
 }
 
+test "marks at the ends' coordinates are at the ends" {
+  vertices = points([(0, 0), (1, 1)])
+  route = Route(vertices, [post(0.0, 0.0, 0.0), post(1.0, 1.0, 100.0)])
+  expect route.end_measure() == 100.0
+  expect route.slice(0.0, 100.0) == vertices
+}
+
 test "the marks' order settles which pass each is on" {
   lap = Route(square(), [post(0.0, 0.0, 0.0), post(0.0, 0.0, 400.0)])
   expect lap.locate(Point(0.0, 0.0)).map(pass => pass.measure) == [0.0, 400.0]
