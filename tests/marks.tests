@@ -138,6 +138,30 @@ test "marks at the ends' coordinates are at the ends" {
   expect route.slice(0.0, 100.0) == vertices
 }
 
+test "a vertex is the same place, whether it's named by index or by coordinates" (seed: u32) {
+  var rng = random.new(seed)
+  eastward = List.filled_by(rng.between(2, 9), x => Point(F64(3 * x), F64(rng.below(9))))
+  vertices = if rng.chance(0.5) { eastward } else { eastward.map(surveyed) }
+  named = Route(vertices, List.filled_by(vertices.size, index => Mark(:vertex(index), F64(index))))
+
+  // The posts at the ends stand beside the path.
+  var posts = copy vertices
+  for end in [0, vertices.size - 1] { posts[end] = named.point_at(F64(end), 0.1 * rng.normal()) }
+  route =
+    Route(vertices, List.filled_by(posts.size, index => Mark(:point(posts[index]), F64(index))))
+  expect route.start_measure() == 0.0 and route.end_measure() == named.end_measure()
+  for index in 1..vertices.size {
+    expect route.slice(F64(index - 1), F64(index)) == vertices[index - 1..=index]
+  }
+
+  // With no marks to draw them, located points still land on the vertices.
+  plain = Route(vertices)
+  expected =
+    List.filled_by(vertices.size, index => (named.distance_at(F64(index)), vertices[index]))
+  expect posts.flat_map(point => plain.locate(point)).map(at => (at.measure, at.point)) == expected
+  expect plain.locate_series(posts).map(at => (at.measure, at.point)) == expected
+}
+
 test "the marks' order settles which pass each is on" {
   lap = Route(square(), [post(0.0, 0.0, 0.0), post(0.0, 0.0, 400.0)])
   expect lap.locate(Point(0.0, 0.0)).map(pass => pass.measure) == [0.0, 400.0]
