@@ -281,7 +281,7 @@ pub fn Route.locate_series(self, points: [Point]) -> List<Placement> fails Query
     fail :bad_point(index)
   }
 
-  distances = place_in_order(@line, points)
+  distances = @line.snap_to_vertices(place_in_order(@line, points))
   prove every j in 0..distances.size {
     every i in 0..=j { @keeps_order(distances[i], distances[j]) }
   } by {

@@ -37,7 +37,9 @@ pub fn nearest_passes(line: Polyline, point: Point, tolerance: F64) -> List<F64>
 
   // Only rounding could hide every pass, and no input is known where it does.
   if passes.is_empty() { return [nearest_by_scan(line, point)] }
-  passes.map(pass => pass.distance)
+  var distances = line.snap_to_vertices(passes.map(pass => pass.distance))
+  distances.dedup()
+  distances
 }
 
 // Returns how far along the line one of its nearest places is, without asking if it's a pass.

@@ -137,6 +137,38 @@ pub fn Polyline.point_at(self, distance: F64) -> Point {
   @segments[@segment_at(distance)].point_at(distance)
 }
 
+// Replaces each distance that differs from a vertex's only by rounding with the vertex's own, so
+// that locating a vertex gives exactly that vertex.
+pub fn Polyline.snap_to_vertices(self, distances: [F64]) -> List<F64> {
+  proved require never_falls(distances), distances.all(distance => @covers(distance))
+
+  claim result.size == distances.size and never_falls(result)
+  claim every distance in result { @covers(distance) }
+
+  prove every j in 0..distances.size {
+    every i in 0..=j { @snap(distances[i]) <= @snap(distances[j]) }
+  } by {
+    snapping_keeps_order(self, distances[i], distances[j])
+  }
+
+  distances.map(distance => @snap(distance))
+}
+
+fn Polyline.snap(self, distance: F64) -> F64 {
+  claim if @covers(distance) { @covers(result) }
+
+  segment = @segments[@segment_at(distance)]
+  if distance <= segment.start { return segment.start }
+  if distance >= segment.end - @noise { return segment.end }
+  if distance <= segment.start + @noise { segment.start } else { distance }
+}
+
+proof fn snapping_keeps_order(line: Polyline, a: F64, b: F64) {
+  require 0.0 <= a <= b <= line.length()
+
+  claim line.snap(a) <= line.snap(b)
+}
+
 // Returns the noise in lengths that are measured between the line and a point.
 pub fn Polyline.noise_at(self, point: Point) -> F64 { max(@noise, point_noise(point)) }
 
