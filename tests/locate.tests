@@ -34,6 +34,17 @@ test "outside a corner, the offset is the distance from it" {
   expect passes(elbow(), 13.0, 0.0) == [(10.0, -3.0)]
 }
 
+test "outside a corner whose vertex all but repeats, the offset is still the distance from it" {
+  route = Route([
+    Point(500_000.0, 5_000_000.0),
+    Point(500_100.0, 5_000_000.0),
+    Point(500_100.000_000_02, 5_000_000.000_000_02),
+    Point(500_100.0, 5_000_100.0),
+  ])
+
+  expect route.locate(Point(500_104.0, 4_999_997.0))[0].offset.is_near(-5.0, 1e-6)
+}
+
 test "outside a hairpin, the side is the same all the way around" {
   y = each(-3.0, 3.0)
   expect passes(points([(0, 0), (10, 0), (0, 1)]), 14.0, y) == [(10.0, -5.0)]
