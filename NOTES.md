@@ -39,5 +39,6 @@
 - At a vertex, or within rounding of one, an offset goes by the segment that leaves it. But a point
   that's outside a corner is located at the vertex, with its whole distance as the offset.
 - A point that's beyond an end is located at that end. Its offset is only the sideways part of its
-  gap, as it is for a point that a series holds back.
+  gap, as it is beyond a vertex where the path turns straight back, and for a point that a series
+  holds back.
 - A slice from a measure to itself is that point twice.

@@ -9,6 +9,10 @@ const least_noise = 1e-100
 // No list could hold enough usable vertices to make a line this long.
 const longest = 1e300
 
+// Rounding could tilt a tiny segment any way at all, but a turn of more than this many radians is
+// always taken to be real.
+const most_tilt = 1e-3
+
 pub type Polyline {
   pub readonly vertices: List<Point>,
   // How far along the line each vertex is.
@@ -184,21 +188,24 @@ pub fn Polyline.offset_of(self, point: Point, distance: F64) -> F64 {
   segment = @segments[index]
   sideways = segment.offset_of(point)
   if index == 0 or distance > segment.start + noise { return sideways }
-  corner_offset(@segments[index - 1], segment, point, 2.0 * noise) else sideways
+
+  // Several vertices can be within rounding of the place, and they make one corner.
+  entering = @segments[min(@segment_at(distance - noise), index - 1)]
+  corner_offset(entering, segment, point, 2.0 * noise) else sideways
 }
 
 // A point that's outside a corner is abreast of neither segment, so its offset is its distance
 // from the vertex. Returns none for any other point, or if the line goes straight on or straight
 // back.
 fn corner_offset(entering: Segment, leaving: Segment, point: Point, noise: F64) -> F64? {
-  corner = leaving.start
-  if entering.abreast(point) < corner - noise or leaving.abreast(point) > corner + noise {
+  if entering.abreast(point) < entering.end - noise
+      or leaving.abreast(point) > leaving.start + noise {
     return none
   }
 
   left_turn = entering.heading.x * leaving.heading.y - entering.heading.y * leaving.heading.x
-  shorter = min(corner - entering.start, leaving.end - corner)
-  if left_turn.abs() * shorter <= noise { return none }
+  shorter = min(entering.end - entering.start, leaving.end - leaving.start)
+  if left_turn.abs() <= min(noise / shorter, most_tilt) { return none }
 
   // To be left of a left turn, a point has to be left of both segments. At a right turn, one will
   // do.
