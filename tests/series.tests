@@ -53,6 +53,13 @@ test "a later pass wins if it's closer by more than rounding" {
   expect Route(lanes).locate_series([Point(4.0, 1.0 + 1e-13)])[0].measure == 18.0
 }
 
+test "a first fix at (0, 0) doesn't put a later one on the farther of two tracks" {
+  tracks = points([(0, 0), (100, 0), (100, 4), (0, 4)])
+  route = Route(tracks.map(point => Point(500_000.0 + point.x, 5_000_000.0 + point.y)))
+  series = [Point(0.0, 0.0), Point(500_010.0, 5_000_000.0), Point(500_020.0, 5_000_002.01)]
+  expect route.locate_series(series).map(at => at.measure) == [0.0, 10.0, 184.0]
+}
+
 test "a point just past a vertex isn't left at the vertex, though that's all but as close" {
   route = Route(points([(0, 0), (10, 0), (20, 0)]))
   expect route.locate_series([Point(10.00000001, 1.0)])[0].measure == 10.00000001
