@@ -198,6 +198,24 @@ test "a longer series is as close as a search leg by leg can make it" (seed: u32
   expect cost.is_near(closest_placement(vertices, series).cost, 1e-8)
 }
 
+test "however costly its start, the rest of a series is as close as it can be" (seed: u32) {
+  var rng = random.new(seed)
+  once = trail(edit rng)
+  rest = journey(edit rng, Route(once), rng.between(1, 40))
+
+  // The route comes in from the west, and the first points are far beyond that. They belong at its
+  // start, and so leave the rest free to go anywhere.
+  vertices = [Point(-300.0, 0.0)] + once
+  away = F64(10.0).powi(rng.between(3, 7))
+  start = List.filled_by(rng.between(1, 20), _ => Point(-away, 0.1 * away * rng.normal()))
+  placements = Route(vertices).locate_series(start + rest)
+  expect placements[start.size - 1].distance == 0.0
+
+  least = closest_placement(vertices, rest).cost
+  cost = placements[start.size..].sum(at => at.gap * at.gap)
+  expect cost.is_near(least, 1e-6 * (1.0 + least))
+}
+
 test "a longer series that's full of ties gets the earliest of its closest answers" (seed: u32) {
   var rng = random.new(seed)
   vertices = grid_walk(edit rng, 60)
