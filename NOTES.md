@@ -23,6 +23,9 @@
 - Coordinates, offsets and marks' measures have to be within ±1e100, so that squares can't overflow.
 - "Equally near" means to within rounding: about 4e-15 of the largest coordinate or of the route's
   length, whichever is more, and at least 1e-100. In a series, the farthest point sets this for all.
+- Two placements of a series are equally close if the square roots of their costs are within
+  rounding. The cost leaves out the points before they part, but not one that shares its place with
+  the first point that they place differently.
 - A point that's located within rounding of a vertex is exactly at that vertex, and so is a `:point`
   mark. A `:distance` mark stays where it's stated.
 - A place that's within four times that of a mark gets the mark's measure, and two passes that both

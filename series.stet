@@ -6,6 +6,10 @@
 // d. That function never rises. It's made of falling pieces of parabolas, here called slopes, and
 // is level between them. The next point either shares a place with the latest one, on a slope, or
 // moves ahead to a level stretch and leaves the others at the foot of the slope before it.
+//
+// What the earlier points cost mustn't blur a choice for the later ones. So costs are counted from
+// the least one before the latest point, and two placements are compared by just the points that
+// they place differently.
 import math
 import ./plane { Point, Segment, never_falls, rounding_noise }
 import ./polyline { Polyline }
@@ -38,6 +42,10 @@ type Slope {
   center: F64,
   floor: F64,
   earlier: Frozen<Group>?,
+  // The cost of the earlier groups, which `floor` leaves out.
+  earlier_cost: F64,
+  // The cost of those earlier groups that the slope before this one has too.
+  shared_cost: F64,
 }
   claim 0.0 <= @from <= @to and is_behind(@earlier, @from)
 
@@ -51,11 +59,25 @@ fn Slope.level(
 ) -> Slope {
   proved require 0.0 <= from <= to, is_behind(earlier, from)
 
-  Slope { segment, from, to, size: 0, center: from, floor: cost, earlier }
+  Slope {
+    segment,
+    from,
+    to,
+    size: 0,
+    center: from,
+    floor: 0.0,
+    earlier,
+    earlier_cost: cost,
+    shared_cost: cost,
+  }
 }
 
 fn Slope.cost_at(self, distance: F64) -> F64 {
-  @floor + F64(@size) * (distance - @center) * (distance - @center)
+  @earlier_cost + (@floor + F64(@size) * (distance - @center) * (distance - @center))
+}
+
+fn Slope.counted_from(self, cost: F64) -> Slope {
+  Slope { ..self, earlier_cost: @earlier_cost - cost, shared_cost: @shared_cost - cost }
 }
 
 // Adds one more point's parabola. This is Welford's update, which subtracts no large sums.
@@ -85,7 +107,12 @@ fn Slope.group_at_foot(self) -> Frozen<Group> {
 
 // The function that the top of this file describes, as its slopes in path order. `least` is its
 // value after the last of them, or the limit while there are none.
-type Costs { slopes: List<Slope>, least: F64 }
+type Costs {
+  slopes: List<Slope>,
+  least: F64,
+  // The cost of the groups that the last slope shares with every one that's been offered since.
+  shared_cost: F64 = 0.0,
+}
 
 // Whether every slope is on the line, and places this many points along with the groups before it.
 spec fn Costs.places(self, line: Polyline, count: Int) -> Bool {
@@ -106,20 +133,28 @@ fn Costs.of_no_points() -> Costs {
 fn Costs.offer(edit self, take slope: Slope, noise: F64) {
   foot = slope.nearest_to(slope.center)
   cost = slope.cost_at(foot)
+  @shared_cost = min(@shared_cost, slope.shared_cost)
 
   // A descent that carries straight on is followed to its foot, however little that gains. Any
   // other place has to win by more than rounding, so that the earlier of two equal passes is kept.
   carries_on = @slopes.last() is some(last) and slope.from <= last.to + noise < foot
   if carries_on {
-    @slopes.push(Slope { ..slope, to: foot })
-  } else if @least == F64.infinity() or cost.sqrt() + noise < @least.sqrt() {
-    crossing = slope.center - ((@least - slope.floor) / F64(slope.size)).sqrt()
-    @slopes.push(Slope { ..slope, from: min(slope.nearest_to(crossing), foot), to: foot })
+    @slopes.push(Slope { ..slope, to: foot, shared_cost: @shared_cost })
+  } else if @least == F64.infinity() or @is_beaten_by(cost, noise) {
+    crossing = slope.center - ((@least - slope.earlier_cost - slope.floor) / F64(slope.size)).sqrt()
+    from = min(slope.nearest_to(crossing), foot)
+    @slopes.push(Slope { ..slope, from, to: foot, shared_cost: @shared_cost })
   } else {
     return
   }
 
   @least = cost
+  @shared_cost = slope.earlier_cost
+}
+
+fn Costs.is_beaten_by(self, cost: F64, noise: F64) -> Bool {
+  if @slopes.is_empty() { return cost < @least }
+  (cost - @shared_cost).sqrt() + noise < (@least - @shared_cost).sqrt()
 }
 
 // Offers each place for the point on the level stretch between two slopes, or after the last one.
@@ -148,7 +183,7 @@ fn Costs.offer_ahead(
   var next = behind.segment
   while next < until {
     // A segment that's farther from the point than this can't improve on what's been found.
-    spare = @least + rounding_noise(@least) - level
+    spare = @least + rounding_noise(@least - behind.earlier_cost) - level
     if spare < 0.0 { return }
     index = line.tree.next_near(point, spare.sqrt() + noise, next, until) else return
     segment = line.segments[index]
@@ -163,6 +198,7 @@ fn Costs.offer_ahead(
 }
 
 // Returns the costs after one more point, leaving out every place that costs more than the limit.
+// They and the limit are counted from the least cost before that point.
 fn Costs.after(self, line: Polyline, point: Point, limit: F64, noise: F64) -> Costs {
   proved require not @slopes.is_empty() and @places(line, @count()) and @count() < most_points
 
@@ -170,12 +206,13 @@ fn Costs.after(self, line: Polyline, point: Point, limit: F64, noise: F64) -> Co
   claim if limit == F64.infinity() { not result.slopes.is_empty() }
 
   var next = Costs { slopes: [], least: limit }
-  for index, slope in @slopes {
+  for index in 0..@slopes.size {
     // With no limit, the first slope that's offered is always kept.
     invariant if next.slopes.is_empty() and limit == F64.infinity() {
       index == 0 and next.least == limit
     }
 
+    slope = @slopes[index].counted_from(@least)
     next.offer(slope.joined_by(point, line.segments[slope.segment]), noise)
     next.offer_ahead(line, point, slope, @slopes.get(index + 1), noise)
   }
@@ -213,7 +250,7 @@ fn Costs.distances(self) -> List<F64> {
 // just a few slopes near the answer.
 type Attempt =
   | placed(List<F64>)
-  // Everything was dropped at some point, where the least excess would have been this.
+  // The budget ran out at some point, where the least excess was this.
   | over_budget(F64)
 
 // `gaps` has each point's distance from its own nearest place.
@@ -222,16 +259,21 @@ fn attempt(line: Polyline, points: [Point], gaps: [F64], budget: F64, noise: F64
 
   claim if result is :placed(distances) { is_placement(line, points, distances) }
 
-  var costs = Costs.of_no_points(), unavoidable = 0.0
+  var costs = Costs.of_no_points(), excess = 0.0
   for index, point in points {
     invariant not costs.slopes.is_empty() and costs.places(line, index)
 
-    unavoidable += gaps[index] * gaps[index]
-    next = costs.after(line, point, unavoidable + budget, noise)
+    unavoidable = gaps[index] * gaps[index]
+    next = costs.after(line, point, unavoidable + (budget - excess), noise)
     if next.slopes.is_empty() {
-      return :over_budget(costs.after(line, point, F64.infinity(), noise).least - unavoidable)
+      least = costs.after(line, point, F64.infinity(), noise).least
+      return :over_budget(excess + (least - unavoidable))
     }
 
+    // At the edge of the budget, rounding could drop the earlier of two equal passes and keep the
+    // later one. So an answer only counts if it stays clear of that edge.
+    excess += next.least - unavoidable
+    if excess > 0.9 * budget { return :over_budget(excess) }
     costs = next
   }
 

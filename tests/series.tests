@@ -42,6 +42,29 @@ test "of equally close answers, the earliest is chosen" {
   expect placements.all(at => at.distance < twice.length() / 2.0)
 }
 
+test "a long stop stays on the earlier of two equal passes, as its rounding adds up" (seed: u32) {
+  var rng = random.new(seed)
+  turn = Point(10.0 + 50.0 * rng.float(), 10.0 + 50.0 * rng.float())
+  part = rng.float()
+
+  // The way back has a vertex of its own, so it rounds differently.
+  route = Route([Point(0.0, 0.0), turn, Point(part * turn.x, part * turn.y), Point(0.0, 0.0)])
+  stop = route.point_at(0.5 * route.length() * rng.float(), 10.0 * rng.normal())
+  placements = route.locate_series(List.filled(10_000, stop))
+  expect placements.all(at => at.distance.is_near(placements[0].distance, 1e-9))
+  expect placements[0].distance <= 0.5 * route.length()
+}
+
+test "passes that only tie over a long stretch still go to the earlier" {
+  // Two lanes run east. The series is nearer the later one at first, and then as near the earlier.
+  width = each(2..20)
+  lanes = points([(0, 0), (200, 0), (200, 90), (0, 90), (0, width), (200, width)])
+  series =
+    List.filled_by(100, x => Point(F64(50 + x), F64(width) * if x < 50 { 0.75 } else { 0.25 }))
+  placements = Route(lanes.map(surveyed)).locate_series(series.map(surveyed))
+  expect placements.all(at => at.offset > 0.0)
+}
+
 test "a step forward that's only rounding doesn't win a tie" {
   vertices = points([(1, 1), (1, 3), (2, 3), (2, 2), (2, 4)]).map(surveyed)
   series = points([(4, 1), (0, 3), (4, 1), (2, 2)]).map(surveyed)
