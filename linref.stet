@@ -432,6 +432,7 @@ proof fn is_between_vertices(route: Route, measure: F64) {
         route.calibration.measure_at(other) >= route.calibration.measure_at(distance)
       })
   } by {
+    // The same law gives both halves, for the vertices before the place and those after it.
     if other <= distance { measures_never_fall(route.calibration, other, distance) }
     if other >= distance { measures_never_fall(route.calibration, distance, other) }
   }

@@ -151,8 +151,6 @@ pub fn Polyline.snap_to_vertices(self, distances: [F64]) -> List<F64> {
 
   prove every j in 0..distances.size {
     every i in 0..=j { @snap(distances[i]) <= @snap(distances[j]) }
-  } by {
-    snapping_keeps_order(self, distances[i], distances[j])
   }
 
   distances.map(distance => @snap(distance))
@@ -165,12 +163,6 @@ fn Polyline.snap(self, distance: F64) -> F64 {
   if distance <= segment.start { return segment.start }
   if distance >= segment.end - @noise { return segment.end }
   if distance <= segment.start + @noise { segment.start } else { distance }
-}
-
-proof fn snapping_keeps_order(line: Polyline, a: F64, b: F64) {
-  require 0.0 <= a <= b <= line.length()
-
-  claim line.snap(a) <= line.snap(b)
 }
 
 // Returns the noise in lengths that are measured between the line and a point.
