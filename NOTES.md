@@ -8,6 +8,15 @@
   is then not always measure 0.
 - **May measures fall along the path?** Here they may not: such marks count as out of order.
 - **Are coordinates flat?** Here they are. Longitudes and latitudes have to be projected first.
+- **Should a series resist noise and wild points?** Here only closeness counts. On a route that runs
+  1,000 m out and back, fixes at 100, 200 and 199 m get the measures 100, 200 and 1,801. One fix at
+  (0, 0) drags dozens of its neighbors, and makes a long series tens of times slower. A stand-in
+  such as 1e30 spoils every placement. A limit on speed or on the gap would prevent these.
+- **Should very short steps count as part of the path's shape?** Here any step that's longer than
+  rounding does. So a stray step of a micrometer can flip the side of a point that's located at it,
+  and at the route's end it sets which way an offset goes. A tolerance for vertices would merge it.
+- **How far from the path may a `:point` mark be?** Here there's no limit, so a mark with mistaken
+  coordinates silently fixes the measure of whatever place is nearest.
 
 ## Rules that must always hold
 1. A calibration mark gives back exactly the measure that I stated for it, and that measure leads
@@ -23,9 +32,8 @@
 - Coordinates, offsets and marks' measures have to be within ±1e100, so that squares can't overflow.
 - "Equally near" means to within rounding: about 4e-15 of the largest coordinate or of the route's
   length, whichever is more, and at least 1e-100. In a series, the farthest point sets this for all.
-- Two placements of a series are equally close if the square roots of their costs are within
-  rounding. The cost leaves out the points before they part, but not one that shares its place with
-  the first point that they place differently.
+- Two ways to place a series are equally close if the roots of their summed squared gaps are within
+  rounding. The sums start at the first group of points with one place that they treat differently.
 - A point that's located within rounding of a vertex is exactly at that vertex, and so is a `:point`
   mark. A `:distance` mark stays where it's stated.
 - A place that's within four times that of a mark gets the mark's measure, and two passes that both

@@ -60,18 +60,22 @@ is off the route, a slice runs backward, or a number is unusable.
 
 ## Speed
 On a winding road with a million vertices, making the route takes 0.2 s, `locate` takes 3 µs, and a
-series of a million noisy points takes 6 s. That grows with the number of passes by each point, and
-was 135 s on a track of 100 laps. A series that doesn't follow the route can take time in proportion
-to points times vertices: 10,000 of each, run the wrong way, take 4 s. test/large.stet times these.
+series of a million noisy points takes 7 s. That grows with the number of passes by each point, and
+is about two minutes on a track of 100 laps. A series that doesn't follow the route can take time in
+proportion to points times vertices: 10,000 of each, run the wrong way, take 5 to 10 s.
+test/large.stet times these.
+
+One wild point is enough to slow a whole series. 100,000 points take 0.3 s, but 10 s if one of them
+is 5,000 km away, and the difference grows with the series.
 
 ## What's proved
-These hold for the floating-point numbers themselves, with no tolerance.
+These hold exactly, for the floating-point numbers themselves.
 
 **Marks**
 - Every mark is kept, and is exact both ways: `measure_at` of its place is its stated measure, and
   `distance_at` of that measure is its place. `point_at` of a `:vertex` mark's measure is that very
-  vertex, and `locate` of a `:point` mark's point lists its measure. A `:point` mark is on one of the
-  passes that were found for it. That those are the nearest is only tested.
+  vertex, and `locate` of a `:point` mark's point, with no tolerance, lists its measure. A `:point`
+  mark is on one of the passes that were found for it. That those are the nearest is only tested.
 - Marks that are out of order, by place or by measure, are refused.
 - Marks are accepted if each has just one place on the path, their measures rise and are within
   ±1e100, and each is farther along than the one before by more than rounding. NOTES.md says how
@@ -90,7 +94,7 @@ These hold for the floating-point numbers themselves, with no tolerance.
 **Locating**
 - `locate` returns at least one placement, and each is farther along than the one before. So no place
   is listed twice.
-- A series has as many placements as points, and never moves backward.
+- A series has as many placements as points, and their measures and distances never fall.
 - Every placement's measure and distance are on the route.
 
 **Every call**
@@ -112,6 +116,9 @@ do that, but the prover can't follow `hypot`. This is the one panic that `stet a
   of every way to place them. Longer ones are compared with a search that goes leg by leg
   (test/models/closest.stet): random ones of up to 80 points, and six of 600 points on 300 vertices.
   Beyond that, a series is only checked to be as close as the places that it was made from.
+- That far points at a series' start don't make the rest less close.
+- That a vertex's coordinates give exactly that vertex, as a `:point` mark, in `locate` and in a
+  series.
 - That `locate` of the point at a `:vertex` or `:distance` mark gives exactly its measure, and that a
   series through the marks does.
 - That a `:point` mark on several passes is accepted just when the order settles which is meant.
