@@ -1,22 +1,7 @@
 # Notes
 
 ## Open questions about the spec
-- **What does "closest" mean for a series?** Here it's the least sum of squared distances, over every
-  place on the path. So a point that falls behind pulls its neighbors back to meet it.
-- **How do measures run before the first mark and after the last?** Here they keep the rate between
-  the two nearest marks, so that marks may be in other units than the coordinates. The path's start
-  is then not always measure 0.
-- **May measures fall along the path?** Here they may not: such marks count as out of order.
-- **Are coordinates flat?** Here they are. Longitudes and latitudes have to be projected first.
-- **Should a series resist noise and wild points?** Here only closeness counts. On a route that runs
-  1,000 m out and back, fixes at 100, 200 and 199 m get the measures 100, 200 and 1,801. One fix at
-  (0, 0) drags dozens of its neighbors, and makes a long series tens of times slower. A stand-in
-  such as 1e30 spoils every placement. A limit on speed or on the gap would prevent these.
-- **Should very short steps count as part of the path's shape?** Here any step that's longer than
-  rounding does. So a stray step of a micrometer can flip the side of a point that's located at it,
-  and at the route's end it sets which way an offset goes. A tolerance for vertices would merge it.
-- **How far from the path may a `:point` mark be?** Here there's no limit, so a mark with mistaken
-  coordinates silently fixes the measure of whatever place is nearest.
+None.
 
 ## Rules that must always hold
 1. A calibration mark gives back exactly the measure that I stated for it, and that measure leads
@@ -27,6 +12,11 @@
 4. My series never moves backward, and no other placement that keeps its order is closer.
 5. Adjoining slices meet at one point, and together keep every vertex that I gave.
 6. A measure that's off the path, or a number that isn't one, is refused and never clamped.
+7. My trip never moves backward or, beyond rounding, faster than my top speed, and every placed fix
+   is within reach.
+8. No other way to place a trip's fixes under its rules costs less, beyond rounding.
+9. A fix that's out of reach of the whole route, however far, changes no other fix's result beyond
+   rounding.
 
 ## Other rules that a user would notice
 - Coordinates, offsets and marks' measures have to be within ±1e100, so that squares can't overflow.
@@ -41,6 +31,8 @@
   of order, even if their measures are equal.
 - A vertex that repeats the one before it, to within rounding, adds no length, and slices keep it.
   A path with no length at all is refused.
+- Any step that's longer than rounding is part of the shape. So a stray step of a micrometer can flip
+  the side of a point that's located at it, and at the route's end it sets which way an offset goes.
 - A lone mark is refused if its measure is so large that the whole route would share it.
 - Vertices that are close together can round to one measure. A slice is then cut at the first of
   them, or at the last if they end the route. So is `point_at`, unless one of them has a `:vertex`
@@ -53,3 +45,13 @@
   gap, as it is beyond a vertex where the path turns straight back, and for a point that a series
   holds back.
 - A slice from a measure to itself is that point twice.
+- Two ways to place a trip are equal if the root mean squares of their gaps are within rounding,
+  counting from the first fix that they treat differently. A fix that's left out counts as the reach.
+  The farthest fix that's within reach of the route sets the rounding for all.
+- So a fix that gains no more than rounding by being placed may be left out, as any fix may be if the
+  reach itself is as small as rounding.
+- A fix that's at the known start's time or place gets exactly the start's measure, even if that's
+  within rounding of a mark or a vertex.
+- A trip with a known start and no placed fix answers for just the start's time and measure.
+- If a trip has several faults, the refusal is for the first of these: the speed, the reach, the
+  start's time, its measure, and then each fix in turn, with its point before its time.
