@@ -9,6 +9,11 @@ pub fn is_usable(number: F64) -> Bool { number.abs() <= largest_number }
 // Returns a bound on what a few steps of arithmetic can lose on numbers of this size.
 pub fn rounding_noise(size: F64) -> F64 { 16.0 * F64.epsilon() * size }
 
+// Returns the number in `from..=to` that's nearest to the given one.
+pub fn nearest_in(from: F64, to: F64, number: F64) -> F64 {
+  if number >= to { to } else if number > from { number } else { from }
+}
+
 pub data Point { x: F64, y: F64 }
 
 pub fn Point.new(x: F64, y: F64) -> Point { Point { x, y } }
