@@ -1,0 +1,209 @@
+// The least cost of a trip's fixes so far, as a function of where the latest one is. It covers the
+// whole line, and not sampled places, so it's made of pieces of parabolas.
+//
+// Each fix changes it in two steps. First the trip may move up to a stride ahead, so each place
+// gets the least cost of the stride behind it. Then each place pays for its gap from the fix.
+import ./parabola { Parabola }
+import ./plane { Point, nearest_in, rounding_noise }
+import ./polyline { Polyline }
+
+// The first fixes of a placement: how many there are, and what they cost. Two placements are
+// compared by just the fixes after those that they share, so that what those cost doesn't blur the
+// choice.
+data Prefix { count: F64, cost: F64 }
+
+const no_fixes = Prefix { count: 0.0, cost: 0.0 }
+const all_fixes = Prefix { count: F64.infinity(), cost: 0.0 }
+
+fn shorter(a: Prefix, b: Prefix) -> Prefix {
+  if a.count <= b.count { a } else { b }
+}
+
+data Piece {
+  curve: Parabola,
+  // The fixes that stay where they are, wherever on this piece the latest one is.
+  settled: Prefix,
+  // Those of them that the piece before this one places in the same way.
+  shared: Prefix,
+}
+
+pub type Costs {
+  // These are in path order, and their costs are counted from the cheapest placement's.
+  pieces: List<Piece>,
+  cheapest: Prefix,
+}
+
+// Before its first fix, a trip is somewhere in `from..=to`.
+pub fn Costs.new(from: F64, to: F64) -> Costs {
+  piece = Piece { curve: Parabola.level(from, to, 0.0), settled: no_fixes, shared: no_fixes }
+  Costs { pieces: [piece], cheapest: no_fixes }
+}
+
+pub fn Costs.least(self) -> F64 { @cheapest.cost }
+
+// Returns the costs after the trip has moved ahead by up to a stride, and no farther than `end`.
+// What falls stays where it is, what rises moves a stride ahead, and each dip widens to fill the
+// space.
+pub fn Costs.after_moving(self, stride: F64, end: F64) -> Costs {
+  var next = Pieces {}
+  for index, piece in @pieces {
+    curve = piece.curve
+    next.note(piece.shared)
+    if curve.is_level() {
+      next.offer(Parabola { ..curve, to: min(curve.to + stride, end) }, piece.settled)
+      continue
+    }
+
+    if curve.from < curve.low {
+      next.offer(Parabola { ..curve, to: curve.low }, piece.settled)
+    }
+
+    rising = Parabola { ..curve, from: curve.low }.moved_by(stride)
+    if @has_dip(index) {
+      settled = Prefix { ..@cheapest, cost: @cheapest.cost + curve.least }
+      next.offer(Parabola.level(curve.low, min(rising.from, end), curve.least), settled)
+    }
+
+    to = min(rising.to, end)
+    if rising.from < to { next.offer(Parabola { ..rising, to }, piece.settled) }
+  }
+
+  Costs { pieces: next.kept, cheapest: @cheapest }
+}
+
+// Whether the costs stop falling at a piece's lowest place. Pieces that touch have the same cost
+// there, so this doesn't compare their costs, which would find dips in the rounding.
+fn Costs.has_dip(self, index: Int) -> Bool {
+  require 0 <= index < @pieces.size
+
+  low = @pieces[index].curve.low
+  was_rising = @pieces.get(index - 1) is some(before) and before.curve.low < low <= before.curve.to
+  not was_rising and not @falls_to_next(index)
+}
+
+fn Costs.falls_to_next(self, index: Int) -> Bool {
+  require 0 <= index < @pieces.size
+
+  @pieces.get(index + 1) is some(next) and next.curve.from <= @pieces[index].curve.low
+}
+
+// Returns the costs after one more fix.
+pub fn Costs.after_fix(self, line: Polyline, point: Point, reach: F64) -> Costs {
+  if @pieces.is_empty() { return self }
+  (from, to) = (@pieces[0].curve.from, @pieces[@pieces.size - 1].curve.to)
+  charges = charges_for(line, point, reach, from, to)
+  var next = Pieces {}, least = F64.infinity(), first = 0
+  for piece in @pieces {
+    next.note(piece.shared)
+    while first < charges.size - 1 and charges[first].to <= piece.curve.from { first += 1 }
+    for charge in charges[first..] {
+      curve = piece.curve.plus(charge)
+      least = min(least, curve.least)
+      next.note(piece.settled)
+      next.keep(curve, piece.settled)
+      if charge.to >= piece.curve.to { break }
+    }
+  }
+
+  for edit piece in next.kept { piece.curve.least -= least }
+  cheapest = Prefix { count: @cheapest.count + 1.0, cost: @cheapest.cost + least }
+  Costs { pieces: next.kept, cheapest }
+}
+
+// Returns what one fix costs at each place in `from..=to`, in path order.
+fn charges_for(line: Polyline, point: Point, reach: F64, from: F64, to: F64) -> List<Parabola> {
+  until = line.segment_at(to) + 1
+  var charges = List<Parabola>(), covered = from, next = line.segment_at(from)
+  while next < until {
+    index = line.tree.next_near(point, reach, next, until) else break
+    next = index + 1
+    segment = line.segments[index]
+    (abreast, offset) = (segment.abreast(point), segment.offset_of(point))
+    if offset.abs() >= reach { continue }
+
+    half = ((reach - offset) * (reach + offset)).sqrt()
+    (enters, leaves) = (max(segment.start, abreast - half), min(segment.end, abreast + half))
+    if enters >= leaves or leaves < from or enters > to { continue }
+    if covered < enters { charges.push(Parabola.level(covered, enters, reach * reach)) }
+    charges.push(Parabola.squared_gap(enters, leaves, abreast, offset))
+    covered = leaves
+  }
+
+  if covered < to or charges.is_empty() { charges.push(Parabola.level(covered, to, reach * reach)) }
+  charges
+}
+
+// Returns the latest fix's cheapest place that's no more than a stride behind the next one's. Of
+// places that are equal to within rounding, it's the earliest.
+pub fn Costs.best_behind(self, next: F64, stride: F64, noise: F64) -> F64 {
+  var best = next, best_cost = F64.infinity(), shared = all_fixes
+  for index, piece in @pieces {
+    curve = piece.curve
+    if curve.from > next { break }
+    shared = shorter(shared, piece.shared)
+
+    // A descent is followed to its foot, however little that gains.
+    if curve.to + stride < next or (@falls_to_next(index) and curve.to < next) { continue }
+    place = nearest_in(curve.from, min(curve.to, next), max(curve.low, next - stride))
+    cost = curve.cost_at(place)
+    if best_cost == F64.infinity() or cost + @rounding(cost, shared, noise) < best_cost {
+      best = place
+      best_cost = cost
+      shared = piece.settled
+    }
+  }
+
+  best
+}
+
+// Returns how much of a piece's cost may be rounding, from the fixes after the shared ones.
+fn Costs.rounding(self, cost: F64, shared: Prefix, noise: F64) -> F64 {
+  spent = (@cheapest.cost - shared.cost + cost).abs() + rounding_noise(@cheapest.cost)
+  cost_noise(spent, @cheapest.count - shared.count, noise)
+}
+
+// Returns the most that a sum of `count` squared gaps can grow, if each gap grows by the noise.
+pub fn cost_noise(cost: F64, count: F64, noise: F64) -> F64 {
+  noise * (2.0 * (count * cost).sqrt() + count * noise)
+}
+
+// Collects pieces in path order. `shared` is what the last one has in common with everything that's
+// been passed over since.
+type Pieces { kept: List<Piece> = [], shared: Prefix = all_fixes }
+
+fn Pieces.note(edit self, shared: Prefix) { @shared = shorter(@shared, shared) }
+
+fn Pieces.keep(edit self, curve: Parabola, settled: Prefix) {
+  @kept.push(Piece { curve, settled, shared: @shared })
+  @shared = all_fixes
+}
+
+// Keeps the part of a curve, if any, that's below those before it. They came from places behind it,
+// and so run out of stride first. Once it's cheaper than they are, they're never needed again.
+fn Pieces.offer(edit self, curve: Parabola, settled: Prefix) {
+  @note(settled)
+  if @is_cheaper_at_end_of(curve) { return }
+  while @kept.last() is some(last) and last.curve.to > curve.from {
+    if last.curve.from < curve.to {
+      crossing = curve.crossing(last.curve)
+      if crossing > last.curve.from {
+        @note(last.settled)
+        @kept[@kept.size - 1].curve = last.curve.between(last.curve.from, crossing)
+        if crossing < curve.to { @keep(curve.between(crossing, curve.to), settled) }
+        return
+      }
+    }
+
+    @note(last.shared)
+    _ = @kept.pop()
+  }
+
+  @keep(curve, settled)
+}
+
+fn Pieces.is_cheaper_at_end_of(self, curve: Parabola) -> Bool {
+  last = @kept.last() else return false
+  if last.curve.to < curve.to { return false }
+  index = @kept[..@kept.size - 1].partition_point(piece => piece.curve.to < curve.to)
+  not curve.is_below(@kept[index].curve, curve.to)
+}
