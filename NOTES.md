@@ -50,8 +50,8 @@ None.
   The farthest fix that's within reach of the route sets the rounding for all.
 - So a fix that gains no more than rounding by being placed may be left out, as any fix may be if the
   reach itself is as small as rounding.
-- A fix that's at the known start's time or place gets exactly the start's measure, even if that's
-  within rounding of a mark or a vertex.
+- A fix that's at the known start's time or place gets exactly the start's measure. But a later one
+  goes to a mark or a vertex that's within rounding ahead.
 - A trip with a known start and no placed fix answers for just the start's time and measure.
 - If a trip has several faults, the refusal is for the first of these: the speed, the reach, the
   start's time, its measure, and then each fix in turn, with its point before its time.

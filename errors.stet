@@ -50,3 +50,35 @@ QueryError is Shown {
     }
   }
 }
+
+// Why a trip couldn't be followed.
+pub type TripError =
+  // A coordinate of this fix is NaN, or beyond ±1e100.
+  | bad_point(Int)
+  // This fix's time is NaN, or beyond ±1e100.
+  | bad_time(Int)
+  // This fix's time is earlier than that of the fix before it, or for fix 0, of the known start.
+  | time_out_of_order(Int)
+  // The top speed isn't above 0 and at most 1e100.
+  | bad_speed
+  // The reach isn't above 0 and at most 1e100.
+  | bad_reach
+  // The known start's time is NaN, or beyond ±1e100.
+  | bad_start_time
+  // The known start has this measure, which is before the path's start, after its end, or NaN.
+  | start_off_path(F64)
+
+TripError is Shown {
+  fn text(self) -> Text {
+    match self {
+      :bad_point(index) => "fix {index} needs coordinates within ±1e100"
+      :bad_time(index) => "fix {index} needs a time within ±1e100"
+      :time_out_of_order(0) => "fix 0 is earlier than the known start"
+      :time_out_of_order(index) => "fix {index} is earlier than the one before it"
+      :bad_speed => "a top speed has to be above 0 and at most 1e100"
+      :bad_reach => "a reach has to be above 0 and at most 1e100"
+      :bad_start_time => "the known start needs a time within ±1e100"
+      :start_off_path(measure) => "the known start's measure, {measure}, isn't on the path"
+    }
+  }
+}

@@ -12,6 +12,7 @@ import ./calibration {
   Calibration, distances_never_fall, measures_never_fall, snapping_keeps_order,
 }
 import ./errors
+import ./fixes as fixing { Waypoint, check_fixes, fix_distances }
 import ./marks as marking
 import ./passes { nearest_passes }
 import ./plane { is_usable, is_usable_point, never_falls }
@@ -21,8 +22,11 @@ import ./series { place_in_order }
 pub type Point = plane.Point
 pub type Mark = marking.Mark
 pub type Place = marking.Place
+pub type Fix = fixing.Fix
+pub type Start = fixing.Start
 pub type RouteError = errors.RouteError
 pub type QueryError = errors.QueryError
+pub type TripError = errors.TripError
 
 // Where a point lies, as seen from one place on a route. Only `measure` is in the marks' units.
 pub data Placement {
@@ -289,6 +293,63 @@ pub fn Route.locate_series(self, points: [Point]) -> List<Placement> fails Query
   }
 
   List.filled_by(points.size, index => @placement(points[index], distances[index]))
+}
+
+// Timed fixes that have been placed on a route. It never changes once it's made.
+pub type Trip {
+  // Each fix's placement, in order, or none if it was left out.
+  pub readonly placements: List<Placement?>,
+}
+
+// Places timed fixes, such as a vehicle's position log, so that they never move backward or faster
+// than the top speed. A fix costs its squared gap, or the squared reach if that's less, and this is
+// the earliest answer with the least total cost. A fix whose gap is then the reach or more is left
+// out. The speed and the reach are in the coordinates' own units, whatever the marks use.
+pub fn Route.locate_trip(
+  self,
+  fixes: [Fix],
+  top_speed: F64,
+  reach: F64,
+  start: Start? = none,
+) -> Trip fails TripError {
+  if not (top_speed > 0.0 and is_usable(top_speed)) { fail :bad_speed }
+  if not (reach > 0.0 and is_usable(reach)) { fail :bad_reach }
+  origin = if start is some(known) { some(@waypoint_of(known)) } else { none }
+  check_fixes(fixes, start)
+
+  distances = fix_distances(@line, fixes, top_speed, reach, origin)
+  var placements = List<Placement?>(), latest = origin
+  for index, fix in fixes {
+    placed = @place_fix(fix, distances[index], reach, latest)
+    if placed is some(at) {
+      latest = Waypoint { time: fix.time, distance: at.distance, measure: at.measure }
+    }
+
+    placements.push(placed)
+  }
+
+  Trip { placements }
+}
+
+fn Route.waypoint_of(self, start: Start) -> Waypoint fails TripError {
+  if not is_usable(start.time) { fail :bad_start_time }
+  distance = @distance_at(start.measure) catch _ { fail :start_off_path(start.measure) }
+  Waypoint { time: start.time, distance, measure: start.measure }
+}
+
+// Returns a fix's placement at the distance that was found for it, or none if it's left out.
+fn Route.place_fix(self, fix: Fix, distance: F64?, reach: F64, latest: Waypoint?) -> Placement? {
+  at = @placement(fix.point, try distance)
+  if not (at.gap < reach) { return none }
+  before = latest else return at
+
+  // A known start's measure rounds on its way to a distance and back, and a fix may snap to a
+  // vertex or a mark. Neither may put the fix behind the start, or move it in no time.
+  if fix.time == before.time or at.distance <= before.distance {
+    return Placement { ..at, distance: before.distance, measure: before.measure }
+  }
+
+  Placement { ..at, measure: max(at.measure, before.measure) }
 }
 
 fn Route.placement(self, point: Point, distance: F64) -> Placement {

@@ -1,5 +1,5 @@
 // Paths that the tests share.
-import linref { Mark, Point, Route }
+import linref { Fix, Mark, Point, Route }
 import random
 
 pub fn points(pairs: [(Int, Int)]) -> List<Point> { pairs.map(((x, y)) => Point(F64(x), F64(y))) }
@@ -42,3 +42,11 @@ pub fn out_and_back() -> List<Point> { points([(0, 0), (10, 0), (0, 0)]) }
 
 // Goes once around a square with sides of 10, turning left.
 pub fn square() -> List<Point> { points([(0, 0), (10, 0), (10, 10), (0, 10), (0, 0)]) }
+
+// Runs 1,000 east.
+pub fn road() -> List<Point> { points([(0, 0), (1000, 0)]) }
+
+// Makes a fix from each x, y and time.
+pub fn timed(rows: [(Int, Int, Int)]) -> List<Fix> {
+  rows.map(((x, y, time)) => Fix(Point(F64(x), F64(y)), F64(time)))
+}

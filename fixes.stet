@@ -1,0 +1,52 @@
+// The timed points of a trip, and finding where on a line they go.
+import ./errors { TripError }
+import ./plane { Point, is_usable, is_usable_point }
+import ./polyline { Polyline }
+import ./trip_search { Step, place_trip }
+
+// Where something was seen, and when. Times can be in any unit.
+pub data Fix { point: Point, time: F64 }
+
+pub fn Fix.new(point: Point, time: F64) -> Fix { Fix { point, time } }
+
+// Where a trip is known to have been, at or before its first fix.
+pub data Start { measure: F64, time: F64 }
+
+// Refuses the first fix that's unusable, or is earlier than the fix or the start before it.
+pub fn check_fixes(fixes: [Fix], start: Start?) fails TripError {
+  for index, fix in fixes {
+    if not is_usable_point(fix.point) { fail :bad_point(index) }
+    if not is_usable(fix.time) { fail :bad_time(index) }
+    previous = if index == 0 { start?.time } else { fixes[index - 1].time }
+    if previous is some(time) and fix.time < time { fail :time_out_of_order(index) }
+  }
+}
+
+// A place that a trip was at, and when.
+pub data Waypoint { time: F64, distance: F64, measure: F64 }
+
+// Returns how far along the line each fix goes, or none for one that's out of reach of all of it.
+// Those cost the same anywhere, so the search never sees them, and they can't affect the others.
+pub fn fix_distances(
+  line: Polyline,
+  fixes: [Fix],
+  top_speed: F64,
+  reach: F64,
+  start: Waypoint?,
+) -> List<F64?> {
+  var near = List<Int>(), steps = List<Step>(), since = start?.time
+  for index, fix in fixes {
+    if line.gap_to(fix.point) >= reach { continue }
+    elapsed = if since is some(time) { fix.time - time } else { 0.0 }
+    near.push(index)
+    steps.push(Step { point: fix.point, stride: top_speed * elapsed })
+    since = fix.time
+  }
+
+  var distances = List<F64?>.filled(fixes.size, none)
+  for index, distance in line.snap_to_vertices(place_trip(line, steps, reach, start?.distance)) {
+    distances[near[index]] = distance
+  }
+
+  distances
+}
