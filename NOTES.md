@@ -45,7 +45,7 @@ None.
   gap, as it is beyond a vertex where the path turns straight back, and for a point that a series
   holds back.
 - A slice from a measure to itself is that point twice.
-- Two ways to place a trip are equal if the root mean squares of their gaps are within rounding,
+- Two ways to place a trip are equal if changing each gap by rounding would make up the difference,
   counting from the first fix that they treat differently. A fix that's left out counts as the reach.
   The farthest fix that's within reach of the route sets the rounding for all.
 - So a fix that gains no more than rounding by being placed may be left out, as any fix may be if the

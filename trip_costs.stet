@@ -7,13 +7,19 @@ import ./parabola { Parabola }
 import ./plane { Point, nearest_in, rounding_noise }
 import ./polyline { Polyline }
 
-// The first fixes of a placement: how many there are, and what they cost. Two placements are
-// compared by just the fixes after those that they share, so that what those cost doesn't blur the
-// choice.
-data Prefix { count: F64, cost: F64 }
+// The first fixes of a placement. Two placements are compared by just the fixes after those that
+// they share, so that what those cost doesn't blur the choice.
+data Prefix {
+  count: F64,
+  // Adds up the root of what each fix added to the least cost. In a sum of the costs themselves,
+  // one far fix would drown the rest.
+  gaps: F64 = 0.0,
+  // How much more than the least they cost.
+  excess: F64 = 0.0,
+}
 
-const no_fixes = Prefix { count: 0.0, cost: 0.0 }
-const all_fixes = Prefix { count: F64.infinity(), cost: 0.0 }
+const no_fixes = Prefix { count: 0.0 }
+const all_fixes = Prefix { count: F64.infinity() }
 
 fn shorter(a: Prefix, b: Prefix) -> Prefix {
   if a.count <= b.count { a } else { b }
@@ -28,18 +34,17 @@ data Piece {
 }
 
 pub type Costs {
-  // These are in path order, and their costs are counted from the cheapest placement's.
+  // These are in path order, and their costs are counted from the least.
   pieces: List<Piece>,
-  cheapest: Prefix,
+  pub readonly least: F64,
+  so_far: Prefix,
 }
 
 // Before its first fix, a trip is somewhere in `from..=to`.
 pub fn Costs.new(from: F64, to: F64) -> Costs {
   piece = Piece { curve: Parabola.level(from, to, 0.0), settled: no_fixes, shared: no_fixes }
-  Costs { pieces: [piece], cheapest: no_fixes }
+  Costs { pieces: [piece], least: 0.0, so_far: no_fixes }
 }
-
-pub fn Costs.least(self) -> F64 { @cheapest.cost }
 
 // Returns the costs after the trip has moved ahead by up to a stride, and no farther than `end`.
 // What falls stays where it is, what rises moves a stride ahead, and each dip widens to fill the
@@ -60,15 +65,15 @@ pub fn Costs.after_moving(self, stride: F64, end: F64) -> Costs {
 
     rising = Parabola { ..curve, from: curve.low }.moved_by(stride)
     if @has_dip(index) {
-      settled = Prefix { ..@cheapest, cost: @cheapest.cost + curve.least }
-      next.offer(Parabola.level(curve.low, min(rising.from, end), curve.least), settled)
+      floor = Parabola.level(curve.low, min(rising.from, end), curve.least)
+      next.offer(floor, Prefix { ..@so_far, excess: curve.least })
     }
 
     to = min(rising.to, end)
     if rising.from < to { next.offer(Parabola { ..rising, to }, piece.settled) }
   }
 
-  Costs { pieces: next.kept, cheapest: @cheapest }
+  Costs { pieces: next.kept, least: @least, so_far: @so_far }
 }
 
 // Whether the costs stop falling at a piece's lowest place. Pieces that touch have the same cost
@@ -106,8 +111,8 @@ pub fn Costs.after_fix(self, line: Polyline, point: Point, reach: F64) -> Costs 
   }
 
   for edit piece in next.kept { piece.curve.least -= least }
-  cheapest = Prefix { count: @cheapest.count + 1.0, cost: @cheapest.cost + least }
-  Costs { pieces: next.kept, cheapest }
+  so_far = Prefix { count: @so_far.count + 1.0, gaps: @so_far.gaps + least.abs().sqrt() }
+  Costs { pieces: next.kept, least: @least + least, so_far }
 }
 
 // Returns what one fix costs at each place in `from..=to`, in path order.
@@ -156,15 +161,11 @@ pub fn Costs.best_behind(self, next: F64, stride: F64, noise: F64) -> F64 {
   best
 }
 
-// Returns how much of a piece's cost may be rounding, from the fixes after the shared ones.
+// Returns what a piece's cost would gain if each gap after the shared fixes grew by the noise.
 fn Costs.rounding(self, cost: F64, shared: Prefix, noise: F64) -> F64 {
-  spent = (@cheapest.cost - shared.cost + cost).abs() + rounding_noise(@cheapest.cost)
-  cost_noise(spent, @cheapest.count - shared.count, noise)
-}
-
-// Returns the most that a sum of `count` squared gaps can grow, if each gap grows by the noise.
-pub fn cost_noise(cost: F64, count: F64, noise: F64) -> F64 {
-  noise * (2.0 * (count * cost).sqrt() + count * noise)
+  count = @so_far.count - shared.count
+  gaps = (@so_far.gaps - shared.gaps) + (count * (cost - shared.excess).abs()).sqrt()
+  noise * (2.0 * gaps + count * noise) + rounding_noise(cost)
 }
 
 // Collects pieces in path order. `shared` is what the last one has in common with everything that's

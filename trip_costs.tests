@@ -8,7 +8,7 @@ fn Costs.least_in(self, from: F64, to: F64) -> F64 {
     if low <= high { least = min(least, piece.curve.between(low, high).least) }
   }
 
-  @least() + least
+  @least + least
 }
 
 fn scatter(edit rng: random.Rng) -> Point { Point(5.0 * rng.float(), 5.0 * rng.float()) }

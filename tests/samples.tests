@@ -50,3 +50,35 @@ pub fn road() -> List<Point> { points([(0, 0), (1000, 0)]) }
 pub fn timed(rows: [(Int, Int, Int)]) -> List<Fix> {
   rows.map(((x, y, time)) => Fix(Point(F64(x), F64(y)), F64(time)))
 }
+
+// Wanders for a while, and may then go around the same way again, or back the way that it came.
+pub fn trail(edit rng: random.Rng) -> List<Point> {
+  var place = Point(0.0, 0.0), heading = 0.0
+  wobble = 2.0 * rng.float()
+  once = List.filled_by(rng.between(2, 30), _ => {
+    heading += wobble * rng.normal()
+    step = 0.01 + 3.0 * rng.float().powi(2)
+    place = Point(place.x + step * heading.cos(), place.y + step * heading.sin())
+    place
+  })
+
+  var vertices = copy once
+  for _ in 0..rng.below(3) {
+    vertices += if rng.chance(0.5) { once } else { once.reversed() }
+  }
+
+  vertices
+}
+
+// Follows a route by fits and starts. It may park, back up, jump, or report a wild point.
+pub fn journey(edit rng: random.Rng, route: Route, size: Int) -> List<Point> {
+  scatter = 3.0 * rng.float().powi(3)
+  var part = 0.0, speed = 1.0
+  List.filled_by(size, _ => {
+    if rng.chance(0.1) { speed = [0.0, 0.5, 1.0, 1.0, 3.0, -1.0][rng.below(6)] }
+    part = if rng.chance(0.02) { rng.float() } else { (part + speed / F64(size)).clamp(0.0, 1.0) }
+    place = route.point_at(part * route.length())
+    error = if rng.chance(0.02) { 20.0 } else { scatter }
+    Point(place.x + error * rng.normal(), place.y + error * rng.normal())
+  })
+}

@@ -44,9 +44,9 @@ pub fn closest_placement(vertices: [Point], series: [Point]) -> Closest {
   Closest { cost: least[series.size], distances }
 }
 
-type Leg { from: Point, to: Point, start: F64, length: F64 }
+pub data Leg { from: Point, to: Point, start: F64, length: F64 }
 
-fn legs_of(vertices: [Point]) -> List<Leg> {
+pub fn legs_of(vertices: [Point]) -> List<Leg> {
   var legs = List<Leg>(), start = 0.0
   for index in 1..vertices.size {
     (from, to) = (vertices[index - 1], vertices[index])
