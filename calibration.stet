@@ -109,7 +109,7 @@ fn knots_up_to(xs: [F64], x: F64) -> Int {
 }
 
 // Multiplying first keeps round numbers exact.
-fn on_line(x0: F64, y0: F64, run: F64, rise: F64, x: F64) -> F64 { y0 + (x - x0) * rise / run }
+pub fn on_line(x0: F64, y0: F64, run: F64, rise: F64, x: F64) -> F64 { y0 + (x - x0) * rise / run }
 
 // The difference of two such numbers is finite. The limit on coordinates keeps every distance far
 // below this.

@@ -82,3 +82,19 @@ TripError is Shown {
     }
   }
 }
+
+// Why a trip couldn't answer a question.
+pub type SpanError =
+  // This time is NaN, or outside those of the placed fixes and the known start.
+  | time_outside(F64)
+  // The same, for a measure.
+  | measure_outside(F64)
+
+SpanError is Shown {
+  fn text(self) -> Text {
+    match self {
+      :time_outside(time) => "the trip's known places don't span the time {time}"
+      :measure_outside(measure) => "the trip's known places don't span the measure {measure}"
+    }
+  }
+}

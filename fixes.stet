@@ -2,6 +2,7 @@
 import ./errors { TripError }
 import ./plane { Point, is_usable, is_usable_point }
 import ./polyline { Polyline }
+import ./timeline { Waypoint }
 import ./trip_search { Step, place_trip }
 
 // Where something was seen, and when. Times can be in any unit.
@@ -21,9 +22,6 @@ pub fn check_fixes(fixes: [Fix], start: Start?) fails TripError {
     if previous is some(time) and fix.time < time { fail :time_out_of_order(index) }
   }
 }
-
-// A place that a trip was at, and when.
-pub data Waypoint { time: F64, distance: F64, measure: F64 }
 
 // Returns how far along the line each fix goes, or none for one that's out of reach of all of it.
 // Those cost the same anywhere, so the search never sees them, and they can't affect the others.

@@ -12,12 +12,13 @@ import ./calibration {
   Calibration, distances_never_fall, measures_never_fall, snapping_keeps_order,
 }
 import ./errors
-import ./fixes as fixing { Waypoint, check_fixes, fix_distances }
+import ./fixes as fixing { check_fixes, fix_distances }
 import ./marks as marking
 import ./passes { nearest_passes }
 import ./plane { is_usable, is_usable_point, never_falls }
 import ./polyline { Polyline }
 import ./series { place_in_order }
+import ./timeline { Timeline, Waypoint }
 
 pub type Point = plane.Point
 pub type Mark = marking.Mark
@@ -27,6 +28,7 @@ pub type Start = fixing.Start
 pub type RouteError = errors.RouteError
 pub type QueryError = errors.QueryError
 pub type TripError = errors.TripError
+pub type SpanError = errors.SpanError
 
 // Where a point lies, as seen from one place on a route. Only `measure` is in the marks' units.
 pub data Placement {
@@ -299,6 +301,7 @@ pub fn Route.locate_series(self, points: [Point]) -> List<Placement> fails Query
 pub type Trip {
   // Each fix's placement, in order, or none if it was left out.
   pub readonly placements: List<Placement?>,
+  timeline: Timeline,
 }
 
 // Places timed fixes, such as a vehicle's position log, so that they never move backward or faster
@@ -318,18 +321,26 @@ pub fn Route.locate_trip(
   check_fixes(fixes, start)
 
   distances = fix_distances(@line, fixes, top_speed, reach, origin)
-  var placements = List<Placement?>(), latest = origin
+  var placements = List<Placement?>(), waypoints = List<Waypoint>()
+  if origin is some(waypoint) { waypoints.push(waypoint) }
   for index, fix in fixes {
-    placed = @place_fix(fix, distances[index], reach, latest)
+    placed = @place_fix(fix, distances[index], reach, waypoints.last())
     if placed is some(at) {
-      latest = Waypoint { time: fix.time, distance: at.distance, measure: at.measure }
+      waypoints.push(Waypoint { time: fix.time, distance: at.distance, measure: at.measure })
     }
 
     placements.push(placed)
   }
 
-  Trip { placements }
+  Trip { placements, timeline: Timeline(waypoints, @calibration) }
 }
+
+// Returns the trip's measure at a time. Only the placed fixes and the known start count, and
+// between them it moves evenly by distance.
+pub fn Trip.measure_at(self, time: F64) -> F64 fails SpanError { @timeline.measure_at(time) }
+
+// Returns the first time that the trip reached a measure.
+pub fn Trip.time_at(self, measure: F64) -> F64 fails SpanError { @timeline.time_at(measure) }
 
 fn Route.waypoint_of(self, start: Start) -> Waypoint fails TripError {
   if not is_usable(start.time) { fail :bad_start_time }
