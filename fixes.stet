@@ -34,10 +34,11 @@ pub fn fix_distances(
 ) -> List<F64?> {
   var near = List<Int>(), steps = List<Step>(), since = start?.time
   for index, fix in fixes {
-    if line.gap_to(fix.point) >= reach { continue }
+    gap = line.gap_to(fix.point)
+    if gap >= reach { continue }
     elapsed = if since is some(time) { fix.time - time } else { 0.0 }
     near.push(index)
-    steps.push(Step { point: fix.point, stride: top_speed * elapsed })
+    steps.push(Step { point: fix.point, gap, stride: top_speed * elapsed })
     since = fix.time
   }
 

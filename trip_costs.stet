@@ -50,7 +50,7 @@ pub fn Costs.new(from: F64, to: F64) -> Costs {
 // What falls stays where it is, what rises moves a stride ahead, and each dip widens to fill the
 // space.
 pub fn Costs.after_moving(self, stride: F64, end: F64) -> Costs {
-  var next = Pieces {}
+  var next = Pieces(3 * @pieces.size)
   for index, piece in @pieces {
     curve = piece.curve
     next.note(piece.shared)
@@ -76,8 +76,9 @@ pub fn Costs.after_moving(self, stride: F64, end: F64) -> Costs {
   Costs { pieces: next.kept, least: @least, so_far: @so_far }
 }
 
-// Whether the costs stop falling at a piece's lowest place. Pieces that touch have the same cost
-// there, so this doesn't compare their costs, which would find dips in the rounding.
+// Whether the costs stop falling at a piece's lowest place. Where two pieces touch, their costs
+// are equal or too high to matter. So this doesn't compare them, which would find dips in the
+// rounding.
 fn Costs.has_dip(self, index: Int) -> Bool {
   require 0 <= index < @pieces.size
 
@@ -92,21 +93,26 @@ fn Costs.falls_to_next(self, index: Int) -> Bool {
   @pieces.get(index + 1) is some(next) and next.curve.from <= @pieces[index].curve.low
 }
 
-// Returns the costs after one more fix.
-pub fn Costs.after_fix(self, line: Polyline, point: Point, reach: F64) -> Costs {
+// Returns the costs after one more fix, without the pieces that are wholly over a limit.
+pub fn Costs.after_fix(self, line: Polyline, point: Point, reach: F64, limit: F64) -> Costs {
   if @pieces.is_empty() { return self }
   (from, to) = (@pieces[0].curve.from, @pieces[@pieces.size - 1].curve.to)
-  charges = charges_for(line, point, reach, from, to)
-  var next = Pieces {}, least = F64.infinity(), first = 0
+  spare = limit - @least
+  charges = charges_for(line, point, reach, spare, from, to)
+  var next = Pieces(@pieces.size + charges.size), least = F64.infinity(), index = 0
   for piece in @pieces {
     next.note(piece.shared)
-    while first < charges.size - 1 and charges[first].to <= piece.curve.from { first += 1 }
-    for charge in charges[first..] {
-      curve = piece.curve.plus(charge)
-      least = min(least, curve.least)
+    while index < charges.size - 1 and charges[index].to <= piece.curve.from { index += 1 }
+    while index < charges.size {
+      curve = piece.curve.plus(charges[index])
       next.note(piece.settled)
-      next.keep(curve, piece.settled)
-      if charge.to >= piece.curve.to { break }
+      if curve.least <= spare {
+        least = min(least, curve.least)
+        next.keep(curve, piece.settled)
+      }
+
+      if charges[index].to >= piece.curve.to { break }
+      index += 1
     }
   }
 
@@ -115,12 +121,21 @@ pub fn Costs.after_fix(self, line: Polyline, point: Point, reach: F64) -> Costs 
   Costs { pieces: next.kept, least: @least + least, so_far }
 }
 
-// Returns what one fix costs at each place in `from..=to`, in path order.
-fn charges_for(line: Polyline, point: Point, reach: F64, from: F64, to: F64) -> List<Parabola> {
+// Returns what one fix costs at each place in `from..=to`, in path order. Where that's more than
+// can be spared, it may be overstated.
+fn charges_for(
+  line: Polyline,
+  point: Point,
+  reach: F64,
+  spare: F64,
+  from: F64,
+  to: F64,
+) -> List<Parabola> {
+  radius = min(reach, max(spare, 0.0).sqrt()) + line.noise_at(point)
   until = line.segment_at(to) + 1
   var charges = List<Parabola>(), covered = from, next = line.segment_at(from)
   while next < until {
-    index = line.tree.next_near(point, reach, next, until) else break
+    index = line.tree.next_near(point, radius, next, until) else break
     next = index + 1
     segment = line.segments[index]
     (abreast, offset) = (segment.abreast(point), segment.offset_of(point))
@@ -170,7 +185,13 @@ fn Costs.rounding(self, cost: F64, shared: Prefix, noise: F64) -> F64 {
 
 // Collects pieces in path order. `shared` is what the last one has in common with everything that's
 // been passed over since.
-type Pieces { kept: List<Piece> = [], shared: Prefix = all_fixes }
+type Pieces { kept: List<Piece>, shared: Prefix }
+
+fn Pieces.new(room: Size) -> Pieces {
+  var kept = List<Piece>()
+  kept.reserve(room)
+  Pieces { kept, shared: all_fixes }
+}
 
 fn Pieces.note(edit self, shared: Prefix) { @shared = shorter(@shared, shared) }
 

@@ -22,7 +22,7 @@ test "each step changes the cost of every place as it should" (seed: u32) {
     stride = if rng.chance(0.2) { 0.0 } else { 20.0 * rng.float().powi(3) }
     point = scatter(edit rng)
     moved = costs.after_moving(stride, line.length())
-    charged = moved.after_fix(line, point, reach)
+    charged = moved.after_fix(line, point, reach, F64.infinity())
     for _ in 0..20 {
       at = line.length() * (1.2 * rng.float() - 0.1).clamp(0.0, 1.0)
       before = costs.least_in(at - stride, at)

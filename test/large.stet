@@ -1,6 +1,6 @@
 // Runs each call on large routes, checks the answers, and prints how long they took. An argument
 // sets the number of vertices and of points.
-import linref { Mark, Point, Route }
+import linref { Fix, Mark, Point, Route }
 import math { tau }
 import random
 import ./models/closest { closest_placement }
@@ -77,6 +77,72 @@ fn compare_with_search(edit rng: random.Rng) {
   }
 }
 
+// Logs a fix each second, about 5 m from each distance. One in a hundred is wild: a few hundred
+// meters out, anywhere on the route, or at (0, 0). The distances keep to the top speed, so the
+// answer mustn't cost more than they do.
+fn time_trip(edit rng: random.Rng, name: Str, route: Route, distances: [F64]) {
+  (top_speed, reach) = (30.0, 50.0)
+  var known_cost = 0.0
+  fixes = List.filled_by(distances.size, second => {
+    place = route.point_at(route.measure_at(distances[second]))
+    point = match rng.below(300) {
+      0 => Point(place.x + 300.0 * rng.normal(), place.y + 300.0 * rng.normal())
+      1 => route.point_at(route.measure_at(route.length() * rng.float()))
+      2 => Point(0.0, 0.0)
+      else => Point(place.x + 5.0 * rng.normal(), place.y + 5.0 * rng.normal())
+    }
+
+    known_cost += min(point.distance_to(place), reach).powi(2)
+    Fix(point, F64(second))
+  })
+
+  start = Clock.monotonic()
+  trip = route.locate_trip(fixes, top_speed, reach)
+  Console.print("{name}, {fixes.size} fixes: {Clock.monotonic() - start}")
+
+  var cost = 0.0, latest: (Int, F64)? = none
+  for second, placed in trip.placements {
+    cost += (placed?.gap else reach).powi(2)
+    at = placed else continue
+    check("{name} is out of reach", at.gap < reach)
+    if latest is some((then, distance)) {
+      stride = top_speed * F64(second - then)
+      check("{name} moved backward or too fast", 0.0 <= at.distance - distance <= stride + 1e-6)
+    }
+
+    latest = (second, at.distance)
+  }
+
+  check("{name} isn't the cheapest", trip.placements.size == fixes.size and cost <= known_cost)
+}
+
+// With 100,000 vertices, the road's logs are a day long.
+fn time_trips(edit rng: random.Rng, route: Route, size: Int) {
+  seconds = size * 864 / 1000
+  steady = List.filled_by(seconds, second => route.length() * F64(second) / F64(seconds))
+  time_trip(edit rng, "a trip", route, steady)
+
+  stopping =
+    List.filled_by(seconds, second => 19.0 * F64(second / 300 * 180 + min(second % 300, 180)))
+  time_trip(edit rng, "a trip that waits two minutes in five", route, stopping)
+  time_trip(edit rng, "a parked trip", route, List.filled(seconds, route.length() / 2.0))
+  time_trip(
+    edit rng,
+    "a trip of 20 laps",
+    Route(laps(size / 5, size / 100)),
+    steady[..seconds / 10],
+  )
+}
+
+fn compare_trip_with_series(route: Route, points: [Point]) {
+  fixes = List.filled_by(points.size, index => Fix(points[index], F64(index)))
+  trip = route.locate_trip(fixes, 1e100, 1e100)
+  for index, expected in route.locate_series(points) {
+    is_same = trip.placements[index] is some(at) and at.distance.is_near(expected.distance, 1e-6)
+    check("a trip with no real limits isn't a series", is_same)
+  }
+}
+
 fn time_lookups(route: Route, marks: [Mark], vertices: [Point], fixes: [Point]) {
   var start = Clock.monotonic()
   for fix in fixes {
@@ -133,4 +199,7 @@ fn main() {
   (_, forward) = drive(edit rng, short, min(size / 50, 10_000))
   time_series("the wrong way", short, forward.reversed(), List.filled(forward.size, vertices[0]))
   compare_with_search(edit rng)
+  time_trips(edit rng, route, size)
+  compare_trip_with_series(route, fixes)
+  compare_trip_with_series(route, jitter[..size / 5])
 }

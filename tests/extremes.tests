@@ -1,5 +1,5 @@
 // Numbers from the ends of the allowed range, mixed with ordinary ones.
-import linref { Mark, Placement, Point, Route }
+import linref { Fix, Mark, Placement, Point, Route, Start }
 import random
 import ./samples { grid_walk }
 
@@ -35,6 +35,50 @@ test "any route that's accepted answers every call with finite numbers" (seed: u
     point = route.point_at(at.measure, awkward(edit rng))
     expect point.x.is_finite() and point.y.is_finite()
   }
+}
+
+test "any trip that's accepted keeps to its limits, and answers with finite numbers" (seed: u32) {
+  var rng = random.new(seed)
+  vertices = awkward_points(edit rng)
+  marks = List.filled_by(rng.below(3), index => Mark(:vertex(index), awkward(edit rng)))
+  route = Route(vertices, marks) catch _ { return }
+  series = if rng.chance(0.5) { vertices } else { awkward_points(edit rng) }
+  times = List.filled_by(series.size + 1, _ => awkward(edit rng)).sorted()
+  fixes = List.filled_by(series.size, index => Fix(series[index], times[index + 1]))
+  (top_speed, reach) = (awkward(edit rng).abs(), awkward(edit rng).abs())
+  if top_speed == 0.0 or reach == 0.0 { return }
+  start = Start { measure: route.measure_at(route.length() * rng.float()), time: times[0] }
+  trip = route.locate_trip(fixes, top_speed, reach, if rng.chance(0.5) { start } else { none })
+
+  rounding = 1e-99 + 1e-13 * (route.length() + vertices[0].x.abs() + vertices[0].y.abs())
+  var latest: (F64, F64)? = none
+  for index, fix in fixes {
+    at = trip.placements[index] else continue
+    expect is_on(route, at) and at.gap < reach
+    expect trip.measure_at(fix.time) == at.measure and trip.time_at(at.measure) <= fix.time
+    if latest is some((time, distance)) {
+      expect 0.0 <= at.distance - distance <= top_speed * (fix.time - time) + rounding
+      expect trip.time_at(trip.measure_at((time + fix.time) / 2.0)) <= fix.time
+    }
+
+    latest = (fix.time, at.distance)
+  }
+}
+
+test "the units of length and time don't change a trip" (seed: u32) {
+  var rng = random.new(seed)
+  (vertices, series) = (grid_walk(edit rng, 8), grid_walk(edit rng, 20))
+  scale = F64(1.0).ldexp(each(-250, 300))
+  trips = [1.0, scale].map(unit => {
+    fixes = List.filled_by(
+      series.size,
+      i => Fix(Point(series[i].x * unit, series[i].y * unit), F64(i) * unit),
+    )
+    route = Route(vertices.map(point => Point(point.x * unit, point.y * unit)))
+    route.locate_trip(fixes, 1.0, 1.7 * unit).placements.map(at => (at?.measure else -unit) / unit)
+  })
+
+  for index, measure in trips[0] { expect trips[1][index].is_near(measure, 1e-9) }
 }
 
 test "the unit of length doesn't change the answers" (seed: u32) {
