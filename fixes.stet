@@ -15,11 +15,24 @@ pub data Start { measure: F64, time: F64 }
 
 // Refuses the first fix that's unusable, or is earlier than the fix or the start before it.
 pub fn check_fixes(fixes: [Fix], start: Start?) fails TripError {
+  proved require if start is some(known) { is_usable(known.time) }
+
+  claim succeeds == are_good_fixes(fixes, start?.time)
+
   for index, fix in fixes {
     if not is_usable_point(fix.point) { fail :bad_point(index) }
     if not is_usable(fix.time) { fail :bad_time(index) }
     previous = if index == 0 { start?.time } else { fixes[index - 1].time }
     if previous is some(time) and fix.time < time { fail :time_out_of_order(index) }
+  }
+}
+
+pub spec fn are_good_fixes(fixes: [Fix], start_time: F64?) -> Bool {
+  every j, fix in fixes {
+    is_usable_point(fix.point)
+      and fix.time.abs() <= 1e100
+      and (if start_time is some(time) { time <= fix.time })
+      and every i in 0..j { fixes[i].time <= fix.time }
   }
 }
 
@@ -32,8 +45,28 @@ pub fn fix_distances(
   reach: F64,
   start: Waypoint?,
 ) -> List<F64?> {
+  proved require are_good_fixes(fixes, start?.time), 0.0 < top_speed <= 1e100
+  proved require if start is some(known) { known.distance >= 0.0 and is_usable(known.time) }
+
+  claim result.size == fixes.size
+  claim every j, placed in result {
+    if placed is some(later) {
+      line.covers(later) and every i in 0..j {
+        if result[i] is some(earlier) { earlier <= later }
+      }
+    }
+  }
+
   var near = List<Int>(), steps = List<Step>(), since = start?.time
   for index, fix in fixes {
+    invariant if since is some(time) {
+      is_usable(time) and every i in index..fixes.size { time <= fixes[i].time }
+    }
+
+    invariant every j, later in near {
+      0 <= later < index and every i in 0..j { near[i] < later }
+    }
+
     gap = line.gap_to(fix.point)
     if gap >= reach { continue }
     elapsed = if since is some(time) { fix.time - time } else { 0.0 }
@@ -42,8 +75,15 @@ pub fn fix_distances(
     since = fix.time
   }
 
+  found = line.snap_to_vertices(place_trip(line, steps, reach, start?.distance))
   var distances = List<F64?>.filled(fixes.size, none)
-  for index, distance in line.snap_to_vertices(place_trip(line, steps, reach, start?.distance)) {
+  for index, distance in found {
+    invariant every i, placed in distances {
+      if placed is some(at) {
+        any j in 0..index { near[j] == i and identical(at, found[j]) }
+      }
+    }
+
     distances[near[index]] = distance
   }
 

@@ -12,13 +12,13 @@ import ./calibration {
   Calibration, distances_never_fall, measures_never_fall, snapping_keeps_order,
 }
 import ./errors
-import ./fixes as fixing { check_fixes, fix_distances }
+import ./fixes as fixing { are_good_fixes, check_fixes, fix_distances }
 import ./marks as marking
 import ./passes { nearest_passes }
 import ./plane { is_usable, is_usable_point, never_falls }
 import ./polyline { Polyline }
 import ./series { place_in_order }
-import ./timeline { Timeline, Waypoint }
+import ./timeline { Timeline, Waypoint, are_in_order, can_follow }
 
 pub type Point = plane.Point
 pub type Mark = marking.Mark
@@ -315,6 +315,25 @@ pub fn Route.locate_trip(
   reach: F64,
   start: Start? = none,
 ) -> Trip fails TripError {
+  claim succeeds
+    == (0.0 < top_speed <= 1e100
+      and 0.0 < reach <= 1e100
+      and are_good_fixes(fixes, start?.time)
+      and if start is some(known) {
+        known.time.abs() <= 1e100 and @start_measure() <= known.measure <= @end_measure()
+      })
+
+  claim if succeeds {
+    result.placements.size == fixes.size and every placed in result.placements {
+      if placed is some(at) { @has(at) and at.gap < reach }
+    }
+  }
+
+  claim if succeeds { never_goes_back(fixes, result.placements) }
+  claim if succeeds {
+    are_waypoints(result.timeline.waypoints, start, fixes, result.placements)
+  }
+
   if not (top_speed > 0.0 and is_usable(top_speed)) { fail :bad_speed }
   if not (reach > 0.0 and is_usable(reach)) { fail :bad_reach }
   origin = if start is some(known) { some(@waypoint_of(known)) } else { none }
@@ -324,10 +343,18 @@ pub fn Route.locate_trip(
   var placements = List<Placement?>(), waypoints = List<Waypoint>()
   if origin is some(waypoint) { waypoints.push(waypoint) }
   for index, fix in fixes {
-    placed = @place_fix(fix, distances[index], reach, waypoints.last())
-    if placed is some(at) {
-      waypoints.push(Waypoint { time: fix.time, distance: at.distance, measure: at.measure })
+    invariant are_in_order(waypoints) and are_waypoints(waypoints, start, fixes, placements)
+    invariant never_goes_back(fixes, placements)
+    invariant every waypoint in waypoints {
+      @has_waypoint(waypoint) and every i in index..fixes.size { waypoint.time <= fixes[i].time }
     }
+
+    invariant every earlier in placements {
+      if earlier is some(at) { @has(at) and at.gap < reach }
+    }
+
+    placed = @place_fix(fix, distances[index], reach, waypoints.last())
+    if placed is some(at) { waypoints.push(waypoint_at(fix, at)) }
 
     placements.push(placed)
   }
@@ -348,8 +375,21 @@ fn Route.waypoint_of(self, start: Start) -> Waypoint fails TripError {
   Waypoint { time: start.time, distance, measure: start.measure }
 }
 
+fn waypoint_at(fix: Fix, at: Placement) -> Waypoint {
+  Waypoint { time: fix.time, distance: at.distance, measure: at.measure }
+}
+
 // Returns a fix's placement at the distance that was found for it, or none if it's left out.
 fn Route.place_fix(self, fix: Fix, distance: F64?, reach: F64, latest: Waypoint?) -> Placement? {
+  proved require if distance is some(found) { @line.covers(found) }
+  proved require if latest is some(before) { @has_waypoint(before) and before.time <= fix.time }
+
+  claim if result is some(at) {
+    @has(at)
+      and at.gap < reach
+      and if latest is some(before) { can_follow(before, waypoint_at(fix, at)) }
+  }
+
   at = @placement(fix.point, try distance)
   if not (at.gap < reach) { return none }
   before = latest else return at
@@ -467,6 +507,43 @@ spec fn Route.is_cut_point(self, measure: F64, point: Point) -> Bool {
 // A placement is on the route, so the other calls accept its measure and its distance.
 pub spec fn Route.has(self, at: Placement) -> Bool {
   @start_measure() <= at.measure <= @end_measure() and 0.0 <= at.distance <= @length()
+}
+
+spec fn Route.has_waypoint(self, at: Waypoint) -> Bool {
+  @start_measure() <= at.measure <= @end_measure() and 0.0 <= at.distance <= @length()
+}
+
+spec fn never_goes_back(fixes: [Fix], placements: [Placement?]) -> Bool {
+  placements.size <= fixes.size and every j, placed in placements {
+    every i in 0..j {
+      if placements[i] is some(earlier) and placed is some(later) {
+        can_follow(waypoint_at(fixes[i], earlier), waypoint_at(fixes[j], later))
+      }
+    }
+  }
+}
+
+// The waypoints are the known start and the placed fixes, and nothing else.
+spec fn are_waypoints(
+  waypoints: [Waypoint],
+  start: Start?,
+  fixes: [Fix],
+  placements: [Placement?],
+) -> Bool {
+  (if start is some(known) {
+    waypoints.size > 0 and waypoints[0].time == known.time and waypoints[0].measure == known.measure
+  })
+    and placements.size <= fixes.size
+    and every i, placed in placements {
+      if placed is some(at) {
+        any waypoint in waypoints { identical(waypoint, waypoint_at(fixes[i], at)) }
+      }
+    }
+    and every j, waypoint in waypoints {
+      (j == 0 and start is not none) or any i, placed in placements {
+        placed is some(at) and identical(waypoint, waypoint_at(fixes[i], at))
+      }
+    }
 }
 
 pub spec fn is_in_path_order(placements: [Placement]) -> Bool {

@@ -1,5 +1,5 @@
 // Laws about several calls. This file has no `pub module` line, so users can't import it.
-import ./linref { Mark, Point, Route }
+import ./linref { Fix, Mark, Point, Route, Start }
 
 // A mark's measure leads to its place, and its place gives that measure back.
 pub fn mark_is_exact(vertices: [Point], marks: [Mark], which: Int) -> ProofOnly<Bool> {
@@ -58,4 +58,44 @@ pub fn slices_join(route: Route, from: F64, cut: F64, to: F64) -> ProofOnly<Bool
   second = route.slice(cut, to)
   at = first.size - 1
   proof_only(identical(first + second[1..], whole) or identical(first[..at] + second[1..], whole))
+}
+
+// At a placed fix's time, a trip gives exactly that fix's measure, which it had reached by then.
+pub fn fix_is_exact(
+  route: Route,
+  fixes: [Fix],
+  top_speed: F64,
+  reach: F64,
+  start: Start?,
+  which: Int,
+) -> ProofOnly<Bool> {
+  require 0 <= which < fixes.size
+
+  claim succeeds and result
+
+  trip = route.locate_trip(fixes, top_speed, reach, start) catch _ { return proof_only(true) }
+  at = trip.placements[which] else return proof_only(true)
+  measure = trip.measure_at(fixes[which].time)
+  time = trip.time_at(at.measure)
+  proof_only(measure == at.measure and time <= fixes[which].time)
+}
+
+// A known start never moves, and no fix is placed behind it.
+pub fn start_is_exact(
+  route: Route,
+  fixes: [Fix],
+  top_speed: F64,
+  reach: F64,
+  start: Start,
+) -> ProofOnly<Bool> {
+  claim succeeds and result
+
+  trip = route.locate_trip(fixes, top_speed, reach, start) catch _ { return proof_only(true) }
+  measure = trip.measure_at(start.time)
+  time = trip.time_at(start.measure)
+  proof_only(
+    measure == start.measure and time == start.time and every placed in trip.placements {
+      if placed is some(at) { at.measure >= start.measure }
+    }
+  )
 }

@@ -25,12 +25,18 @@ fn shorter(a: Prefix, b: Prefix) -> Prefix {
   if a.count <= b.count { a } else { b }
 }
 
-data Piece {
+type Piece {
   curve: Parabola,
   // The fixes that stay where they are, wherever on this piece the latest one is.
   settled: Prefix,
   // Those of them that the piece before this one places in the same way.
   shared: Prefix,
+}
+  claim has_distances(@curve)
+
+// None of its places is NaN, or before the line's start.
+spec fn has_distances(curve: Parabola) -> Bool {
+  curve.from >= 0.0 and curve.low >= 0.0 and curve.to >= 0.0
 }
 
 pub type Costs {
@@ -42,6 +48,8 @@ pub type Costs {
 
 // Before its first fix, a trip is somewhere in `from..=to`.
 pub fn Costs.new(from: F64, to: F64) -> Costs {
+  proved require from >= 0.0, to >= 0.0
+
   piece = Piece { curve: Parabola.level(from, to, 0.0), settled: no_fixes, shared: no_fixes }
   Costs { pieces: [piece], least: 0.0, so_far: no_fixes }
 }
@@ -50,6 +58,8 @@ pub fn Costs.new(from: F64, to: F64) -> Costs {
 // What falls stays where it is, what rises moves a stride ahead, and each dip widens to fill the
 // space.
 pub fn Costs.after_moving(self, stride: F64, end: F64) -> Costs {
+  proved require stride >= 0.0, end >= 0.0
+
   var next = Pieces(3 * @pieces.size)
   for index, piece in @pieces {
     curve = piece.curve
@@ -131,6 +141,10 @@ fn charges_for(
   from: F64,
   to: F64,
 ) -> List<Parabola> {
+  proved require from >= 0.0, to >= 0.0
+
+  claim every charge in result { has_distances(charge) }
+
   radius = min(reach, max(spare, 0.0).sqrt()) + line.noise_at(point)
   until = line.segment_at(to) + 1
   var charges = List<Parabola>(), covered = from, next = line.segment_at(from)
@@ -143,7 +157,7 @@ fn charges_for(
 
     half = ((reach - offset) * (reach + offset)).sqrt()
     (enters, leaves) = (max(segment.start, abreast - half), min(segment.end, abreast + half))
-    if enters >= leaves or leaves < from or enters > to { continue }
+    if not (enters < leaves) or leaves < from or enters > to { continue }
     if covered < enters { charges.push(Parabola.level(covered, enters, reach * reach)) }
     charges.push(Parabola.squared_gap(enters, leaves, abreast, offset))
     covered = leaves
@@ -156,6 +170,10 @@ fn charges_for(
 // Returns the latest fix's cheapest place that's no more than a stride behind the next one's. Of
 // places that are equal to within rounding, it's the earliest.
 pub fn Costs.best_behind(self, next: F64, stride: F64, noise: F64) -> F64 {
+  proved require next >= 0.0, next.is_finite(), stride >= 0.0
+
+  claim result >= 0.0 and is_within_stride(result, next, stride)
+
   var best = next, best_cost = F64.infinity(), shared = all_fixes
   for index, piece in @pieces {
     curve = piece.curve
@@ -174,6 +192,11 @@ pub fn Costs.best_behind(self, next: F64, stride: F64, noise: F64) -> F64 {
   }
 
   best
+}
+
+// Either the sum or the difference may be the one that rounds in its favor.
+pub spec fn is_within_stride(from: F64, to: F64, stride: F64) -> Bool {
+  from <= to and (to <= from + stride or to - stride <= from)
 }
 
 // Returns what a piece's cost would gain if each gap after the shared fixes grew by the noise.
@@ -196,6 +219,8 @@ fn Pieces.new(room: Size) -> Pieces {
 fn Pieces.note(edit self, shared: Prefix) { @shared = shorter(@shared, shared) }
 
 fn Pieces.keep(edit self, curve: Parabola, settled: Prefix) {
+  proved require has_distances(curve)
+
   @kept.push(Piece { curve, settled, shared: @shared })
   @shared = all_fixes
 }
@@ -203,6 +228,8 @@ fn Pieces.keep(edit self, curve: Parabola, settled: Prefix) {
 // Keeps the part of a curve, if any, that's below those before it. They came from places behind it,
 // and so run out of stride first. Once it's cheaper than they are, they're never needed again.
 fn Pieces.offer(edit self, curve: Parabola, settled: Prefix) {
+  proved require has_distances(curve)
+
   @note(settled)
   if @is_cheaper_at_end_of(curve) { return }
   while @kept.last() is some(last) and last.curve.to > curve.from {

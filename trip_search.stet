@@ -6,9 +6,9 @@
 // bound for the fixes to come are over a budget that the answer meets. A block of fixes never costs
 // less in the trip than it does on its own. So the bounds come from solving small blocks, which
 // makes larger ones quick to solve, and so on up to the whole trip.
-import ./plane { Point, rounding_noise }
+import ./plane { Point, never_falls, rounding_noise }
 import ./polyline { Polyline }
-import ./trip_costs { Costs }
+import ./trip_costs { Costs, is_within_stride }
 
 // One fix of a trip.
 pub data Step {
@@ -17,7 +17,7 @@ pub data Step {
   gap: F64,
   // The farthest that the trip can have moved since the fix or the start before it.
   stride: F64,
-}
+} where stride >= 0.0
 
 // Each block is made of this many smaller ones. More would take fewer rounds, with looser bounds.
 const block_growth = 8
@@ -48,6 +48,12 @@ type Stage {
 // Returns how far along the line each fix goes. Of equally cheap placements, it's the earliest.
 // `start` is the distance of the known start, if there is one.
 pub fn place_trip(line: Polyline, steps: [Step], reach: F64, start: F64?) -> List<F64> {
+  proved require if start is some(distance) { distance >= 0.0 }
+
+  claim result.size == steps.size and never_falls(result)
+  claim every distance in result { line.covers(distance) }
+  claim every i in 1..steps.size { is_within_stride(result[i - 1], result[i], steps[i].stride) }
+
   var noise = line.noise
   for step in steps { noise = max(noise, line.noise_at(step.point)) }
   var search = Search { line, reach, noise }
@@ -58,9 +64,11 @@ pub fn place_trip(line: Polyline, steps: [Step], reach: F64, start: F64?) -> Lis
   while size < stages.size {
     var farthest = to
     for first in 0..stages.size by size {
+      invariant farthest >= 0.0
+
       edit block = stages[first..min(first + size, stages.size)]
       _ = search.join(edit block, Costs(from, min(farthest, line.length())))
-      farthest += block.sum(stage => stage.step.stride)
+      for stage in block { farthest += stage.step.stride }
     }
 
     size *= block_growth
@@ -72,6 +80,9 @@ pub fn place_trip(line: Polyline, steps: [Step], reach: F64, start: F64?) -> Lis
 
 // Makes one block out of several, and finds its least cost.
 fn Search.join(edit self, edit stages: [Stage], initial: Costs) -> Attempt {
+  claim result.covers(stages)
+  claim every i, stage in stages { identical(stage.step, (old stages)[i].step) }
+
   var bound = 0.0
   for index in reverse 0..stages.size {
     stages[index].rest += bound
@@ -86,6 +97,8 @@ fn Search.join(edit self, edit stages: [Stage], initial: Costs) -> Attempt {
 
 // Tries larger budgets until one is enough. Any that is gives the same answer.
 fn Search.solve(self, stages: [Stage], initial: Costs, bound: F64) -> Attempt {
+  claim result.covers(stages)
+
   count = F64(stages.size + 1)
   var slack = 2.0 * (max(@excess, bound / count) + @margin(bound, count))
   for _ in 0..most_attempts {
@@ -106,9 +119,17 @@ fn Search.margin(self, cost: F64, count: F64) -> F64 {
 // The cost is infinite if nothing was within the budget.
 type Attempt { budget: F64, cost: F64, checkpoints: List<Costs> }
 
+spec fn Attempt.covers(self, stages: [Stage]) -> Bool {
+  @checkpoints.size * checkpoint_spacing >= stages.size
+}
+
 fn Search.attempt(self, stages: [Stage], initial: Costs, budget: F64) -> Attempt {
+  claim result.covers(stages)
+
   var costs = initial, checkpoints = List<Costs>()
   for index, stage in stages {
+    invariant checkpoints.size * checkpoint_spacing >= index
+
     if index % checkpoint_spacing == 0 { checkpoints.push(costs) }
     costs = @after(costs, stage, budget)
   }
@@ -122,11 +143,32 @@ fn Search.after(self, costs: Costs, stage: Stage, budget: F64) -> Costs {
 }
 
 fn Search.trace_back(self, stages: [Stage], attempt: Attempt) -> List<F64> {
+  proved require attempt.covers(stages)
+
+  claim result.size == stages.size and never_falls(result)
+  claim every distance in result { @line.covers(distance) }
+  claim every i in 1..stages.size {
+    is_within_stride(result[i - 1], result[i], stages[i].step.stride)
+  }
+
   var distances = List.filled(stages.size, 0.0), history = List<Costs>()
 
   // The trip can end anywhere, as if it then had all the time it needed to reach the line's end.
   var next = @line.length(), stride = F64.infinity()
   for index in reverse 0..stages.size {
+    invariant @line.covers(next) and stride >= 0.0
+    invariant if index < stages.size {
+      identical(next, distances[index]) and identical(stride, stages[index].step.stride)
+    }
+
+    invariant every j in index..stages.size {
+      @line.covers(distances[j]) and every i in index..=j { distances[i] <= distances[j] }
+    }
+
+    invariant every i in index + 1..stages.size {
+      is_within_stride(distances[i - 1], distances[i], stages[i].step.stride)
+    }
+
     if history.is_empty() {
       var costs = attempt.checkpoints[index / checkpoint_spacing]
       for stage in stages[index - index % checkpoint_spacing..=index] {

@@ -76,6 +76,9 @@ pub fn Problem.cheapest_among(self, places: [List<F64>]) -> Cheapest {
 // Adds the places for a run that begins at fix `first`, and for every longer one that begins with
 // it. `leads` says how far each of its fixes is ahead of the first.
 fn Problem.add_runs(self, first: Int, leads: [F64], edit places: List<List<F64>>) {
+  require 0 <= first < @fixes.size, 1 <= leads.size <= @fixes.size - first
+  decreases @fixes.size - leads.size
+
   length = @legs().sum(leg => leg.length)
   for anchor in @anchors(first, leads) {
     if anchor < -hair or anchor + leads[leads.size - 1] > length + hair { continue }
@@ -86,6 +89,7 @@ fn Problem.add_runs(self, first: Int, leads: [F64], edit places: List<List<F64>>
 
   if first + leads.size == @fixes.size { return }
   for step in [0.0, @stride(first + leads.size)] {
+    // allow(deep-input): it's as deep as there are fixes, and only a few are ever given
     @add_runs(first, leads + [leads[leads.size - 1] + step], edit places)
   }
 }
