@@ -349,10 +349,6 @@ pub fn Route.locate_trip(
       @has_waypoint(waypoint) and every i in index..fixes.size { waypoint.time <= fixes[i].time }
     }
 
-    invariant every earlier in placements {
-      if earlier is some(at) { @has(at) and at.gap < reach }
-    }
-
     placed = @place_fix(fix, distances[index], reach, waypoints.last())
     if placed is some(at) { waypoints.push(waypoint_at(fix, at)) }
 

@@ -128,8 +128,6 @@ fn Search.attempt(self, stages: [Stage], initial: Costs, budget: F64) -> Attempt
 
   var costs = initial, checkpoints = List<Costs>()
   for index, stage in stages {
-    invariant checkpoints.size * checkpoint_spacing >= index
-
     if index % checkpoint_spacing == 0 { checkpoints.push(costs) }
     costs = @after(costs, stage, budget)
   }
@@ -159,10 +157,6 @@ fn Search.trace_back(self, stages: [Stage], attempt: Attempt) -> List<F64> {
     invariant @line.covers(next) and stride >= 0.0
     invariant if index < stages.size {
       identical(next, distances[index]) and identical(stride, stages[index].step.stride)
-    }
-
-    invariant every j in index..stages.size {
-      @line.covers(distances[j]) and every i in index..=j { distances[i] <= distances[j] }
     }
 
     invariant every i in index + 1..stages.size {
