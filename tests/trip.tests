@@ -1,6 +1,6 @@
 import linref { Fix, Mark, Point, Route, Start, Trip, TripError }
 import random
-import ./samples { points, random_marks, road, timed }
+import ./samples { elbow, points, random_marks, road, surveyed, timed }
 
 fn follow(fixes: [Fix], start: Start? = none) -> Trip {
   Route(road()).locate_trip(fixes, top_speed: 20.0, reach: 50.0, start: start)
@@ -71,6 +71,16 @@ test "a fix snaps to a vertex that's a hair from the known start only if it's ah
   start = Start { measure: 500.0 + hair, time: 0.0 }
   trip = route.locate_trip(timed([(490, 0, time)]), 20.0, 50.0, start)
   expect trip.placements[0]?.measure == if hair < 0.0 and time == 1 { 500.0 } else { start.measure }
+}
+
+test "a trip through the marks gives exactly their measures" (seed: u32) {
+  var rng = random.new(seed)
+  vertices = elbow().map(surveyed)
+  marks = random_marks(edit rng, vertices)
+  route = Route(vertices, marks)
+  fixes = List.filled_by(marks.size, index => Fix(route.point_at(marks[index].measure), F64(index)))
+  trip = route.locate_trip(fixes, 200.0, 5.0)
+  expect trip.placements.map(at => at?.measure) == marks.map(mark => some(mark.measure))
 }
 
 test "a fix is placed only if its gap is less than the reach" {
