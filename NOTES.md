@@ -48,7 +48,8 @@ None.
 - Two ways to place a trip are equal if changing each gap by rounding would make up the difference,
   counting from the first fix that they treat differently. A fix that's left out counts as the reach.
   The farthest fix that's within reach of the route sets the rounding for all.
-- So a fix that gains no more than rounding by being placed may be left out, as any fix may be if the
+- That differs a little from a series' rule, so at the very edge of a tie they may choose differently.
+- A fix that gains no more than rounding by being placed may be left out, as any fix may be if the
   reach itself is as small as rounding.
 - A fix that's at the known start's time or place gets exactly the start's measure. But a later one
   goes to a mark or a vertex that's within rounding ahead.

@@ -23,13 +23,47 @@ fn main() {
   Console.print("{passes.map(pass => (pass.measure, pass.offset))}")  // [(10.25, 5), (11.75, -5)]
 
   // In a series, the order decides which pass is meant.
-  trip = route.locate_series([sign, Point(750.0, 2.0), sign])
-  Console.print("{trip.map(at => at.measure)}")  // [10.25, 10.75, 11.75]
+  series = route.locate_series([sign, Point(750.0, 2.0), sign])
+  Console.print("{series.map(at => at.measure)}")  // [10.25, 10.75, 11.75]
 }
 ```
 
 demo/main.stet is a longer example, with a progress bar. `stet build demo/main.stet -o tmp/demo`
 builds it.
+
+## Following a timed trip
+Use a trip for a position log. It never moves backward or faster than a top speed, and it leaves out
+any fix that's then not within a reach.
+
+```stet
+import geo/linref { Fix, Point, Route, Start }
+
+fn main() {
+  route = Route([Point(0.0, 0.0), Point(1000.0, 0.0), Point(0.0, 0.0)])
+  fixes = [
+    Fix(Point(100.0, 0.0), 10.0),
+    Fix(Point(200.0, 0.0), 20.0),
+    Fix(Point(900.0, 0.0), 21.0),  // This one is wild.
+    Fix(Point(199.0, 0.0), 30.0),  // The bus is waiting, and isn't on its way back.
+  ]
+
+  start = Start { measure: 0.0, time: 0.0 }
+  trip = route.locate_trip(fixes, top_speed: 20.0, reach: 50.0, start: start)
+  for placed in trip.placements {
+    // 100, 199.5, left out, 199.5
+    Console.print(if placed is some(at) { "{at.measure}" } else { "left out" })
+  }
+
+  Console.print("{trip.measure_at(5.0)} {trip.time_at(199.5)}")  // 50 20
+}
+```
+
+The top speed and the reach are in the coordinates' units, whatever the marks use, and times can be
+in any unit. A fix costs its squared gap, or the squared reach if that's less. The answer has the
+least total cost, and is the earliest of those that do. Fixes with equal times share a place.
+
+Only the placed fixes and the known start count for `measure_at` and `time_at`, and between them the
+trip moves evenly by distance. A time or a measure outside what they span fails with a `SpanError`.
 
 ## Calls
 | Call | What it returns |
@@ -39,6 +73,8 @@ builds it.
 | `slice(from, to)` | The points at two measures, with the original vertices between them. |
 | `locate(point, tolerance = 0.0)` | A `Placement` for each pass that's nearest, in path order. There's always at least one. A tolerance also admits passes that are up to that much farther away. |
 | `locate_series(points)` | A `Placement` for each point, never moving backward, with the least sum of squared gaps. Of equally close answers, it's the earliest. |
+| `locate_trip(fixes, top_speed, reach, start = none)` | A `Trip`, whose `placements` has each fix's `Placement`, or none if it was left out. It fails with a `TripError`, which names any fix at fault, if a number is unusable, a time is out of order or the start is off the route. |
+| `trip.measure_at(time)`, `trip.time_at(measure)` | The trip's measure at a time, and the first time that it reached a measure. |
 | `measure_at(distance)`, `distance_at(measure)` | The official measure at a distance from the start, and the reverse. |
 | `length()`, `start_measure()`, `end_measure()` | The route's extent. |
 
@@ -52,11 +88,14 @@ is off the route, a slice runs backward, or a number is unusable.
 - **A mark's place** is `:vertex(index)`, `:distance(d)` or `:point(p)`, where the point may be beside
   the path. Marks go in path order, with rising measures. If the order doesn't settle which pass a
   point is on, it's refused as ambiguous, and `locate` shows the distances to choose from.
+- **A mark's point may be any distance from the path,** so mistaken coordinates would fix the measure
+  of whatever place is nearest. To check that distance first, make the route without marks:
+  `Route(vertices).locate(point)[0].gap`.
 - **Measures** run evenly from mark to mark, and keep the nearest such rate beyond the first and the
   last. One mark only shifts them. With none, a measure is the distance from the start.
 - **A series goes by closeness alone,** and knows nothing of speed. A wild point pulls its neighbors
   toward it, so drop those first. If the route has laps to spare, a point that falls behind skips to
-  the next lap, so give it only the laps that were driven.
+  the next lap, so give it only the laps that were driven. If you have times, use a trip instead.
 
 ## Speed
 On a winding road with a million vertices, making the route takes 0.2 s, `locate` takes 3 µs, and a
@@ -67,6 +106,14 @@ test/large.stet times these.
 
 One wild point is enough to slow a whole series. 100,000 points take 0.3 s, but 10 s if one of them
 is 5,000 km away, and the difference grows with the series.
+
+A trip of 86,400 noisy fixes, one in a hundred of them wild, takes 0.6 s on a winding road of 100,000
+vertices. That's with a vertex every 10 m, 5 m of noise and a reach of 50 m, and test/large.stet
+times it too. It takes 3 s with a vertex every meter, and about a minute on a track of 100 laps.
+
+A log that the trip can't follow is slower. That day's log takes 17 s if it leaps 5 km ahead four
+times, 40 s if it runs the wrong way, and two minutes if it's over the top speed all day. It can take
+longer still if it drives the route twice, or if the reach is so large that wild fixes are trusted.
 
 ## What's proved
 These hold exactly, for the floating-point numbers themselves.
@@ -97,6 +144,20 @@ These hold exactly, for the floating-point numbers themselves.
 - A series has as many placements as points, and their measures and distances never fall.
 - Every placement's measure and distance are on the route.
 
+**Trips**
+- There's one result for each fix. Each placed fix is on the route, and its `gap` is less than the
+  reach.
+- Placed fixes' measures and distances never fall, and are equal if their times are. None has a
+  smaller measure than the known start.
+- `measure_at` of a placed fix's time, or of the known start's, is exactly its measure. At any other
+  time, it's between the measures before and after.
+- `time_at` is no later than any of those that has reached the measure, and no earlier than any that
+  hasn't.
+- Those two fail exactly when the time or the measure is outside what the placed fixes and the known
+  start span.
+- `locate_trip` fails exactly when a point, a time, the speed or the reach is out of range, a time is
+  out of order, or the start is off the route.
+
 **Every call**
 - `point_at`, `slice`, `measure_at`, `distance_at`, `locate` and `locate_series` fail exactly when a
   measure or a distance is off the route, a slice runs backward, or a point, offset or tolerance is
@@ -117,10 +178,20 @@ do that, but the prover can't follow `hypot`. This is the one panic that `stet a
   (test/models/closest.stet): random ones of up to 80 points, and six of 600 points on 300 vertices.
   Beyond that, a series is only checked to be as close as the places that it was made from.
 - That far points at a series' start don't make the rest less close.
+- That a trip costs the least, and is the earliest of those, and so which fixes it leaves out. Trips
+  of up to five fixes are compared with an exact search (test/models/cheapest.stet), and those of up
+  to 60 with a search of sampled places. Up to 900, they're compared with the package's own search
+  when it drops no places. Beyond that, a trip is only checked to cost no more than the places that
+  it was made from.
+- That a trip keeps to its top speed. That's proved of each step that the search takes from one fix
+  to the next, but not of the step from the known start, or of the placements that are made from them.
+- That a fix that's out of reach of the whole route changes no other fix's result.
+- That a trip with limits too large to matter is a series.
+- That a trip moves evenly by distance between its placed fixes.
 - That a vertex's coordinates give exactly that vertex, as a `:point` mark, in `locate` and in a
   series.
 - That `locate` of the point at a `:vertex` or `:distance` mark gives exactly its measure, and that a
   series through the marks does.
 - That a `:point` mark on several passes is accepted just when the order settles which is meant.
 - The lengths, coordinates, offsets and gaps that are returned, and the measures between marks.
-- Which error a refusal gives, and the vertex, mark or point that it names.
+- Which error a refusal gives, and the vertex, mark, point or fix that it names.
