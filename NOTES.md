@@ -17,6 +17,9 @@ None.
 8. No other way to place a trip's fixes under its rules costs less, beyond rounding.
 9. A fix that's out of reach of the whole route, however far, changes no other fix's result beyond
    rounding.
+10. A section starts and ends at exactly the two measures that I gave.
+11. Slicing a section from its start to its end gives exactly the points that the same slice of the
+    first route gives.
 
 ## Other rules that a user would notice
 - Coordinates, offsets and marks' measures have to be within ±1e100, so that squares can't overflow.
@@ -56,3 +59,8 @@ None.
 - A trip with a known start and no placed fix answers for just the start's time and measure.
 - If a trip has several faults, the refusal is for the first of these: the speed, the reach, the
   start's time, its measure, and then each fix in turn, with its point before its time.
+- A section keeps the rounding of the route that it came from, since that's where its ends were worked
+  out. It has no length if its ends are no more than that far apart along the path.
+- If a section is cut within rounding of a corner, its end goes by the leg that's on the section.
+- A section keeps every mark whose measure it spans, however near an end. If rounding leaves the
+  place of a mark with an end's measure outside the slice, the mark is at that end.
