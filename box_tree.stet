@@ -33,7 +33,8 @@ pub fn BoxTree.new(segments: [Segment]) -> BoxTree {
 
   var nodes = List.filled(2 * first_leaf, nothing)
   for index, segment in segments {
-    from = Bounds { low: segment.from, high: segment.from }
+    start = segment.start_point()
+    from = Bounds { low: start, high: start }
     nodes[first_leaf + index] = from.union(Bounds { low: segment.to, high: segment.to })
   }
 

@@ -30,12 +30,25 @@ pub fn point_noise(point: Point) -> F64 { rounding_noise(max(point.x.abs(), poin
 
 // One leg of a polyline. `start` and `end` are the distances along the whole polyline at which it
 // leaves `from` and reaches `to`, and `heading` is a unit vector.
-pub data Segment { from: Point, to: Point, start: F64, end: F64, heading: Point }
+pub data Segment {
+  from: Point,
+  to: Point,
+  start: F64,
+  end: F64,
+  heading: Point,
+  // If a section begins partway along the leg, `from` is this far before `start`. Working from the
+  // leg's own vertex keeps the cut's rounding out of the answers, however often it's cut again.
+  skipped: F64 = 0.0,
+}
+
+pub fn Segment.start_point(self) -> Point {
+  if @skipped == 0.0 { @from } else { @point_at(@start) }
+}
 
 // Returns the point at a distance along the polyline. The segment's own ends come back exactly.
 pub fn Segment.point_at(self, distance: F64) -> Point {
   if distance == @end { return @to }
-  along = distance - @start
+  along = distance - (@start - @skipped)
   Point(@from.x + @heading.x * along, @from.y + @heading.y * along)
 }
 
@@ -46,7 +59,7 @@ pub fn Segment.shift(self, point: Point, offset: F64) -> Point {
 
 // Returns the distance along the polyline that's abreast of a point, as if the segment had no ends.
 pub fn Segment.abreast(self, point: Point) -> F64 {
-  @start + ((point.x - @from.x) * @heading.x + (point.y - @from.y) * @heading.y)
+  @start - @skipped + ((point.x - @from.x) * @heading.x + (point.y - @from.y) * @heading.y)
 }
 
 // Returns how far a point is to the left of the segment, as if it had no ends.
@@ -57,7 +70,7 @@ pub fn Segment.offset_of(self, point: Point) -> F64 {
 // Returns the distance from a point to the nearest place on the segment.
 pub fn Segment.gap_to(self, point: Point) -> F64 {
   abreast = @abreast(point)
-  if abreast <= @start { return point.distance_to(@from) }
+  if abreast <= @start { return point.distance_to(@start_point()) }
   if abreast >= @end { return point.distance_to(@to) }
   @offset_of(point).abs()
 }

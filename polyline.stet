@@ -2,6 +2,7 @@
 import ./box_tree { BoxTree }
 import ./errors { RouteError }
 import ./plane { Point, Segment, is_usable_point, never_falls, point_noise, rounding_noise }
+import ./stretch { Stretch }
 
 // Far below this, the squares of distances would underflow.
 const least_noise = 1e-100
@@ -125,6 +126,45 @@ pub fn Polyline.new(vertices: [Point]) -> Polyline fails RouteError {
   Polyline { vertices, distances, segments, tree, noise: max(noise, rounding_noise(start)) }
 }
 
+// Returns a stretch as a line of its own. Its vertices are the stretch's two ends, and between them
+// those of this line from `first_inner` on. Its segments are cut from this line's, and not measured
+// again, so they keep their lengths and headings.
+pub fn Polyline.section(
+  self,
+  stretch: Stretch,
+  take vertices: List<Point>,
+  first_inner: Size,
+) -> Polyline {
+  require vertices.size >= 2, first_inner + vertices.size - 2 <= @vertices.size
+
+  var distances: List<F64> = [0.0]
+  inner = @distances[first_inner..first_inner + vertices.size - 2]
+  distances.append(inner.map(distance => stretch.distance_of(distance)))
+  distances.push(stretch.length())
+  segments = @segments_of(stretch, vertices[vertices.size - 1])
+  tree = BoxTree(segments)
+  Polyline { vertices, distances, segments, tree, noise: @noise }
+}
+
+fn Polyline.segments_of(self, stretch: Stretch, end_point: Point) -> List<Segment> {
+  // If an end is only rounding beyond a corner, the leg on that side isn't part of the shape.
+  first = @segment_at(stretch.start + @noise)
+  last = max(@segment_at(stretch.end - @noise), first)
+  var segments = List<Segment>(), start = 0.0
+  for index in first..last + 1 {
+    leg = @segments[index]
+    end = if index == last { stretch.length() } else { stretch.distance_of(leg.end) }
+    if end > start {
+      to = if leg.end > stretch.end { end_point } else { leg.to }
+      skipped = if index == first { stretch.origin() - (leg.start - leg.skipped) } else { 0.0 }
+      segments.push(Segment { ..leg, to, start, end, skipped })
+      start = end
+    }
+  }
+
+  segments
+}
+
 pub fn Polyline.length(self) -> F64 { @distances[@distances.size - 1] }
 
 pub fn Polyline.covers(self, distance: F64) -> Bool { 0.0 <= distance <= @length() }
@@ -138,6 +178,8 @@ pub fn Polyline.segment_at(self, distance: F64) -> Int {
 }
 
 pub fn Polyline.point_at(self, distance: F64) -> Point {
+  // A section's first segment may only come within rounding of the point where it was cut.
+  if distance == 0.0 and @segments[0].skipped != 0.0 { return @vertices[0] }
   @segments[@segment_at(distance)].point_at(distance)
 }
 

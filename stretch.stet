@@ -1,0 +1,19 @@
+// A part of a line, and how its distances start again from 0.
+import ./plane { nearest_in }
+
+// The distances along the whole line at which the part starts and ends.
+pub data Stretch { start: F64, end: F64 }
+
+pub fn Stretch.length(self) -> F64 { @end - @start }
+
+// Returns the start, rounded as the length was. Subtracting this from a distance on the stretch
+// never rounds, so places stay apart, and adding it back gives the very same distance.
+pub fn Stretch.origin(self) -> F64 { @end - @length() }
+
+// Converts a distance along the whole line to one along the stretch. A place that's off the
+// stretch goes to its nearer end.
+pub fn Stretch.distance_of(self, distance: F64) -> F64 {
+  if distance <= @start { return 0.0 }
+  if distance >= @end { return @length() }
+  nearest_in(0.0, @length(), distance - @origin())
+}
