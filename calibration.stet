@@ -1,15 +1,28 @@
 // Converts between distances along a line and its official measures.
 import ./errors { RouteError }
-import ./plane { is_usable }
+import ./plane { is_usable, nearest_in }
+import ./stretch { Stretch }
 
 // The marks' distances and measures, in path order.
 pub type Calibration {
   pub readonly distances: List<F64>,
   pub readonly measures: List<F64>,
   reach: F64,
+  section: Section?,
 } where distances.size == measures.size
   claim are_knots(@distances) and are_knots(@measures)
   claim @reach >= 0.0
+
+// A section's own marks and ends are exact. Between them it asks the route that it came from, so
+// that a vertex has the very same measure on both.
+type Section { distances: Ends, measures: Ends, source: Source }
+
+type Ends { first: F64, last: F64 }
+
+// The marks that set the original route's measures, and how far along it a section starts.
+type Source { distances: List<F64>, measures: List<F64>, origin: F64 }
+  where distances.size == measures.size
+  claim are_knots(@distances) and are_knots(@measures)
 
 // A place that's this near a mark can't be told from it, after rounding.
 fn mark_reach(noise: F64) -> F64 { 4.0 * noise }
@@ -44,7 +57,43 @@ pub fn Calibration.new(distances: [F64], measures: [F64], noise: F64) -> Calibra
     }
   }
 
-  Calibration { distances, measures, reach: mark_reach(noise) }
+  Calibration { distances, measures, reach: mark_reach(noise), section: none }
+}
+
+// Returns the calibration of a stretch that runs from one measure to another.
+pub fn Calibration.of_section(self, stretch: Stretch, from: F64, to: F64) -> Calibration {
+  (first, until) = @marks_within(from, to)
+  distances = @distances[first..until].map(distance => stretch.distance_of(distance))
+  measures = @measures[first..until]
+  source = if @section is some(Section { source: outer, .. }) {
+    source_for(outer.distances, outer.measures, outer.origin + stretch.origin(), from, to)
+  } else {
+    source_for(@distances, @measures, stretch.origin(), from, to)
+  }
+
+  section = Section {
+    distances: Ends { first: 0.0, last: stretch.length() },
+    measures: Ends { first: from, last: to },
+    source,
+  }
+
+  Calibration { distances, measures, reach: @reach, section }
+}
+
+// Keeps just the marks that bear on the measures in `from..=to`. Beyond a route's first or last
+// mark, it takes two to set the rate.
+fn source_for(distances: [F64], measures: [F64], origin: F64, from: F64, to: F64) -> Source {
+  require distances.size == measures.size
+
+  until = min(knots_up_to(measures, to) + 2, measures.size)
+  first = max(knots_up_to(measures[..until], from) - 2, 0)
+  Source { distances: distances[first..until], measures: measures[first..until], origin }
+}
+
+// Returns the indexes, as `first..until`, of the marks whose measures are in `from..=to`.
+pub fn Calibration.marks_within(self, from: F64, to: F64) -> (Int, Int) {
+  until = knots_up_to(@measures, to)
+  (@measures[..until].partition_point(measure => measure < from), until)
 }
 
 pub fn Calibration.measure_at(self, distance: F64) -> F64 {
@@ -52,11 +101,35 @@ pub fn Calibration.measure_at(self, distance: F64) -> F64 {
     if distance == mark { result == @measures[i] }
   }
 
-  interpolate(@distances, @measures, distance)
+  section = @section else return interpolate(@distances, @measures, distance)
+  estimate = section.source.measure_at(distance)
+  pin(@distances, @measures, section.distances, section.measures, distance, estimate)
 }
 
 pub fn Calibration.distance_at(self, measure: F64) -> F64 {
-  interpolate(@measures, @distances, measure)
+  section = @section else return interpolate(@measures, @distances, measure)
+  estimate = section.source.distance_at(measure)
+  pin(@measures, @distances, section.measures, section.distances, measure, estimate)
+}
+
+fn Source.measure_at(self, distance: F64) -> F64 {
+  interpolate(@distances, @measures, @origin + distance)
+}
+
+fn Source.distance_at(self, measure: F64) -> F64 {
+  interpolate(@measures, @distances, measure) - @origin
+}
+
+// Returns the y of the knot or the end that x is at. Otherwise it's the estimate, which rounding
+// mustn't carry past those on either side.
+fn pin(xs: [F64], ys: [F64], x_ends: Ends, y_ends: Ends, x: F64, estimate: F64) -> F64 {
+  require xs.size == ys.size
+
+  next = knots_up_to(xs, x)
+  if next > 0 and x == xs[next - 1] { return ys[next - 1] }
+  if x <= x_ends.first { return y_ends.first }
+  if x >= x_ends.last { return y_ends.last }
+  nearest_in(ys.get(next - 1) else y_ends.first, ys.get(next) else y_ends.last, estimate)
 }
 
 // Returns the index of the mark that states this measure, if one does.

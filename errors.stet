@@ -51,6 +51,15 @@ QueryError is Shown {
   }
 }
 
+// Why a slice couldn't be taken as a section.
+pub type SectionError =
+  // The two measures are equal, or their places are only rounding apart.
+  | no_length
+
+SectionError is Shown {
+  fn text(self) -> Text { "the section has no length" }
+}
+
 // Why a trip couldn't be followed.
 pub type TripError =
   // A coordinate of this fix is NaN, or beyond ±1e100.

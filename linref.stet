@@ -18,6 +18,7 @@ import ./passes { nearest_passes }
 import ./plane { is_usable, is_usable_point, never_falls }
 import ./polyline { Polyline }
 import ./series { place_in_order }
+import ./stretch { Stretch }
 import ./timeline { Timeline, Waypoint, are_in_order, can_follow }
 
 pub type Point = plane.Point
@@ -27,6 +28,7 @@ pub type Fix = fixing.Fix
 pub type Start = fixing.Start
 pub type RouteError = errors.RouteError
 pub type QueryError = errors.QueryError
+pub type SectionError = errors.SectionError
 pub type TripError = errors.TripError
 pub type SpanError = errors.SpanError
 
@@ -218,6 +220,32 @@ pub fn Route.slice(self, from: F64, to: F64) -> List<Point> fails QueryError {
   if first.after < last.before { stretch.extend(@line.vertices[first.after..last.before]) }
   stretch.push(last.point)
   stretch
+}
+
+// Returns the slice between two measures as a route of its own. It has the same measures and marks
+// as that part of this route, but its distances start from 0, and it knows nothing of the rest.
+pub fn Route.section(self, from: F64, to: F64) -> Route fails QueryError | SectionError {
+  vertices = @slice(from, to)
+  (first, last) = (@cut_at(from), @cut_at(to))
+  if from == to or not (last.distance - first.distance > @line.noise) {
+    fail SectionError.no_length
+  }
+
+  stretch = Stretch { start: first.distance, end: last.distance }
+  line = @line.section(stretch, vertices, first.after)
+  calibration = @calibration.of_section(stretch, from, to)
+  (first_mark, _) = @calibration.marks_within(from, to)
+  marks = List.filled_by(calibration.distances.size, index => {
+    marking.on_section(
+      @marks[first_mark + index],
+      line,
+      first.after - 1,
+      calibration.distances[index],
+    )
+  })
+
+  measures = line.distances.map(distance => calibration.measure_at(distance))
+  Route { line, marks, calibration, measures }
 }
 
 // Returns the nearest place to a point. If the route makes several passes that are equally near,

@@ -81,6 +81,18 @@ pub fn named_vertex(line: Polyline, place: Place) -> Int? {
   if place is :vertex(index) and 0 <= index < line.vertices.size { index } else { none }
 }
 
+// Restates a mark for a section's line, where it's at this distance. `passed` is how much lower a
+// vertex's index is there. A point isn't located again, since its pass has been settled.
+pub fn on_section(mark: Mark, line: Polyline, passed: Size, distance: F64) -> Mark {
+  if mark.place is :vertex(index)
+      and index >= passed
+      and line.distances.get(index - passed) == some(distance) {
+    return Mark(:vertex(index - passed), mark.measure)
+  }
+
+  Mark(:distance(distance), mark.measure)
+}
+
 // Returns the distances in path order, or none if the place isn't usable.
 fn possible_distances(line: Polyline, place: Place) -> List<F64>? {
   match place {
