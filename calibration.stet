@@ -60,6 +60,22 @@ pub fn Calibration.new(distances: [F64], measures: [F64], noise: F64) -> Calibra
   Calibration { distances, measures, reach: mark_reach(noise), section: none }
 }
 
+// Measures can be finer than distances, so a section's end can have a mark's very place but not its
+// measure. This widens the stretch by a part of rounding if so, to give each a distance of its own.
+pub fn Calibration.clear_of_marks(self, stretch: Stretch, from: F64, to: F64) -> Stretch {
+  until = @measures.partition_point(measure => measure < to)
+  first = knots_up_to(@measures, from)
+  if first >= until { return stretch }
+
+  // The new ends have to be distances that the original route can hold too.
+  origin = @section?.source.origin else 0.0
+  hair = @reach / 32.0
+  Stretch {
+    start: min(stretch.start, (origin + @distances[first] - hair) - origin),
+    end: max(stretch.end, (origin + @distances[until - 1] + hair) - origin),
+  }
+}
+
 // Returns the calibration of a stretch that runs from one measure to another.
 pub fn Calibration.of_section(self, stretch: Stretch, from: F64, to: F64) -> Calibration {
   (first, until) = @marks_within(from, to)

@@ -231,7 +231,9 @@ pub fn Route.section(self, from: F64, to: F64) -> Route fails QueryError | Secti
     fail SectionError.no_length
   }
 
-  stretch = Stretch { start: first.distance, end: last.distance }
+  wide =
+    @calibration.clear_of_marks(Stretch { start: first.distance, end: last.distance }, from, to)
+  stretch = Stretch { start: max(wide.start, 0.0), end: min(wide.end, @length()) }
   line = @line.section(stretch, vertices, first.after)
   calibration = @calibration.of_section(stretch, from, to)
   (first_mark, _) = @calibration.marks_within(from, to)
