@@ -165,6 +165,32 @@ fn time_lookups(route: Route, marks: [Mark], vertices: [Point], fixes: [Point]) 
   Console.print("point_at, locate and slice, {marks.size} marks: {Clock.monotonic() - start}")
 }
 
+fn time_sections(route: Route, marks: [Mark], fixes: [Point], places: [Point]) {
+  var start = Clock.monotonic()
+  (from, to) = (route.measure_at(0.1 * route.length()), route.measure_at(0.9 * route.length()))
+  section = route.section(from, to)
+  Console.print("a section of four fifths: {Clock.monotonic() - start}")
+  check("a section's ends moved", section.start_measure() == from and section.end_measure() == to)
+  check("a section isn't its slice", section.slice(from, to) == route.slice(from, to))
+  for mark in marks.filter(mark => from <= mark.measure <= to) {
+    passes = section.locate(route.point_at(mark.measure))
+    check("a section's mark isn't exact", passes.any(pass => pass.measure == mark.measure))
+  }
+
+  (first, until) = (fixes.size / 5, fixes.size * 4 / 5)
+  time_series("a drive on it", section, fixes[first..until], places[first..until])
+
+  start = Clock.monotonic()
+  var length = 0.0, cut = route.start_measure()
+  for next in marks.map(mark => mark.measure) + [route.end_measure()] {
+    length += route.section(cut, next).length()
+    cut = next
+  }
+
+  Console.print("{marks.size + 1} adjoining sections: {Clock.monotonic() - start}")
+  check("sections don't add up", length.is_near(route.length(), 1e-6))
+}
+
 fn main() {
   size = match Env.args() {
     [text] => text.to_int() else fail Wrong { what: "the size isn't a number" }
@@ -181,6 +207,7 @@ fn main() {
   (places, fixes) = drive(edit rng, route, size)
   time_lookups(route, marks, vertices, fixes)
   time_series("a drive", route, fixes, places)
+  time_sections(route, marks, fixes, places)
 
   var strays = copy fixes
   for index in size / 20..size by size / 10 { strays[index].x += 2000.0 }

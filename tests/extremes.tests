@@ -1,5 +1,5 @@
 // Numbers from the ends of the allowed range, mixed with ordinary ones.
-import linref { Fix, Mark, Placement, Point, Route, Start }
+import linref { Fix, Mark, Placement, Point, Route, SectionError, Start }
 import random
 import ./samples { grid_walk }
 
@@ -126,6 +126,64 @@ test "among steps as small as rounding, a nearest pass is found, and none twice"
     nearest_vertex = vertices.map(vertex => vertex.distance_to(point)).min() else never
     expect passes.all(pass => pass.gap <= nearest_vertex + rounding)
   }
+}
+
+test "any section that's accepted keeps its ends, points and marks, and answers every call" (
+  seed: u32,
+) {
+  var rng = random.new(seed)
+  vertices = if rng.chance(0.5) { awkward_points(edit rng) } else { stumble(edit rng) }
+  indexes = List.filled_by(rng.below(3), _ => rng.below(vertices.size)).sorted()
+  stated = indexes.map(_ => awkward(edit rng)).sorted()
+  marks = List.filled_by(indexes.size, i => Mark(:vertex(indexes[i]), stated[i]))
+  var route = Route(vertices, marks) catch _ { return }
+  rounding = 1e-99 + 1e-14 * (route.length() + vertices[0].x.abs() + vertices[0].y.abs())
+  for _ in 0..6 {
+    cuts = List.filled_by(2, _ => {
+      measure = match rng.below(3) {
+        0 => awkward(edit rng)
+        1 => (rng.choice(stated) else 0.0).nextafter(awkward(edit rng))
+        else => route.measure_at(route.length() * rng.float())
+      }
+
+      measure.clamp(route.start_measure(), route.end_measure())
+    })
+
+    (from, to) = (min(cuts[0], cuts[1]), max(cuts[0], cuts[1]))
+    section = route.section(from, to) catch SectionError.no_length { continue }
+    shape = route.slice(from, to)
+    expect section.start_measure() == from and section.end_measure() == to
+    expect section.slice(from, to) == shape
+    for measure in stated.filter(measure => from <= measure <= to) {
+      expect section.measure_at(section.distance_at(measure)) == measure
+    }
+
+    // A cut can round to just beyond the range that `locate` accepts.
+    usable = shape.filter(point => max(point.x.abs(), point.y.abs()) <= 1e100)
+    expect usable.all(point => section.locate(point).all(at => at.gap <= rounding))
+    series = awkward_points(edit rng)
+    expect series.all(point => section.locate(point).all(at => is_on(section, at)))
+    expect section.locate_series(series).all(at => is_on(section, at))
+    trip = section.locate_trip(usable.last_items(1).map(point => Fix(point, 1e100)), 1e100, 1e100)
+    expect trip.placements.all(placed => placed is some(at) and is_on(section, at))
+    route = section
+  }
+}
+
+test "a section is accepted even if its cut rounds to beyond the largest coordinate" {
+  vertices = [
+    Point(0.0, 0.0),
+    Point(0.0, 1e100),
+    Point(0.0, 0.0),
+    Point(1e100, 0.0),
+    Point(0.0, 0.0),
+  ]
+  route = Route(vertices, [Mark(:vertex(2), -1e15), Mark(:vertex(3), -1e-200)])
+  (from, to) = (-1714569620996078.0, -9.999999999999998e-201)
+  outer = route.section(-1738359476745832.5, 0.0)
+  shape = outer.slice(from, to)
+  expect shape.any(point => point.x > 1e100)
+  expect outer.section(from, to).slice(from, to) == shape
 }
 
 test "a step of any size in a corner leaves the offset as large as the gap" (seed: u32) {

@@ -1,5 +1,6 @@
-import linref { Mark, Point, QueryError, Route, SectionError, Start }
-import ./samples { elbow, points, road, timed }
+import linref { Fix, Mark, Point, QueryError, Route, SectionError, Start }
+import random
+import ./samples { elbow, journey, points, road, timed, trail }
 
 // Goes three times around a square with sides of 100.
 fn track() -> Route {
@@ -128,4 +129,32 @@ test "a section can have measures that are too large for a mark" {
   section = route.section(2e102, 7e102)
   expect section.start_measure() == 2e102 and section.end_measure() == 7e102
   expect are_near([section.length(), section.distance_at(3e102)], [500.0, 100.0])
+}
+
+fn geometry(placements: [linref.Placement]) -> List<F64> {
+  placements.flat_map(at => [at.distance, at.offset, at.gap, at.point.x, at.point.y])
+}
+
+test "a section places points just as a route that's made from its slice does" (seed: u32) {
+  var rng = random.new(seed)
+  route = Route(trail(edit rng))
+  cuts = List.filled_by(2, _ => route.length() * rng.float()).sorted()
+  section = route.section(cuts[0], cuts[1])
+  plain = Route(route.slice(cuts[0], cuts[1]))
+  expect section.length().is_near(plain.length(), 1e-9)
+
+  series = journey(edit rng, plain, 20)
+  for point in series {
+    expect are_near(geometry(section.locate(point, 0.5)), geometry(plain.locate(point, 0.5)))
+  }
+
+  expect are_near(geometry(section.locate_series(series)), geometry(plain.locate_series(series)))
+  fixes = List.filled_by(series.size, index => Fix(series[index], F64(index)))
+  trips = [section, plain].map(way => way.locate_trip(fixes, 3.0, 2.0).placements)
+  expect are_near(geometry(trips[0].filter_map(at => at)), geometry(trips[1].filter_map(at => at)))
+
+  for cut in cuts {
+    end = route.point_at(cut)
+    expect section.locate(end).any(at => at.measure == cut and at.point == end)
+  }
 }

@@ -133,7 +133,9 @@ test "sections of sections agree with the route, and exactly at its marks and ve
 
     distance = section.length() * rng.float()
     between = section.measure_at(distance)
-    expect route.distance_at(between).is_near(start + distance, 1e-7)
+    (behind, ahead) =
+      (max(start + distance - 1e-8, 0.0), min(start + distance + 1e-8, route.length()))
+    expect route.measure_at(behind) <= between <= route.measure_at(ahead)
     expect section.point_at(between).distance_to(route.point_at(between)) < 1e-7
     outer = if rng.chance(0.7) { section } else { route }
   }
