@@ -1,7 +1,7 @@
 // Converts between distances along a line and its official measures.
 import ./errors { RouteError }
 import ./plane { is_usable, nearest_in }
-import ./stretch { Stretch }
+import ./stretch { Stretch, stretch_is_in_range }
 
 // The marks' distances and measures, in path order.
 pub type Calibration {
@@ -12,17 +12,36 @@ pub type Calibration {
 } where distances.size == measures.size
   claim are_knots(@distances) and are_knots(@measures)
   claim @reach >= 0.0
+  claim if @section is some(section) { section.has_room_for(@distances, @measures) }
 
 // A section's own marks and ends are exact. Between them it asks the route that it came from, so
 // that a vertex has the very same measure on both.
 type Section { distances: Ends, measures: Ends, source: Source }
 
 type Ends { first: F64, last: F64 }
+  claim @first < @last
+
+// The marks are between the ends, and one that's at an end has that end's measure.
+spec fn Section.has_room_for(self, distances: [F64], measures: [F64]) -> Bool {
+  distances.size == measures.size
+    and are_within(@distances, distances)
+    and are_within(@measures, measures)
+    and every i, distance in distances { @agrees_with(distance, measures[i]) }
+}
+
+fn Section.agrees_with(self, distance: F64, measure: F64) -> Bool {
+  (distance > @distances.first or measure == @measures.first)
+    and (distance < @distances.last or measure == @measures.last)
+}
+
+spec fn are_within(ends: Ends, xs: [F64]) -> Bool {
+  every x in xs { ends.first <= x <= ends.last }
+}
 
 // The marks that set the original route's measures, and how far along it a section starts.
 type Source { distances: List<F64>, measures: List<F64>, origin: F64 }
   where distances.size == measures.size
-  claim are_knots(@distances) and are_knots(@measures)
+  claim are_knots(@distances) and are_knots(@measures) and @origin >= 0.0
 
 // A place that's this near a mark can't be told from it, after rounding.
 fn mark_reach(noise: F64) -> F64 { 4.0 * noise }
@@ -46,6 +65,8 @@ pub fn Calibration.new(distances: [F64], measures: [F64], noise: F64) -> Calibra
     identical(result.distances, distances) and identical(result.measures, measures)
   }
 
+  claim if succeeds { result.section is none }
+
   for index, measure in measures {
     invariant are_knots(distances[..index]) and are_knots(measures[..index])
 
@@ -62,7 +83,17 @@ pub fn Calibration.new(distances: [F64], measures: [F64], noise: F64) -> Calibra
 
 // Measures can be finer than distances, so a section's end can have a mark's very place but not its
 // measure. This widens the stretch by a part of rounding if so, to give each a distance of its own.
-pub fn Calibration.clear_of_marks(self, stretch: Stretch, from: F64, to: F64) -> Stretch {
+pub fn Calibration.clear_of_marks(
+  self,
+  stretch: Stretch,
+  from: F64,
+  to: F64,
+  length: F64,
+) -> Stretch {
+  proved require 0.0 <= stretch.start < stretch.end <= length
+
+  claim 0.0 <= result.start < result.end <= length
+
   until = @measures.partition_point(measure => measure < to)
   first = knots_up_to(@measures, from)
   if first >= until { return stretch }
@@ -71,13 +102,22 @@ pub fn Calibration.clear_of_marks(self, stretch: Stretch, from: F64, to: F64) ->
   origin = @section?.source.origin else 0.0
   hair = @reach / 32.0
   Stretch {
-    start: min(stretch.start, (origin + @distances[first] - hair) - origin),
-    end: max(stretch.end, (origin + @distances[until - 1] + hair) - origin),
+    start: nearest_in(0.0, stretch.start, (origin + @distances[first] - hair) - origin),
+    end: nearest_in(stretch.end, length, (origin + @distances[until - 1] + hair) - origin),
   }
 }
 
 // Returns the calibration of a stretch that runs from one measure to another.
 pub fn Calibration.of_section(self, stretch: Stretch, from: F64, to: F64) -> Calibration {
+  proved require from < to, 0.0 <= stretch.start < stretch.end <= 1e300
+
+  claim result.measure_at(0.0) == from and result.measure_at(stretch.length()) == to
+  claim identical(result.measures, @measures[@marks_within(from, to).0..@marks_within(from, to).1])
+  claim every i, distance in result.distances {
+    0.0 <= distance <= stretch.length() and from <= result.measures[i] <= to
+  }
+
+  proof stretch_is_in_range(stretch)
   (first, until) = @marks_within(from, to)
   distances = @distances[first..until].map(distance => stretch.distance_of(distance))
   measures = @measures[first..until]
@@ -93,6 +133,17 @@ pub fn Calibration.of_section(self, stretch: Stretch, from: F64, to: F64) -> Cal
     source,
   }
 
+  // Subtracting a stretch's origin never rounds, but the prover can't follow that.
+  for index, distance in distances {
+    invariant are_knots(distances[..index])
+    invariant every i in 0..index { section.agrees_with(distances[i], measures[i]) }
+
+    if (index > 0 and distance <= distances[index - 1])
+        or not section.agrees_with(distance, measures[index]) {
+      panic("a section gave one place two measures")
+    }
+  }
+
   Calibration { distances, measures, reach: @reach, section }
 }
 
@@ -100,6 +151,7 @@ pub fn Calibration.of_section(self, stretch: Stretch, from: F64, to: F64) -> Cal
 // mark, it takes two to set the rate.
 fn source_for(distances: [F64], measures: [F64], origin: F64, from: F64, to: F64) -> Source {
   require distances.size == measures.size
+  proved require are_knots(distances), are_knots(measures), origin >= 0.0
 
   until = min(knots_up_to(measures, to) + 2, measures.size)
   first = max(knots_up_to(measures[..until], from) - 2, 0)
@@ -108,6 +160,11 @@ fn source_for(distances: [F64], measures: [F64], origin: F64, from: F64, to: F64
 
 // Returns the indexes, as `first..until`, of the marks whose measures are in `from..=to`.
 pub fn Calibration.marks_within(self, from: F64, to: F64) -> (Int, Int) {
+  proved require from <= to
+
+  claim 0 <= result.0 <= result.1 <= @measures.size
+  claim every i, measure in @measures { (result.0 <= i < result.1) == (from <= measure <= to) }
+
   until = knots_up_to(@measures, to)
   (@measures[..until].partition_point(measure => measure < from), until)
 }
@@ -115,6 +172,12 @@ pub fn Calibration.marks_within(self, from: F64, to: F64) -> (Int, Int) {
 pub fn Calibration.measure_at(self, distance: F64) -> F64 {
   claim every i, mark in @distances {
     if distance == mark { result == @measures[i] }
+  }
+
+  // A whole route's measures are its distances if it has no marks, and one mark only shifts them.
+  claim if @section is none and @measures.is_empty() { identical(result, distance) }
+  claim if @section is none and @measures.size == 1 and distance >= 0.0 {
+    result == @measures[0] + (distance - @distances[0])
   }
 
   section = @section else return interpolate(@distances, @measures, distance)
@@ -140,6 +203,11 @@ fn Source.distance_at(self, measure: F64) -> F64 {
 // mustn't carry past those on either side.
 fn pin(xs: [F64], ys: [F64], x_ends: Ends, y_ends: Ends, x: F64, estimate: F64) -> F64 {
   require xs.size == ys.size
+  proved require are_knots(xs), are_knots(ys)
+
+  claim every i, knot in xs {
+    if x == knot { result == ys[i] }
+  }
 
   next = knots_up_to(xs, x)
   if next > 0 and x == xs[next - 1] { return ys[next - 1] }
@@ -216,7 +284,20 @@ pub proof fn measures_never_fall(calibration: Calibration, a: F64, b: F64) {
 
   claim calibration.measure_at(a) <= calibration.measure_at(b)
 
-  interpolating_keeps_order(calibration.distances, calibration.measures, a, b)
+  (xs, ys) = (calibration.distances, calibration.measures)
+  if calibration.section is some(Section { distances, measures, source }) {
+    source_keeps_order(source, a, b)
+    pinning_keeps_order(
+      xs,
+      ys,
+      distances,
+      measures,
+      (a, source.measure_at(a)),
+      (b, source.measure_at(b)),
+    )
+  } else {
+    interpolating_keeps_order(xs, ys, a, b)
+  }
 }
 
 pub proof fn distances_never_fall(calibration: Calibration, a: F64, b: F64) {
@@ -224,7 +305,55 @@ pub proof fn distances_never_fall(calibration: Calibration, a: F64, b: F64) {
 
   claim calibration.distance_at(a) <= calibration.distance_at(b)
 
-  interpolating_keeps_order(calibration.measures, calibration.distances, a, b)
+  (xs, ys) = (calibration.measures, calibration.distances)
+  if calibration.section is some(Section { distances, measures, source }) {
+    source_keeps_order(source, a, b)
+    pinning_keeps_order(
+      xs,
+      ys,
+      measures,
+      distances,
+      (a, source.distance_at(a)),
+      (b, source.distance_at(b)),
+    )
+  } else {
+    interpolating_keeps_order(xs, ys, a, b)
+  }
+}
+
+proof fn source_keeps_order(source: Source, a: F64, b: F64) {
+  require a <= b
+
+  claim if a.is_finite() and b.is_finite() { source.measure_at(a) <= source.measure_at(b) }
+  claim not (source.distance_at(a) > -F64.infinity())
+    or source.distance_at(a) <= source.distance_at(b)
+
+  if a.is_finite() and b.is_finite() {
+    interpolating_keeps_order(
+      source.distances,
+      source.measures,
+      source.origin + a,
+      source.origin + b,
+    )
+  }
+
+  interpolating_keeps_order(source.measures, source.distances, a, b)
+}
+
+// Each pair is an x and its estimate.
+proof fn pinning_keeps_order(
+  xs: [F64],
+  ys: [F64],
+  x_ends: Ends,
+  y_ends: Ends,
+  a: (F64, F64),
+  b: (F64, F64),
+) {
+  require xs.size == ys.size, xs.size <= 1 << 48, are_knots(xs), are_knots(ys)
+  require are_within(x_ends, xs), are_within(y_ends, ys), a.0 <= b.0
+  require if a.0.is_finite() and b.0.is_finite() and a.1 > -F64.infinity() { a.1 <= b.1 }
+
+  claim pin(xs, ys, x_ends, y_ends, a.0, a.1) <= pin(xs, ys, x_ends, y_ends, b.0, b.1)
 }
 
 proof fn interpolating_keeps_order(xs: [F64], ys: [F64], a: F64, b: F64) {

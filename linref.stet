@@ -225,15 +225,38 @@ pub fn Route.slice(self, from: F64, to: F64) -> List<Point> fails QueryError {
 // Returns the slice between two measures as a route of its own. It has the same measures and marks
 // as that part of this route, but its distances start from 0, and it knows nothing of the rest.
 pub fn Route.section(self, from: F64, to: F64) -> Route fails QueryError | SectionError {
+  claim if succeeds {
+    result.start_measure() == from and result.end_measure() == to
+  }
+
+  claim if succeeds {
+    @slice(from, to) returns shape and identical(result.line.vertices, shape)
+  }
+
+  // It's refused just where the slice is, or where the slice's ends are only rounding apart.
+  claim succeeds
+    == (@start_measure() <= from < to <= @end_measure()
+      and @cut_at(to).distance - @cut_at(from).distance > @line.noise)
+  claim if @slice(from, to) fails QueryError.backward { fails QueryError.backward }
+  claim if @slice(from, to) fails QueryError.off_path(_) { fails QueryError.off_path(_) }
+
+  // No mark that it spans is lost.
+  claim if succeeds {
+    every mark in @marks {
+      if from <= mark.measure <= to {
+        any kept in result.marks { kept.measure == mark.measure }
+      }
+    }
+  }
+
   vertices = @slice(from, to)
   (first, last) = (@cut_at(from), @cut_at(to))
   if from == to or not (last.distance - first.distance > @line.noise) {
     fail SectionError.no_length
   }
 
-  wide =
-    @calibration.clear_of_marks(Stretch { start: first.distance, end: last.distance }, from, to)
-  stretch = Stretch { start: max(wide.start, 0.0), end: min(wide.end, @length()) }
+  between = Stretch { start: first.distance, end: last.distance }
+  stretch = @calibration.clear_of_marks(between, from, to, @length())
   line = @line.section(stretch, vertices, first.after)
   calibration = @calibration.of_section(stretch, from, to)
   (first_mark, _) = @calibration.marks_within(from, to)
@@ -247,6 +270,12 @@ pub fn Route.section(self, from: F64, to: F64) -> Route fails QueryError | Secti
   })
 
   measures = line.distances.map(distance => calibration.measure_at(distance))
+  prove every j in 0..measures.size {
+    every i in 0..=j { measures[i] <= measures[j] }
+  } by {
+    measures_never_fall(calibration, line.distances[i], line.distances[j])
+  }
+
   Route { line, marks, calibration, measures }
 }
 
@@ -468,7 +497,9 @@ type Cut { distance: F64, point: Point, before: Size, after: Size }
 fn Route.cut_at(self, measure: F64) -> Cut fails QueryError {
   claim succeeds == (@start_measure() <= measure <= @end_measure())
   claim if succeeds { @line.covers(result.distance) }
-  claim if succeeds { result.before <= @measures.size }
+  claim if succeeds {
+    result.before <= @measures.size and 1 <= result.after <= @measures.size
+  }
 
   if not (@start_measure() <= measure <= @end_measure()) { fail :off_path(measure) }
   if measure == @end_measure() { return @cut_at_vertex(@measures.size - 1) }

@@ -2,7 +2,7 @@
 import ./box_tree { BoxTree }
 import ./errors { RouteError }
 import ./plane { Point, Segment, is_usable_point, never_falls, point_noise, rounding_noise }
-import ./stretch { Stretch }
+import ./stretch { Stretch, stretch_is_in_range, stretch_keeps_order }
 
 // Far below this, the squares of distances would underflow.
 const least_noise = 1e-100
@@ -136,9 +136,22 @@ pub fn Polyline.section(
   first_inner: Size,
 ) -> Polyline {
   require vertices.size >= 2, first_inner + vertices.size - 2 <= @vertices.size
+  proved require 0.0 <= stretch.start < stretch.end <= @length()
 
+  claim identical(result.vertices, vertices) and result.length() == stretch.length()
+  claim result.noise == @noise
+
+  proof stretch_is_in_range(stretch)
   var distances: List<F64> = [0.0]
   inner = @distances[first_inner..first_inner + vertices.size - 2]
+  prove every j in 0..inner.size {
+    every i in 0..=j {
+      stretch.distance_of(inner[i]) <= stretch.distance_of(inner[j])
+    }
+  } by {
+    stretch_keeps_order(stretch, inner[i], inner[j])
+  }
+
   distances.append(inner.map(distance => stretch.distance_of(distance)))
   distances.push(stretch.length())
   segments = @segments_of(stretch, vertices[vertices.size - 1])
@@ -147,11 +160,21 @@ pub fn Polyline.section(
 }
 
 fn Polyline.segments_of(self, stretch: Stretch, end_point: Point) -> List<Segment> {
+  proved require stretch.length() > 0.0
+
+  claim not result.is_empty() and are_in_order(result)
+  claim every segment in result { 0.0 <= segment.start and segment.end <= stretch.length() }
+
   // If an end is only rounding beyond a corner, the leg on that side isn't part of the shape.
   first = @segment_at(stretch.start + @noise)
   last = max(@segment_at(stretch.end - @noise), first)
   var segments = List<Segment>(), start = 0.0
   for index in first..last + 1 {
+    invariant 0.0 <= start <= stretch.length()
+    invariant if segments.is_empty() { start == 0.0 and index <= last }
+    invariant are_in_order(segments)
+      and every segment in segments { 0.0 <= segment.start and segment.end <= start }
+
     leg = @segments[index]
     end = if index == last { stretch.length() } else { stretch.distance_of(leg.end) }
     if end > start {

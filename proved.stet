@@ -60,6 +60,34 @@ pub fn slices_join(route: Route, from: F64, cut: F64, to: F64) -> ProofOnly<Bool
   proof_only(identical(first + second[1..], whole) or identical(first[..at] + second[1..], whole))
 }
 
+// A section's slice from its start to its end is the same slice of the route that it came from.
+pub fn section_is_its_slice(route: Route, from: F64, to: F64) -> ProofOnly<Bool> {
+  claim succeeds and result
+
+  section = route.section(from, to) catch _ { return proof_only(true) }
+  whole = section.slice(section.start_measure(), section.end_measure())
+  shape = route.slice(from, to)
+  proof_only(identical(whole, shape))
+}
+
+// However near a mark a section is cut, neither its end nor the mark gives way to the other.
+pub fn section_keeps_mark(
+  vertices: [Point],
+  marks: [Mark],
+  which: Int,
+  from: F64,
+  to: F64,
+) -> ProofOnly<Bool> {
+  require 0 <= which < marks.size, from <= marks[which].measure <= to
+
+  claim succeeds and result
+
+  section = Route(vertices, marks).section(from, to) catch _ { return proof_only(true) }
+  measure = section.measure_at(section.distance_at(marks[which].measure))
+  (first, last) = (section.measure_at(0.0), section.measure_at(section.length()))
+  proof_only(measure == marks[which].measure and first == from and last == to)
+}
+
 // At a placed fix's time, a trip gives exactly that fix's measure, which it had reached by then.
 pub fn fix_is_exact(
   route: Route,
