@@ -403,7 +403,7 @@ pub fn Route.locate_trip(
   if origin is some(waypoint) { waypoints.push(waypoint) }
   for index, fix in fixes {
     invariant are_in_order(waypoints) and are_waypoints(waypoints, start, fixes, placements)
-    invariant never_goes_back(fixes, placements)
+    invariant never_goes_back(fixes, placements)  // This is the claim, for the fixes so far.
     invariant every waypoint in waypoints {
       @has_waypoint(waypoint) and every i in index..fixes.size { waypoint.time <= fixes[i].time }
     }
