@@ -71,6 +71,7 @@ trip moves evenly by distance. A time or a measure outside what they span fails 
 | `Route(vertices, marks = [])` | A route. It fails with a `RouteError`, which names any vertex or mark at fault. |
 | `point_at(measure, offset = 0.0)` | The point at a measure, moved sideways. |
 | `slice(from, to)` | The points at two measures, with the original vertices between them. |
+| `section(from, to)` | That slice as a route of its own. It fails with the slice's `QueryError`, or with `SectionError.no_length` if its ends are at one place, to within rounding. |
 | `locate(point, tolerance = 0.0)` | A `Placement` for each pass that's nearest, in path order. There's always at least one. A tolerance also admits passes that are up to that much farther away. |
 | `locate_series(points)` | A `Placement` for each point, never moving backward, with the least sum of squared gaps. Of equally close answers, it's the earliest. |
 | `locate_trip(fixes, top_speed, reach, start = none)` | A `Trip`, whose `placements` has each fix's `Placement`, or none if it was left out. It fails with a `TripError`, which names any fix at fault, if a number is unusable, a time is out of order or the start is off the route. |
@@ -93,9 +94,13 @@ is off the route, a slice runs backward, or a number is unusable.
   `Route(vertices).locate(point)[0].gap`.
 - **Measures** run evenly from mark to mark, and keep the nearest such rate beyond the first and the
   last. One mark only shifts them. With none, a measure is the distance from the start.
+- **A section** keeps its route's measures and marks, so it runs from `from` to `to`, but its distances
+  start again from 0. It answers every call that a route does, and knows nothing of the rest of the
+  path. In the first example, `route.section(11.0, 12.0)` is the way back, and passes the sign once.
 - **A series goes by closeness alone,** and knows nothing of speed. A wild point pulls its neighbors
   toward it, so drop those first. If the route has laps to spare, a point that falls behind skips to
-  the next lap, so give it only the laps that were driven. If you have times, use a trip instead.
+  the next lap, so give it only the laps that were driven, with `section`:
+  `route.section(from, to).locate_series(points)`. If you have times, use a trip instead.
 
 ## Speed
 On a winding road with a million vertices, making the route takes 0.2 s, `locate` takes 3 µs, and a
@@ -103,6 +108,9 @@ series of a million noisy points takes 7 s. That grows with the number of passes
 is about two minutes on a track of 100 laps. A series that doesn't follow the route can take time in
 proportion to points times vertices: 10,000 of each, run the wrong way, take 5 to 10 s.
 test/large.stet times these.
+
+Taking a section costs about as much as making a route of that many vertices, however large the rest
+of the route is.
 
 One wild point is enough to slow a whole series. 100,000 points take 0.3 s, but 10 s if one of them
 is 5,000 km away, and the difference grows with the series.
@@ -138,6 +146,16 @@ These hold exactly, for the floating-point numbers themselves.
 - Adjoining slices meet at one point. Any stretch that's cut in two joins back into itself, with at
   most the cut added, and the halves of a whole route join back into its vertices.
 
+**Sections**
+- A section starts and ends at exactly the two measures that were given.
+- Its slice from start to end is exactly the same slice of the route that it came from.
+- It's refused exactly when that slice is, or when the slice's ends are no more than rounding apart
+  along the path. If the slice is refused as backward or as off the route, so is the section.
+- It keeps each mark whose measure it spans: that measure's distance gives the measure back. That
+  the mark is still at the same place is only tested.
+- Its measures never fall, and all that's said here of slices, locating, trips and every call holds
+  for it too.
+
 **Locating**
 - `locate` returns at least one placement, and each is farther along than the one before. So no place
   is listed twice.
@@ -167,7 +185,12 @@ These hold exactly, for the floating-point numbers themselves.
 
 ## What's checked at run time
 `Route` panics if the path's length comes to more than 1e300. No list has room for enough vertices to
-do that, but the prover can't follow `hypot`. This is the one panic that `stet add` mentions.
+do that, but the prover can't follow `hypot`.
+
+`section` checks on every call that no two of its marks and ends have one distance but different
+measures, and panics if they do. Its exact ends and marks rely on that. It's arranged so that
+rounding can't bring them together, but the prover can't follow that either. These are the package's
+only two panics.
 
 ## What's only tested
 - That `locate` finds all the nearest passes and no others, and that rounding doesn't split a pass
@@ -188,6 +211,10 @@ do that, but the prover can't follow `hypot`. This is the one panic that `stet a
 - That a fix that's out of reach of the whole route changes no other fix's result.
 - That a trip with limits too large to matter is a series.
 - That a trip moves evenly by distance between its placed fixes.
+- That a section has the stretch's length, and its route's measures at the same places, exactly so at
+  the vertices that are more than rounding from its ends. That `point_at` and `locate` are still
+  exact at its marks.
+- That a section places points, series and trips as a route that's made from its slice does.
 - That a vertex's coordinates give exactly that vertex, as a `:point` mark, in `locate` and in a
   series.
 - That `locate` of the point at a `:vertex` or `:distance` mark gives exactly its measure, and that a
