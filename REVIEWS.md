@@ -1,0 +1,72 @@
+# Reviews
+
+## 2027-01-08, of f78dec7
+Two bugs, both to do with how measures round. Each was seen through a caller that isn't committed.
+
+### Bugs
+**1. A corner's own measure can miss the corner. An offset then goes to the wrong side, and a section
+loses a pass, or puts a trip on the wrong lap.** It takes measures that are large for the route's
+size, such as kilometer posts on a route in local meters, and no mark at that corner.
+
+- The route is (0, 0), (100, 0), (0, 0), with the measures 16.1 and 16.3 at its ends.
+  `point_at(16.2, offset: 5.0)` should be (100, -5), since NOTES.md says that at a vertex, or within
+  rounding of one, an offset goes by the segment that leaves it. It's (99.99999999999822, 5), across
+  the road. The return leg, `section(16.2, 16.3)`, gives the same, though its end should go by the leg
+  that's on it. With 15.1, 15.2 and 15.3, both are right. Of the 100 starts from 10.0 to 19.9, eight
+  are wrong.
+- The track goes three times around (0, 0), (100, 0), (100, 100), (0, 100), and ends at (0, 0), with
+  the measures 1000.3 and 1001.5 at its ends. Take its last two laps, `section(1000.7, 1001.5)`.
+  - `locate` of (-3, -4) should list 1000.7, 1001.1 and 1001.5, since SPEC.md asks for every pass
+    that's equally near. It leaves out 1000.7.
+  - The series (-3, -4), (30, 0), (100, 20) should get the earliest answer: 1000.7, 1000.73 and
+    1000.82. It gets 1001.1, 1001.13 and 1001.22, a lap late. So does a trip of those points, at the
+    times 0, 10 and 40, with a top speed of 20 and a reach of 50.
+  - With measures from 10.3, all three are right. With measures from 50.3, `section(50.7, 51.1)`
+    locates (0, 0) at its end alone.
+
+NOTES.md's figure for rounding counts only coordinates and length, and these cuts miss by more than
+that. I count it as a bug because the measure is the corner's to within its last binary digit, and the
+answer is 10 m or a lap out, with no warning.
+
+**2. `section` can panic when it's cut at a mark and a hair beside it.** The route is (0, 0), (1000, 0),
+(2000, 0), and its marks are 99.9 at `:vertex(0)`, 100 at `:distance(1000.00000000005)` and 1100 at
+`:vertex(2)`. `section(100.0, 100.00000000000001)` should return a section or fail with `no_length`,
+as the ticket says, since that slice is accepted. It panics with "a section gave one place two
+measures", which README.md said that rounding couldn't cause.
+
+It happens at the other end too. On the same vertices, with 249 at `:vertex(0)`, 249.95 at
+`:distance(999.99)`, 250 at `:distance(999.99999999999)` and 251 at `:vertex(2)`,
+`section(249.99999999999997, 250.0)` panics. Such input is rare: these have a mark a hair from a
+vertex, with very different rates on its two sides.
+
+### For the owner to decide
+These follow README.md and NOTES.md as they're written, but could hurt a user.
+- **An arrival time can be the departure time.** On the road from (500000, 5000000) to
+  (500600, 5000800), a bus waits at `point_at(6.0)` from time 60 to 660, and then drives on. It's placed
+  at 5.999999999837, so `time_at(6.0)` is 660. That happens at 318 of 795 whole measures there. With a
+  mark at the stop, it's 60. Should coming within rounding count as reaching a measure?
+- **A day's log can take many minutes.** I stopped two logs of 86,400 fixes after five minutes: one that
+  drives a one-way road twice, and one with a reach of 1e100 and one fix in a hundred at (0, 0). A log
+  whose times are rounded down to the minute took 36 s.
+- **One wild point costs a series more than README.md's 10 s.** On a winding road of 100,000 vertices
+  near (500000, 5000000), 100,000 points took 0.5 s. With one of them at (0, 0), they took 4 s if it
+  was the first, 63 s if it was in the middle, and 72 s if it was the last.
+- **A stand-in for a missing point spoils a whole series.** On the road from (0, 0) to (1000, 0), the
+  series (100, 0), (200, 0), (300, 0), (1e30, 1e30) is all placed at 0, since the farthest point sets
+  the rounding. Least squares would give 100, 200, 300 and 1000.
+- **An end's round measure can be refused.** The route (0, 0), (100, 0), (200, 0), (300, 0), with 10.1
+  and 10.2 at its inner vertices, ends at 10.299999999999999, so `section(10.0, 10.3)` is off the path.
+
+### Tried, with nothing more found
+- 430,000 trips of up to 300 fixes on small grids, full of ties, equal times and known starts, against
+  a separate search of finely spaced places. About half were turned, scaled or moved far from (0, 0).
+- 200,000 routes with marks and up to three nested sections: their passes, offsets, series and trips,
+  against separate searches. A few dozen differed, and those that I read were cuts that rounding had
+  moved, as in bug 1.
+- 7,000 trips and series on irregular roads and laps, with tiny steps and extreme speeds and reaches.
+  Each cost the same when run backward on the reversed route, and no trip broke its top speed.
+- 900,000 cuts at and beside marks, with very uneven rates, which found bug 2. Every section that was
+  returned gave its route's slice.
+- 30 versions of the day's log, changing the reach, speed, noise, waits and kind of wild fix. All but
+  the one with rounded times took 12 s or less.
+- README.md's two examples print what they say.
