@@ -124,13 +124,15 @@ times, 40 s if it runs the wrong way, and two minutes if it's over the top speed
 longer still if it drives the route twice, or if the reach is so large that wild fixes are trusted.
 
 ## What's proved
-These hold exactly, for the floating-point numbers themselves.
+These hold exactly, for the floating-point numbers themselves. They're about order, exact measures and
+what's refused. The geometry is only tested: lengths, offsets and gaps, which places are nearest to a
+point, and that a series or a trip gets the best answer.
 
 **Marks**
 - Every mark is kept, and is exact both ways: `measure_at` of its place is its stated measure, and
-  `distance_at` of that measure is its place. `point_at` of a `:vertex` mark's measure is that very
-  vertex, and `locate` of a `:point` mark's point, with no tolerance, lists its measure. A `:point`
-  mark is on one of the passes that were found for it. That those are the nearest is only tested.
+  `distance_at` of that measure is its place.
+- `point_at` of a `:vertex` mark's measure is that very vertex.
+- `locate` of a `:point` mark's point, with no tolerance, lists the mark's measure.
 - Marks that are out of order, by place or by measure, are refused.
 - Marks are accepted if each has just one place on the path, their measures rise and are within
   ±1e100, and each is farther along than the one before by more than rounding. NOTES.md says how
@@ -147,12 +149,15 @@ These hold exactly, for the floating-point numbers themselves.
   most the cut added, and the halves of a whole route join back into its vertices.
 
 **Sections**
+
+These hold unless `section` panics, which it can in rare cases. Its exact ends and marks rely on a
+check that's made on every call (see "What's checked at run time").
 - A section starts and ends at exactly the two measures that were given.
 - Its slice from start to end is exactly the same slice of the route that it came from.
 - It's refused exactly when that slice is, or when the slice's ends are no more than rounding apart
   along the path. If the slice is refused as backward or as off the route, so is the section.
-- It keeps each mark whose measure it spans: that measure's distance gives the measure back. That
-  the mark is still at the same place is only tested.
+- It keeps each mark whose measure it spans, so `distance_at` and then `measure_at` give that measure
+  back exactly. That the mark is still at the same place is only tested.
 - Its measures never fall, and all that's said here of slices, locating, trips and every call holds
   for it too.
 
@@ -163,16 +168,17 @@ These hold exactly, for the floating-point numbers themselves.
 - Every placement's measure and distance are on the route.
 
 **Trips**
-- There's one result for each fix. Each placed fix is on the route, and its `gap` is less than the
-  reach.
+- There's one result for each fix. A placed fix's measure and distance are on the route, and its `gap`
+  is less than the reach. Which fixes are placed, and that they keep to the top speed, is only tested.
 - Placed fixes' measures and distances never fall, and are equal if their times are. None has a
   smaller measure than the known start.
-- `measure_at` of a placed fix's time, or of the known start's, is exactly its measure. At any other
-  time, it's between the measures before and after.
-- `time_at` is no later than any of those that has reached the measure, and no earlier than any that
-  hasn't.
-- Those two fail exactly when the time or the measure is outside what the placed fixes and the known
-  start span.
+- `measure_at` of a placed fix's time is exactly that fix's measure. At any other time, it's between
+  the measures of the placed fixes before and after. Here and in the next two rules, the known start
+  counts as a placed fix.
+- `time_at` of a measure is between the times of the last placed fix that's short of it and the first
+  that has reached it. A fix that's short by rounding alone is still short.
+- `measure_at` and `time_at` fail exactly when the time or the measure is outside what the placed
+  fixes span.
 - `locate_trip` fails exactly when a point, a time, the speed or the reach is out of range, a time is
   out of order, or the start is off the route.
 
@@ -188,9 +194,8 @@ These hold exactly, for the floating-point numbers themselves.
 do that, but the prover can't follow `hypot`.
 
 `section` checks on every call that no two of its marks and ends have one distance but different
-measures, and panics if they do. Its exact ends and marks rely on that. It's arranged so that
-rounding can't bring them together, but the prover can't follow that either. These are the package's
-only two panics.
+measures, and panics if they do. That can happen if one end is at a mark and the other is a hair from
+it, and REVIEWS.md has examples. These are the package's only two panics.
 
 ## What's only tested
 - That `locate` finds all the nearest passes and no others, and that rounding doesn't split a pass
