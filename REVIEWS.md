@@ -60,9 +60,10 @@ These follow README.md and NOTES.md as they're written, but could hurt a user.
 ### Tried, with nothing more found
 - 430,000 trips of up to 300 fixes on small grids, full of ties, equal times and known starts, against
   a separate search of finely spaced places. About half were turned, scaled or moved far from (0, 0).
-- 200,000 routes with marks and up to three nested sections: their passes, offsets, series and trips,
-  against separate searches. A few dozen differed, and those that I read were cuts that rounding had
-  moved, as in bug 1.
+  62 left out different fixes at the same cost. In the six that I read, the package's was the earlier.
+- 200,000 routes with marks and up to three nested sections: their passes, offsets and series, and
+  trips on 90,000 of them, against separate searches. A few dozen differed, and those that I read were
+  cuts that rounding had moved, as in bug 1.
 - 7,000 trips and series on irregular roads and laps, with tiny steps and extreme speeds and reaches.
   Each cost the same when run backward on the reversed route, and no trip broke its top speed.
 - 900,000 cuts at and beside marks, with very uneven rates, which found bug 2. Every section that was
