@@ -70,3 +70,26 @@ test "times and measures are exact at the waypoints, and even between them" (see
     last = Start { measure: at.measure, time: fix.time }
   }
 }
+
+// Runs 1,000 north-east, in map coordinates.
+fn map_road() -> Route { Route(points([(500_000, 5_000_000), (500_600, 5_000_800)])) }
+
+const stop_at_6 = Point(500_003.6, 5_000_004.8)
+
+test "a bus reached its stop when it arrived, though rounding leaves it a hair short" {
+  route = map_road()
+  step = each(600, 1)
+  wait = List.filled_by(600 / step + 1, index => Fix(stop_at_6, F64(60 + index * step)))
+  fixes = [Fix(route.point_at(0.0), 0.0)] + wait + [Fix(route.point_at(1000.0), 720.0)]
+  trip = route.locate_trip(fixes, 20.0, 50.0)
+  expect trip.time_at(6.0) == 60.0
+  expect trip.time_at(3.0).is_near(30.0, 1e-8)
+  expect trip.time_at(6.001).is_near(660.00006, 1e-6)
+}
+
+test "a trip reached the measures at both of its ends, and none that's really beyond them" {
+  fixes = [Fix(Point(500_001.8, 5_000_002.4), 0.0), Fix(stop_at_6, 60.0)]
+  trip = map_road().locate_trip(fixes, 20.0, 50.0)
+  expect (trip.time_at(3.0), trip.time_at(6.0)) == (0.0, 60.0)
+  expect trip.time_at(each(2.999, 6.001)) fails :measure_outside(_)
+}
