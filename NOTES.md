@@ -20,11 +20,16 @@ None.
 10. A section starts and ends at exactly the two measures that I gave.
 11. Slicing a section from its start to its end gives exactly the points that the same slice of the
     first route gives.
+12. I'm told when my trip first came within rounding of a measure, and a greater measure never gets an
+    earlier time.
 
 ## Other rules that a user would notice
 - Coordinates, offsets and marks' measures have to be within ±1e100, so that squares can't overflow.
 - "Equally near" means to within rounding: about 4e-15 of the largest coordinate or of the route's
   length, whichever is more, and at least 1e-100. In a series, the farthest point sets this for all.
+- A measure is within rounding of a place if it's that near, give or take about 1e-15 of the measure
+  itself. Beyond the outermost marks, each further span of the nearest two adds half as much again,
+  up to 10,000 times in all.
 - Two ways to place a series are equally close if the roots of their summed squared gaps are within
   rounding. The sums start at the first group of points with one place that they treat differently.
 - A point that's located within rounding of a vertex is exactly at that vertex, and so is a `:point`
@@ -56,7 +61,8 @@ None.
   reach itself is as small as rounding.
 - A fix that's at the known start's time or place gets exactly the start's measure. But a later one
   goes to a mark or a vertex that's within rounding ahead.
-- A trip with a known start and no placed fix answers for just the start's time and measure.
+- A trip with a known start and no placed fix answers for just the start's time and, to within
+  rounding, its measure.
 - If a trip has several faults, the refusal is for the first of these: the speed, the reach, the
   start's time, its measure, and then each fix in turn, with its point before its time.
 - A section keeps the rounding of the route that it came from, since that's where its ends were worked

@@ -63,7 +63,9 @@ in any unit. A fix costs its squared gap, or the squared reach if that's less. T
 least total cost, and is the earliest of those that do. Fixes with equal times share a place.
 
 Only the placed fixes and the known start count for `measure_at` and `time_at`, and between them the
-trip moves evenly by distance. A time or a measure outside what they span fails with a `SpanError`.
+trip moves evenly by distance. One that's within rounding of a measure has reached it, so `time_at`
+gives the arrival at a stop. A time outside what they span fails with a `SpanError`, and so does a
+measure that's off the route, or outside what they span by more than rounding.
 
 ## Calls
 | Call | What it returns |
@@ -176,9 +178,11 @@ check that's made on every call (see "What's checked at run time").
   the measures of the placed fixes before and after. Here and in the next two rules, the known start
   counts as a placed fix.
 - `time_at` of a measure is between the times of the last placed fix that's short of it and the first
-  that has reached it. A fix that's short by rounding alone is still short.
-- `measure_at` and `time_at` fail exactly when the time or the measure is outside what the placed
-  fixes span.
+  that has reached it. If that one is within rounding of the measure, it's exactly that one's time.
+  How much counts as rounding is only tested.
+- A greater measure never gets an earlier time.
+- `measure_at` fails exactly when the time is outside what the placed fixes span. `time_at` fails
+  exactly when the measure is off the route, or outside what they span by more than rounding.
 - `locate_trip` fails exactly when a point, a time, the speed or the reach is out of range, a time is
   out of order, or the start is off the route.
 

@@ -7,11 +7,12 @@ import ./stretch { Stretch, stretch_is_in_range }
 pub type Calibration {
   pub readonly distances: List<F64>,
   pub readonly measures: List<F64>,
-  reach: F64,
+  // The line's own rounding, as a distance.
+  noise: F64,
   section: Section?,
 } where distances.size == measures.size
   claim are_knots(@distances) and are_knots(@measures)
-  claim @reach >= 0.0
+  claim @noise >= 0.0
   claim if @section is some(section) { section.has_room_for(@distances, @measures) }
 
 // A section's own marks and ends are exact. Between them it asks the route that it came from, so
@@ -78,7 +79,7 @@ pub fn Calibration.new(distances: [F64], measures: [F64], noise: F64) -> Calibra
     }
   }
 
-  Calibration { distances, measures, reach: mark_reach(noise), section: none }
+  Calibration { distances, measures, noise, section: none }
 }
 
 // Measures can be finer than distances, so a section's end can have a mark's very place but not its
@@ -100,7 +101,7 @@ pub fn Calibration.clear_of_marks(
 
   // The new ends have to be distances that the original route can hold too.
   origin = @section?.source.origin else 0.0
-  hair = @reach / 32.0
+  hair = @noise / 8.0
   Stretch {
     start: nearest_in(0.0, stretch.start, (origin + @distances[first] - hair) - origin),
     end: nearest_in(stretch.end, length, (origin + @distances[until - 1] + hair) - origin),
@@ -144,7 +145,7 @@ pub fn Calibration.of_section(self, stretch: Stretch, from: F64, to: F64) -> Cal
     }
   }
 
-  Calibration { distances, measures, reach: @reach, section }
+  Calibration { distances, measures, noise: @noise, section }
 }
 
 // Keeps just the marks that bear on the measures in `from..=to`. Beyond a route's first or last
@@ -231,9 +232,41 @@ pub fn Calibration.snap(self, distance: F64) -> F64 {
   claim if @distances.has(distance) { result == distance }
 
   next = knots_up_to(@distances, distance)
-  if @distances.get(next - 1) is some(behind) and distance <= behind + @reach { return behind }
-  if @distances.get(next) is some(ahead) and distance >= ahead - @reach { return ahead }
+  reach = mark_reach(@noise)
+  if @distances.get(next - 1) is some(behind) and distance <= behind + reach { return behind }
+  if @distances.get(next) is some(ahead) and distance >= ahead - reach { return ahead }
   distance
+}
+
+// These two return the least and the greatest measure that's within rounding of a place.
+pub fn Calibration.least_near(self, distance: F64) -> F64 { @blur(distance, -1.0) }
+
+pub fn Calibration.greatest_near(self, distance: F64) -> F64 { @blur(distance, 1.0) }
+
+// Both the place and its measure round, and either may be much the coarser.
+fn Calibration.blur(self, distance: F64, direction: F64) -> F64 {
+  scale = direction
+    * if @section is some(Section { source, .. }) {
+      magnification(source.distances, source.origin + distance)
+    } else {
+      magnification(@distances, distance)
+    }
+
+  measure = @measure_at(distance + scale * @noise)
+  measure + scale * 4.0 * F64.epsilon() * measure.abs()
+}
+
+// If the outermost marks are a hair apart, rounding could explain any measure at all beyond them.
+// But more than this many times the usual rounding is always taken to be real.
+const most_magnification = 1e4
+
+// Beyond the marks, an error in the nearest two grows with the distance from them.
+fn magnification(marks: [F64], distance: F64) -> F64 {
+  if marks.size < 2 { return 1.0 }
+  last = marks.size - 1
+  before = (marks[0] - distance) / (marks[1] - marks[0])
+  after = (distance - marks[last]) / (marks[last] - marks[last - 1])
+  nearest_in(1.0, most_magnification, 1.0 + max(before, after) / 2.0)
 }
 
 // Follows the straight lines between the knots (xs[i], ys[i]), and extends the first and the last

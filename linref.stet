@@ -414,14 +414,16 @@ pub fn Route.locate_trip(
     placements.push(placed)
   }
 
-  Trip { placements, timeline: Timeline(waypoints, @calibration) }
+  timeline = Timeline(waypoints, @calibration, @start_measure(), @end_measure())
+  Trip { placements, timeline }
 }
 
 // Returns the trip's measure at a time. Only the placed fixes and the known start count, and
 // between them it moves evenly by distance.
 pub fn Trip.measure_at(self, time: F64) -> F64 fails SpanError { @timeline.measure_at(time) }
 
-// Returns the first time that the trip reached a measure.
+// Returns the first time that the trip reached a measure. A placed fix or the known start has
+// reached any measure that it's within rounding of.
 pub fn Trip.time_at(self, measure: F64) -> F64 fails SpanError { @timeline.time_at(measure) }
 
 fn Route.waypoint_of(self, start: Start) -> Waypoint fails TripError {

@@ -1,13 +1,44 @@
 // Where a trip was at each time. From one waypoint to the next, it moves evenly by distance.
-import ./calibration { Calibration, on_line }
+import ./calibration { Calibration, distances_never_fall, on_line }
 import ./errors { SpanError }
-import ./plane { nearest_in }
+import ./plane { nearest_in, never_falls }
 
 // A place that a trip was at, and when. It's a placed fix or the known start.
 pub data Waypoint { time: F64, distance: F64, measure: F64 }
 
-pub type Timeline { pub readonly waypoints: List<Waypoint>, calibration: Calibration }
-  claim are_in_order(@waypoints)
+pub type Timeline {
+  pub readonly waypoints: List<Waypoint>,
+  // The greatest measure that the trip has come within rounding of, by each waypoint.
+  reached: List<F64>,
+  calibration: Calibration,
+  // The measures at the route's ends.
+  start_measure: F64,
+  end_measure: F64,
+} where reached.size == waypoints.size
+  claim are_in_order(@waypoints) and never_falls(@reached)
+  claim every waypoint in @waypoints { @start_measure <= waypoint.measure <= @end_measure }
+  claim every i, measure in @reached { is_reached_by(measure, @waypoints, i, @calibration) }
+  claim every i, waypoint in @waypoints { waypoint.greatest_near(@calibration) <= @reached[i] }
+
+spec fn is_reached_by(
+  measure: F64,
+  waypoints: [Waypoint],
+  index: Int,
+  calibration: Calibration,
+) -> Bool {
+  any i, waypoint in waypoints {
+    i <= index and measure == waypoint.greatest_near(calibration)
+  }
+}
+
+// These two return the least and the greatest measure that a waypoint is within rounding of.
+fn Waypoint.least_near(self, calibration: Calibration) -> F64 {
+  @measure.min_ignoring_nan(calibration.least_near(@distance))
+}
+
+fn Waypoint.greatest_near(self, calibration: Calibration) -> F64 {
+  @measure.max_ignoring_nan(calibration.greatest_near(@distance))
+}
 
 // A trip never goes back, and doesn't move in no time.
 pub spec fn can_follow(earlier: Waypoint, later: Waypoint) -> Bool {
@@ -25,10 +56,26 @@ pub spec fn are_in_order(waypoints: [Waypoint]) -> Bool {
   }
 }
 
-pub fn Timeline.new(take waypoints: List<Waypoint>, take calibration: Calibration) -> Timeline {
+pub fn Timeline.new(
+  take waypoints: List<Waypoint>,
+  take calibration: Calibration,
+  start_measure: F64,
+  end_measure: F64,
+) -> Timeline {
   proved require are_in_order(waypoints)
+  proved require every waypoint in waypoints { start_measure <= waypoint.measure <= end_measure }
 
-  Timeline { waypoints, calibration }
+  var reached = List<F64>()
+  for index, waypoint in waypoints {
+    invariant reached.size == index and never_falls(reached)
+    invariant every i, measure in reached { is_reached_by(measure, waypoints, i, calibration) }
+    invariant every i in 0..index { waypoints[i].greatest_near(calibration) <= reached[i] }
+
+    own = waypoint.greatest_near(calibration)
+    reached.push(max(own, reached.last() else own))
+  }
+
+  Timeline { waypoints, reached, calibration, start_measure, end_measure }
 }
 
 pub fn Timeline.measure_at(self, time: F64) -> F64 fails SpanError {
@@ -55,25 +102,76 @@ pub fn Timeline.measure_at(self, time: F64) -> F64 fails SpanError {
   nearest_in(from.measure, to.measure, @calibration.measure_at(distance))
 }
 
-// Returns the first time that the trip reached a measure.
+// Returns the first time that the trip came within rounding of a measure.
 pub fn Timeline.time_at(self, measure: F64) -> F64 fails SpanError {
   claim succeeds
-    == (not @waypoints.is_empty()
-      and @waypoints[0].measure <= measure <= @waypoints[@waypoints.size - 1].measure)
+    == (@start_measure <= measure <= @end_measure
+      and (any waypoint in @waypoints { measure <= waypoint.greatest_near(@calibration) })
+      and @waypoints[0].least_near(@calibration) <= measure)
 
-  // It's no earlier than a waypoint that's short of the measure, and no later than any other.
+  claim every waypoint in @waypoints {
+    if measure == waypoint.measure { succeeds and result <= waypoint.time }
+  }
+
+  // It's no later than a waypoint that has reached the measure.
   claim if succeeds {
     every waypoint in @waypoints {
-      if waypoint.measure < measure { waypoint.time <= result } else { result <= waypoint.time }
+      if measure <= waypoint.greatest_near(@calibration) { result <= waypoint.time }
     }
   }
 
-  next = @waypoints.partition_point(waypoint => waypoint.measure < measure)
+  // It's no earlier than a waypoint that's at or short of the measure, if none before had reached
+  // it.
+  claim if succeeds {
+    every j, waypoint in @waypoints {
+      if waypoint.least_near(@calibration) <= measure
+          and every i in 0..j { @waypoints[i].greatest_near(@calibration) < measure } {
+        waypoint.time <= result
+      }
+    }
+  }
+
+  if not (@start_measure <= measure <= @end_measure) { fail :measure_outside(measure) }
+  next = @first_to_reach(measure)
   to = @waypoints.get(next) else fail :measure_outside(measure)
-  if to.measure == measure { return to.time }
+  if to.least_near(@calibration) <= measure { return to.time }
   from = @waypoints.get(next - 1) else fail :measure_outside(measure)
-  distance = @calibration.distance_at(measure)
+  time_between(from, to, @calibration.distance_at(measure))
+}
+
+fn Timeline.first_to_reach(self, measure: F64) -> Int {
+  @reached.partition_point(reached => reached < measure)
+}
+
+fn time_between(from: Waypoint, to: Waypoint, distance: F64) -> F64 {
+  if from.distance == to.distance { return to.time }
   time =
     on_line(from.distance, from.time, to.distance - from.distance, to.time - from.time, distance)
   nearest_in(from.time, to.time, time)
+}
+
+// However they round, a greater measure never gets an earlier time.
+pub proof fn times_never_fall(timeline: Timeline, a: F64, b: F64) {
+  require a <= b
+
+  claim if timeline.time_at(a) returns earlier and timeline.time_at(b) returns later {
+    earlier <= later
+  }
+
+  distances_never_fall(timeline.calibration, a, b)
+  next = timeline.first_to_reach(a)
+  if 0 < next < timeline.waypoints.size {
+    moving_keeps_order(
+      timeline.waypoints[next - 1],
+      timeline.waypoints[next],
+      timeline.calibration.distance_at(a),
+      timeline.calibration.distance_at(b),
+    )
+  }
+}
+
+proof fn moving_keeps_order(from: Waypoint, to: Waypoint, a: F64, b: F64) {
+  require can_follow(from, to), a <= b
+
+  claim from.time <= time_between(from, to, a) <= time_between(from, to, b) <= to.time
 }
