@@ -140,3 +140,28 @@ test "sections of sections agree with the route, and exactly at its marks and ve
     outer = if rng.chance(0.7) { section } else { route }
   }
 }
+
+fn ends_of(marks: [Mark], from: F64, to: F64) -> (F64, F64) {
+  section = Route(points([(0, 0), (1000, 0), (2000, 0)]), marks).section(from, to)
+  (section.start_measure(), section.end_measure())
+}
+
+test "a section can start at a mark, and end a hair after it" {
+  marks = [
+    Mark(:vertex(0), 99.9),
+    Mark(:distance(1000.00000000005), 100.0),
+    Mark(:vertex(2), 1100.0),
+  ]
+  expect ends_of(marks, 100.0, 100.00000000000001) == (100.0, 100.00000000000001)
+}
+
+test "a section can end at a mark, and start a hair before it" {
+  marks = [
+    Mark(:vertex(0), 249.0),
+    Mark(:distance(999.99), 249.95),
+    Mark(:distance(999.99999999999), 250.0),
+    Mark(:vertex(2), 251.0),
+  ]
+
+  expect ends_of(marks, 249.99999999999997, 250.0) == (249.99999999999997, 250.0)
+}
