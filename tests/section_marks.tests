@@ -1,5 +1,5 @@
 // A section's marks and measures are those of the route that it came from.
-import linref { Mark, Point, Route, SectionError }
+import linref { Mark, Place, Point, Route, SectionError }
 import random
 import ./samples { grid_walk, points, road, surveyed, trail }
 
@@ -164,4 +164,51 @@ test "a section can end at a mark, and start a hair before it" {
   ]
 
   expect ends_of(marks, 249.99999999999997, 250.0) == (249.99999999999997, 250.0)
+}
+
+// Crowds marks around the middle vertex, with any rates between them. So some measures are far
+// finer than their distances, and others far coarser.
+fn crowded_marks(edit rng: random.Rng, middle: F64) -> List<Mark> {
+  distances = List.filled_by(rng.between(1, 4), _ => {
+    middle + rng.normal() * F64(10.0).powi(-rng.between(0, 13))
+  })
+
+  places: List<Place> = [:vertex(0)] + distances.sorted().map(at => :distance(at)) + [:vertex(2)]
+  var measure = [-1.0, 0.0, 99.9, 1e6][rng.below(4)]
+  places.map(place => {
+    measure += rng.float() * F64(10.0).powi(rng.between(-6, 4))
+    Mark(place, measure)
+  })
+}
+
+test "any slice among crowded marks is a section that keeps its rules, or has no length" (
+  seed: u32,
+) {
+  var rng = random.new(seed)
+  vertices = points([(0, 0), (1000, 0), (1000, 1000)])
+  for _ in 0..20 {
+    marks = crowded_marks(edit rng, 1000.0)
+    route = Route(vertices, marks) catch :mark_out_of_order(_) { continue }
+    special = marks.map(mark => mark.measure) + [route.measure_at(1000.0)]
+    var outer = copy route
+    for _ in 0..30 {
+      cuts = List.filled_by(2, _ => cut_measure(edit rng, outer, special)).sorted()
+      (from, to) = (cuts[0], cuts[1])
+      shape = outer.slice(from, to)
+      section = outer.section(from, to) catch SectionError.no_length {
+        expect shape.all(point => point.distance_to(shape[0]) < 3e-11)
+        outer = route
+        continue
+      }
+
+      expect (section.measure_at(0.0), section.measure_at(section.length())) == (from, to)
+      expect section.slice(from, to) == shape
+      expect shape.all(point => section.locate(point)[0].gap < 3e-11)
+      for mark in marks.filter(mark => from <= mark.measure <= to) {
+        expect section.measure_at(section.distance_at(mark.measure)) == mark.measure
+      }
+
+      outer = if rng.chance(0.5) { section } else { route }
+    }
+  }
 }
