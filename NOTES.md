@@ -22,6 +22,7 @@ None.
     first route gives.
 12. I'm told when my trip first came within rounding of a measure, and a greater measure never gets an
     earlier time.
+13. Taking a section never crashes, and every section that I get keeps all of its rules.
 
 ## Other rules that a user would notice
 - Coordinates, offsets and marks' measures have to be within ±1e100, so that squares can't overflow.

@@ -152,8 +152,8 @@ point, and that a series or a trip gets the best answer.
 
 **Sections**
 
-These hold unless `section` panics, which it can in rare cases. Its exact ends and marks rely on a
-check that's made on every call (see "What's checked at run time").
+A section's exact ends and marks rely on a check that's made on every call. That it always passes is
+only tested (see "What's checked at run time").
 - A section starts and ends at exactly the two measures that were given.
 - Its slice from start to end is exactly the same slice of the route that it came from.
 - It's refused exactly when that slice is, or when the slice's ends are no more than rounding apart
@@ -198,8 +198,9 @@ check that's made on every call (see "What's checked at run time").
 do that, but the prover can't follow `hypot`.
 
 `section` checks on every call that no two of its marks and ends have one distance but different
-measures, and panics if they do. That can happen if one end is at a mark and the other is a hair from
-it, and REVIEWS.md has examples. These are the package's only two panics.
+measures, and panics if they do. It keeps them apart by more than its arithmetic can lose, so no input
+should do that, but the prover can't follow why. It's tested with cuts at and beside marks that are a
+hair from a vertex, at very uneven rates. These are the package's only two panics.
 
 ## What's only tested
 - That `locate` finds all the nearest passes and no others, and that rounding doesn't split a pass

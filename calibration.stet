@@ -95,16 +95,17 @@ pub fn Calibration.clear_of_marks(
 
   claim 0.0 <= result.start < result.end <= length
 
-  until = @measures.partition_point(measure => measure < to)
-  first = knots_up_to(@measures, from)
-  if first >= until { return stretch }
+  // A mark that has one end's measure still has to be clear of the other end.
+  after_start = @distances.get(knots_up_to(@measures, from)) else F64.infinity()
+  before_end =
+    @distances.get(@measures.partition_point(measure => measure < to) - 1) else -F64.infinity()
 
   // The new ends have to be distances that the original route can hold too.
   origin = @section?.source.origin else 0.0
   hair = @noise / 8.0
   Stretch {
-    start: nearest_in(0.0, stretch.start, (origin + @distances[first] - hair) - origin),
-    end: nearest_in(stretch.end, length, (origin + @distances[until - 1] + hair) - origin),
+    start: nearest_in(0.0, stretch.start, (origin + after_start - hair) - origin),
+    end: nearest_in(stretch.end, length, (origin + before_end + hair) - origin),
   }
 }
 
