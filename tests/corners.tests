@@ -1,6 +1,7 @@
 // A corner's measure is worked out as a user would, so it differs from the route's own by rounding.
-import linref { Fix, Mark, Point, Route }
-import ./samples { points }
+import linref { Fix, Mark, Point, Route, Start }
+import random
+import ./samples { points, surveyed }
 
 // Goes around a lap several times, and ends where it began.
 fn laps_of(lap: [Point], count: Int) -> List<Point> {
@@ -65,4 +66,106 @@ test "with many vertices, an offset at a turn goes by the leg that leaves it" {
   route = Route(laps_of(in_steps(points([(0, 0), (10_000, 10_000)]), 1000), 1))
   side = 5.0 / F64(2.0).sqrt()
   expect is_at(route.point_at(route.length() / 2.0, 5.0), 10_000.0 + side, 10_000.0 - side)
+}
+
+// Each lap starts at a corner, and takes the measure up by `per_lap`.
+type Track { route: Route, laps: Int, lap: List<Point>, first: F64, per_lap: F64 }
+
+fn any_track(edit rng: random.Rng) -> Track {
+  // Each shape is sharp at (0, 0), and lies to the north-east of it.
+  far = Point(F64(rng.between(50, 99)), F64(rng.between(1, 30)))
+  shape = [Point(0.0, 0.0), far, Point(F64(rng.between(1, 30)), 77.7)][..rng.between(2, 3)]
+  plain = in_steps(shape, [1, 1, 7, 300][rng.below(4)])
+  lap = if rng.chance(0.7) { plain } else { plain.map(surveyed) }
+  laps = rng.between(3, 12)
+  vertices = laps_of(lap, laps)
+  length = Route(laps_of(lap, 1)).length()
+  (first, per_lap) =
+    (F64(rng.between(-99, 999)) * [0.1, 10.1][rng.below(2)], 0.1 * F64(rng.between(1, 40)))
+  marked = rng.below(laps)
+  at_lap = List.filled_by(laps + 1, index => (first + per_lap * F64(index)).round_to(9))
+  marks: List<Mark> = match rng.below(5) {
+    0 => return Track { route: Route(vertices), laps, lap, first: 0.0, per_lap: length }
+    1 => {
+      route = Route(vertices, [Mark(:vertex(marked * lap.size), first + length * F64(marked))])
+      return Track { route, laps, lap, first, per_lap: length }
+    }
+    2 => [0, laps].map(index => Mark(:vertex(index * lap.size), at_lap[index]))
+    3 => [marked, marked + 1].map(index => Mark(:vertex(index * lap.size), at_lap[index]))
+    else => List.filled_by(laps, index => Mark(:distance(length * F64(index)), at_lap[index]))
+  }
+
+  Track { route: Route(vertices, marks), laps, lap, first, per_lap }
+}
+
+// Returns the measure after so many laps, give or take its last digit.
+fn Track.measure(self, edit rng: random.Rng, laps: Int) -> F64 {
+  measure = @first + @per_lap * F64(laps)
+  [measure, measure.nextafter(-1e9), measure.nextafter(1e9)][rng.below(3)]
+}
+
+// Returns the point that's 5 to the left of `from`, when facing `to`.
+fn left_of(from: Point, to: Point) -> Point {
+  scale = 5.0 / from.distance_to(to)
+  Point(from.x - (to.y - from.y) * scale, from.y + (to.x - from.x) * scale)
+}
+
+test "a corner's measure goes by the leg that leaves, and one that's really short doesn't" (
+  seed: u32,
+) {
+  var rng = random.new(seed)
+  track = any_track(edit rng)
+  (route, corner) = (track.route, track.lap[0])
+  leaving = left_of(corner, track.lap[1])
+  opposite = left_of(corner, track.lap[track.lap.size - 1])
+  arriving = Point(2.0 * corner.x - opposite.x, 2.0 * corner.y - opposite.y)
+  for laps in 1..track.laps {
+    measure = track.measure(edit rng, laps)
+    expect route.point_at(measure, 5.0).distance_to(leaving) < 1e-6
+    after = route.section(measure, route.end_measure())
+    before = route.section(route.start_measure(), measure)
+    expect after.point_at(measure, 5.0).distance_to(leaving) < 1e-6
+    expect before.point_at(measure, 5.0).distance_to(arriving) < 1e-6
+
+    hair = 1e-5 * track.per_lap * F64(track.laps) / route.length()
+    for (near, side) in [(measure - hair, arriving), (measure + hair, leaving)] {
+      expect route.point_at(near, 5.0).distance_to(side).is_near(1e-5, 1e-6)
+    }
+  }
+}
+
+test "a section from corner to corner has a pass at each end, and a wait stays on the first" (
+  seed: u32,
+) {
+  var rng = random.new(seed)
+  track = any_track(edit rng)
+  (first, last) = (rng.between(1, track.laps - 2), track.laps - 1)
+  var route = copy track.route
+  if rng.chance(0.3) {
+    route = route.section(track.measure(edit rng, first), route.end_measure())
+  }
+
+  from = max(track.measure(edit rng, first), route.start_measure())
+  section = route.section(from, track.measure(edit rng, last))
+
+  // The point is behind the first leg and beyond the last, so any error in either end shows.
+  corner = track.lap[0]
+  (a, b) = (track.lap[1], track.lap[track.lap.size - 1])
+  scale = 2.0 / corner.distance_to(a)
+  point = Point(
+    corner.x + scale * (2.0 * corner.x - a.x - b.x),
+    corner.y + scale * (2.0 * corner.y - a.y - b.y),
+  )
+  found = section.locate(point)
+  expect found.size == last - first + 1
+  expect found.all(at => at.point.distance_to(corner) < 1e-6)
+
+  wait = List.filled(30, point)
+  expect section.locate_series(wait).all(at => at.distance < 1e-6)
+  fixes = List.filled_by(wait.size, index => Fix(point, 100.0 * F64(index + 1)))
+  expect section.locate_trip(fixes, 20.0, 50.0).placements.all(at => (at?.distance else 1.0) < 1e-6)
+
+  // So does a wait at a known start.
+  trip = route.locate_trip(fixes, 20.0, 50.0, Start { measure: from, time: 0.0 })
+  expect trip.placements.all(placed => placed is some(at) and at.measure.is_near(from, 1e-6))
 }
