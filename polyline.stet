@@ -1,7 +1,9 @@
 // The shape of a path. It knows distances along the line, and nothing of official measures.
 import ./box_tree { BoxTree }
 import ./errors { RouteError }
-import ./plane { Point, Segment, is_usable_point, never_falls, point_noise, rounding_noise }
+import ./plane {
+  Point, Segment, is_usable_point, nearest_in, never_falls, point_noise, rounding_noise,
+}
 import ./stretch { Stretch, stretch_is_in_range, stretch_keeps_order }
 
 // Far below this, the squares of distances would underflow.
@@ -93,7 +95,7 @@ pub fn Polyline.new(vertices: [Point]) -> Polyline fails RouteError {
     noise = max(noise, point_noise(vertex))
   }
 
-  var distances: List<F64> = [0.0], segments = List<Segment>(), start = 0.0
+  var distances: List<F64> = [0.0], segments = List<Segment>(), start = 0.0, lost = 0.0
   for index in 1..vertices.size {
     invariant distances.size == index and never_falls(distances) and start >= 0.0
     invariant every distance in distances { distance <= start }
@@ -108,10 +110,16 @@ pub fn Polyline.new(vertices: [Point]) -> Polyline fails RouteError {
 
     to = vertices[index]
     length = from.distance_to(to)
-    end = start + length
+    end = if segments.is_empty() {
+      length
+    } else {
+      start + (length + making_up(lost, start, noise))
+    }
+
     if length > noise and end > start {
       heading = Point((to.x - from.x) / length, (to.y - from.y) / length)
       segments.push(Segment { from, to, start, end, heading })
+      lost += length - (end - start)
       from = to
       start = end
     }
@@ -124,6 +132,14 @@ pub fn Polyline.new(vertices: [Point]) -> Polyline fails RouteError {
   proof noise_is_bounded(start)
   tree = BoxTree(segments)
   Polyline { vertices, distances, segments, tree, noise: max(noise, rounding_noise(start)) }
+}
+
+// What's lost in adding up lengths would grow with the number of vertices. Returns how much of it
+// to add back now. A part of the noise is let go, so that a short line's distances are just the
+// plain sums that a caller may have worked out for its marks.
+fn making_up(lost: F64, sum: F64, noise: F64) -> F64 {
+  allowed = max(noise, rounding_noise(sum)) / 4.0
+  lost - nearest_in(-allowed, allowed, lost)
 }
 
 // Returns a stretch as a line of its own. Its vertices are the stretch's two ends, and between them

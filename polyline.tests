@@ -17,3 +17,10 @@ test "a leg that a section only touches, to within rounding, isn't one of its se
   expect elbow_section(10.0 - 1e-14, 13.0).segments.map(leg => leg.heading) == [Point(0.0, 1.0)]
   expect elbow_section(10.0 - 1e-12, 10.0 + 1e-12).segments.size == 2
 }
+
+test "a line's distances are within rounding, however many vertices it has" {
+  line = Polyline(List.filled_by(200_001, index => Point(F64(index % 2) * 0.1, 0.0)))
+  for index, distance in line.distances {
+    expect distance.is_near(F64(index) * 0.1, line.noise / 3.0)
+  }
+}
