@@ -58,11 +58,12 @@ test "times and measures are exact at the waypoints, and even between them" (see
   trip = route.locate_trip(fixes, 20.0, 50.0, last)
   for index, fix in fixes {
     at = trip.placements[index] else continue
-    if at.measure > last.measure { arrived = fix.time }
+    from = route.distance_at(last.measure)
+    if at.distance > from + 1e-9 { arrived = fix.time }
     expect trip.measure_at(fix.time) == at.measure
     expect trip.time_at(at.measure) == arrived
 
-    (part, from) = (0.01 + 0.98 * rng.float(), route.distance_at(last.measure))
+    part = 0.01 + 0.98 * rng.float()
     between = last.time + part * (fix.time - last.time)
     measure = trip.measure_at(between)
     expect route.distance_at(measure).is_near(from + part * (at.distance - from), 1e-8)
