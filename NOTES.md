@@ -23,6 +23,8 @@ None.
 12. I'm told when my trip first came within rounding of a measure, and a greater measure never gets an
     earlier time.
 13. Taking a section never crashes, and every section that I get keeps all of its rules.
+14. Rounding alone never puts an offset on the wrong side at a corner, or loses the pass at a section's
+    end.
 
 ## Other rules that a user would notice
 - Coordinates, offsets and marks' measures have to be within ±1e100, so that squares can't overflow.
@@ -31,6 +33,10 @@ None.
 - A measure is within rounding of a place if it's that near, give or take about 1e-15 of the measure
   itself. Beyond the outermost marks, each further span of the nearest two adds half as much again,
   up to 10,000 times in all.
+- Such a measure goes to the nearer vertex that it's within rounding of, but is never carried past a
+  mark. A slice that's cut there lists the vertex too if the vertex's own measure is inside it.
+- Vertices are taken as exact, and their distances are right to within rounding. So on a route of many
+  vertices, a distance can differ from a plain running sum of the lengths.
 - Two ways to place a series are equally close if the roots of their summed squared gaps are within
   rounding. The sums start at the first group of points with one place that they treat differently.
 - A point that's located within rounding of a vertex is exactly at that vertex, and so is a `:point`
@@ -46,6 +52,8 @@ None.
 - Vertices that are close together can round to one measure. A slice is then cut at the first of
   them, or at the last if they end the route. So is `point_at`, unless one of them has a `:vertex`
   mark, which it goes to instead. `distance_at` of any mark's measure is that mark's own distance.
+- Vertices whose measures differ only by rounding make one corner, where an offset goes by the segment
+  that leaves the last. But a `:vertex` mark's measure goes by the one that leaves its own vertex.
 - A pass is a place where the path stops nearing the point. So a point that's inside a corner, and
   equally near both sides, has two.
 - At a vertex, or within rounding of one, an offset goes by the segment that leaves it. But a point
@@ -67,7 +75,9 @@ None.
 - If a trip has several faults, the refusal is for the first of these: the speed, the reach, the
   start's time, its measure, and then each fix in turn, with its point before its time.
 - A section keeps the rounding of the route that it came from, since that's where its ends were worked
-  out. It has no length if its ends are no more than that far apart along the path.
-- If a section is cut within rounding of a corner, its end goes by the leg that's on the section.
+  out. It has no length if its ends are no more than that far apart along the path, or both go to one
+  vertex.
+- If a section is cut within rounding of a corner, it ends at the corner, and that end goes by the leg
+  that's on the section.
 - A section keeps every mark whose measure it spans, however near an end. If rounding leaves the
   place of a mark with an end's measure outside the slice, the mark is at that end.

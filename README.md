@@ -96,6 +96,10 @@ is off the route, a slice runs backward, or a number is unusable.
   `Route(vertices).locate(point)[0].gap`.
 - **Measures** run evenly from mark to mark, and keep the nearest such rate beyond the first and the
   last. One mark only shifts them. With none, a measure is the distance from the start.
+- **At a corner,** an offset goes by the leg that leaves it. A measure that differs from a corner's only
+  by rounding, its own included, is at that corner, however many vertices the route has. So a section
+  that's cut there has its pass at that end. But a measure beyond the route's end is refused, however
+  slightly.
 - **A section** keeps its route's measures and marks, so it runs from `from` to `to`, but its distances
   start again from 0. It answers every call that a route does, and knows nothing of the rest of the
   path. In the first example, `route.section(11.0, 12.0)` is the way back, and passes the sign once.
@@ -157,7 +161,8 @@ only tested (see "What's checked at run time").
 - A section starts and ends at exactly the two measures that were given.
 - Its slice from start to end is exactly the same slice of the route that it came from.
 - It's refused exactly when that slice is, or when the slice's ends are no more than rounding apart
-  along the path. If the slice is refused as backward or as off the route, so is the section.
+  along the path, or both within rounding of one vertex. If the slice is refused as backward or as off
+  the route, so is the section.
 - It keeps each mark whose measure it spans, so `distance_at` and then `measure_at` give that measure
   back exactly. That the mark is still at the same place is only tested.
 - Its measures never fall, and all that's said here of slices, locating, trips and every call holds
@@ -221,6 +226,8 @@ hair from a vertex, at very uneven rates. These are the package's only two panic
 - That a fix that's out of reach of the whole route changes no other fix's result.
 - That a trip with limits too large to matter is a series.
 - That a trip moves evenly by distance between its placed fixes.
+- That a measure within rounding of a corner's finds the corner, for an offset, a section's ends and
+  a known start, and that one that's 0.01 mm from it doesn't.
 - That a section has the stretch's length, and its route's measures at the same places, exactly so at
   the vertices that are more than rounding from its ends. That `point_at` and `locate` are still
   exact at its marks.

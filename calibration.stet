@@ -193,6 +193,29 @@ pub fn Calibration.distance_at(self, measure: F64) -> F64 {
   pin(@measures, @distances, section.measures, section.distances, measure, estimate)
 }
 
+// Returns the distance of a measure that's between those of two neighboring vertices. Rounding
+// mustn't take it past either of them, or leave it a hair short of one.
+pub fn Calibration.distance_between(self, behind: F64, ahead: F64, measure: F64) -> F64 {
+  claim if behind <= ahead { behind <= result <= ahead }
+
+  distance = @distance_at(measure)
+  meant = if distance <= behind + (ahead - behind) / 2.0 {
+    if measure <= @greatest_near(behind) { behind } else { distance }
+  } else {
+    if measure >= @least_near(ahead) { ahead } else { distance }
+  }
+
+  nearest_in(behind, ahead, @stop_at_marks(measure, nearest_in(behind, ahead, meant)))
+}
+
+// A mark's measure is exactly at the mark, and no other measure is carried past it.
+fn Calibration.stop_at_marks(self, measure: F64, distance: F64) -> F64 {
+  next = knots_up_to(@measures, measure)
+  if next > 0 and measure == @measures[next - 1] { return @distances[next - 1] }
+  behind = @distances.get(next - 1) else -F64.infinity()
+  nearest_in(behind, @distances.get(next) else F64.infinity(), distance)
+}
+
 fn Source.measure_at(self, distance: F64) -> F64 {
   interpolate(@distances, @measures, @origin + distance)
 }

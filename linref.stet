@@ -15,7 +15,7 @@ import ./errors
 import ./fixes as fixing { are_good_fixes, check_fixes, fix_distances }
 import ./marks as marking
 import ./passes { nearest_passes }
-import ./plane { is_usable, is_usable_point, never_falls }
+import ./plane { is_usable, is_usable_point, nearest_in, never_falls }
 import ./polyline { Polyline }
 import ./series { place_in_order }
 import ./stretch { Stretch }
@@ -174,18 +174,12 @@ pub fn Route.point_at(self, measure: F64, offset: F64 = 0.0) -> Point fails Quer
     }
   }
 
-  // Of the vertices that share a measure, one with a mark is the one that's meant.
-  cut = if @marked_vertex(measure) is some(index) {
-    @cut_at_vertex(index)
-  } else {
-    @cut_at(measure)
-  }
-
+  (point, facing) = @stance_at(measure)
   if not is_usable(offset) { fail :bad_offset }
-  if offset == 0.0 { return cut.point }
+  if offset == 0.0 { return point }
 
   // A place that's within rounding of a corner counts as the corner, as it does for `locate`.
-  @line.segments[@line.segment_at(cut.distance + @line.noise)].shift(cut.point, offset)
+  @line.segments[@line.segment_at(facing + @line.noise)].shift(point, offset)
 }
 
 // Returns the stretch between two measures: the point at `from`, the original vertices in between,
@@ -236,7 +230,7 @@ pub fn Route.section(self, from: F64, to: F64) -> Route fails QueryError | Secti
   // It's refused just where the slice is, or where the slice's ends are only rounding apart.
   claim succeeds
     == (@start_measure() <= from < to <= @end_measure()
-      and @cut_at(to).distance - @cut_at(from).distance > @line.noise)
+      and @line.snap(@cut_at(to).distance) - @line.snap(@cut_at(from).distance) > @line.noise)
   claim if @slice(from, to) fails QueryError.backward { fails QueryError.backward }
   claim if @slice(from, to) fails QueryError.off_path(_) { fails QueryError.off_path(_) }
 
@@ -251,11 +245,11 @@ pub fn Route.section(self, from: F64, to: F64) -> Route fails QueryError | Secti
 
   vertices = @slice(from, to)
   (first, last) = (@cut_at(from), @cut_at(to))
-  if from == to or not (last.distance - first.distance > @line.noise) {
-    fail SectionError.no_length
-  }
 
-  between = Stretch { start: first.distance, end: last.distance }
+  // A cut stops at a mark that's within rounding of a corner, but the shape has to reach the
+  // corner.
+  between = Stretch { start: @line.snap(first.distance), end: @line.snap(last.distance) }
+  if from == to or not (between.length() > @line.noise) { fail SectionError.no_length }
   stretch = @calibration.clear_of_marks(between, from, to, @length())
   line = @line.section(stretch, vertices, first.after)
   calibration = @calibration.of_section(stretch, from, to)
@@ -429,7 +423,11 @@ pub fn Trip.time_at(self, measure: F64) -> F64 fails SpanError { @timeline.time_
 fn Route.waypoint_of(self, start: Start) -> Waypoint fails TripError {
   if not is_usable(start.time) { fail :bad_start_time }
   distance = @distance_at(start.measure) catch _ { fail :start_off_path(start.measure) }
-  Waypoint { time: start.time, distance, measure: start.measure }
+
+  // A start isn't carried ahead to a vertex, so that a later fix there gets the vertex's measure.
+  is_carried = @calibration.measure_at(distance) > start.measure
+  own = if is_carried { @calibration.distance_at(start.measure) } else { distance }
+  Waypoint { time: start.time, distance: nearest_in(0.0, distance, own), measure: start.measure }
 }
 
 fn waypoint_at(fix: Fix, at: Placement) -> Waypoint {
@@ -483,6 +481,22 @@ fn Route.placement(self, point: Point, distance: F64) -> Placement {
   }
 }
 
+// Returns the point at a measure, and the distance whose heading an offset goes by.
+fn Route.stance_at(self, measure: F64) -> (Point, F64) fails QueryError {
+  // Of the vertices that share a measure, one with a mark is the one that's meant.
+  if @marked_vertex(measure) is some(index) {
+    return (@line.vertices[index], @line.distances[index])
+  }
+
+  cut = @cut_at(measure)
+  if @line.distances.get(cut.before) != some(cut.distance) { return (cut.point, cut.distance) }
+
+  // Vertices whose measures differ only by rounding make one corner, which is left from the last.
+  greatest = @calibration.greatest_near(cut.distance)
+  others = @measures[cut.before + 1..].partition_point(other => other <= greatest)
+  (cut.point, @line.distances[cut.before + others])
+}
+
 // Returns the index of the vertex that a mark gives this measure to, if one does.
 fn Route.marked_vertex(self, measure: F64) -> Int? {
   claim if result is some(index) { 0 <= index < @measures.size }
@@ -508,10 +522,8 @@ fn Route.cut_at(self, measure: F64) -> Cut fails QueryError {
   next = @measures[..@measures.size - 1].partition_point(other => other < measure)
   if next == 0 or @measures[next] == measure { return @cut_at_vertex(next) }
 
-  // The measure is between these two vertices, and rounding mustn't take it past either.
-  proof distances_never_fall(@calibration, measure, measure)
   distance =
-    @calibration.distance_at(measure).clamp(@line.distances[next - 1], @line.distances[next])
+    @calibration.distance_between(@line.distances[next - 1], @line.distances[next], measure)
   Cut { distance, point: @line.point_at(distance), before: next, after: next }
 }
 

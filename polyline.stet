@@ -237,7 +237,7 @@ pub fn Polyline.snap_to_vertices(self, distances: [F64]) -> List<F64> {
   distances.map(distance => @snap(distance))
 }
 
-fn Polyline.snap(self, distance: F64) -> F64 {
+pub fn Polyline.snap(self, distance: F64) -> F64 {
   claim if @covers(distance) { @covers(result) }
 
   segment = @segments[@segment_at(distance)]

@@ -169,3 +169,18 @@ test "a section from corner to corner has a pass at each end, and a wait stays o
   trip = route.locate_trip(fixes, 20.0, 50.0, Start { measure: from, time: 0.0 })
   expect trip.placements.all(placed => placed is some(at) and at.measure.is_near(from, 1e-6))
 }
+
+test "a turn's measure goes by the leg that leaves, even if the last step is too short to measure" {
+  vertices = [Point(0.0, 0.0), Point(100.0 - 1e-11, 0.0), Point(100.0, 0.0), Point(0.0, 0.0)]
+  route = measured(vertices, 1000.1, 1000.3)
+  measure = each(1000.1999999999999, 1000.2, 1000.2000000000002)
+  expect is_at(route.point_at(measure, 5.0), 100.0, -5.0)
+}
+
+test "a mark beside a corner keeps its place, and no measure is carried past it" {
+  beside = each(100.0 - 2e-10, 100.0 + 2e-10)
+  marks = [Mark(:vertex(0), 1000.1), Mark(:distance(beside), 1000.2)]
+  route = Route(points([(0, 0), (100, 0), (100, 100)]), marks)
+  expect route.locate(route.point_at(1000.2)).any(at => at.measure == 1000.2)
+  expect route.distance_at(1000.1999999999999) <= beside <= route.distance_at(1000.2000000000002)
+}

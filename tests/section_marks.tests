@@ -87,6 +87,15 @@ fn cut_measure(edit rng: random.Rng, route: Route, special: [F64]) -> F64 {
   measure.clamp(route.start_measure(), route.end_measure())
 }
 
+// A measure goes to a vertex or a section's end that it's within rounding of, and the route knows
+// nothing of those ends. Returns a bound on how far along the route that can move it.
+fn blur(route: Route, measure: F64) -> F64 {
+  low = max(measure - 1e-14 * measure.abs(), route.start_measure())
+  high = min(measure + 1e-14 * measure.abs(), route.end_measure())
+  place = route.point_at(measure)
+  route.distance_at(high) - route.distance_at(low) + 4e-15 * max(place.x.abs(), place.y.abs())
+}
+
 test "sections of sections agree with the route, and exactly at its marks and vertices" (
   seed: u32,
 ) {
@@ -95,11 +104,9 @@ test "sections of sections agree with the route, and exactly at its marks and ve
   vertices = if rng.chance(0.5) { shape } else { shape.map(surveyed) }
   marks = marks_along(edit rng, vertices)
   route = Route(vertices, marks)
-  var at_vertices: List<F64> = [route.start_measure()], along = 0.0
-  for index in 1..vertices.size {
-    along += vertices[index - 1].distance_to(vertices[index])
-    at_vertices.push(route.measure_at(along))
-  }
+  at_vertices = List.filled_by(vertices.size, index => {
+    route.measure_at(Route(vertices, [Mark(:vertex(index), 0.0)]).distance_at(0.0))
+  })
 
   special = at_vertices + marks.map(mark => mark.measure)
   var outer = copy route
@@ -107,15 +114,16 @@ test "sections of sections agree with the route, and exactly at its marks and ve
     cuts = List.filled_by(2, _ => cut_measure(edit rng, outer, special)).sorted()
     (from, to) = (cuts[0], cuts[1])
     (start, end) = (route.distance_at(from), route.distance_at(to))
+    moved = blur(route, from) + blur(route, to)
     section = outer.section(from, to) catch SectionError.no_length {
-      expect end - start < 3e-8
+      expect end - start < 3e-8 + moved
       outer = route
       continue
     }
 
     expect section.start_measure() == from and section.end_measure() == to
     expect section.slice(from, to) == outer.slice(from, to)
-    expect section.length().is_near(end - start, 1e-7)
+    expect section.length().is_near(end - start, 1e-7 + moved)
     for mark in marks.filter(mark => from <= mark.measure <= to) {
       expect section.measure_at(section.distance_at(mark.measure)) == mark.measure
       place = route.point_at(mark.measure)
@@ -133,10 +141,10 @@ test "sections of sections agree with the route, and exactly at its marks and ve
 
     distance = section.length() * rng.float()
     between = section.measure_at(distance)
-    (behind, ahead) =
-      (max(start + distance - 1e-8, 0.0), min(start + distance + 1e-8, route.length()))
+    behind = max(start + distance - 1e-8 - moved, 0.0)
+    ahead = min(start + distance + 1e-8 + moved, route.length())
     expect route.measure_at(behind) <= between <= route.measure_at(ahead)
-    expect section.point_at(between).distance_to(route.point_at(between)) < 1e-7
+    expect section.point_at(between).distance_to(route.point_at(between)) < 1e-7 + moved
     outer = if rng.chance(0.7) { section } else { route }
   }
 }
