@@ -274,3 +274,12 @@ test "with a tolerance too, the passes are those that exact arithmetic finds" (s
     }
   }
 }
+
+test "after a short step, a point that's abreast of a turn goes by the leg that leaves" {
+  vertices = [Point(0.0, 0.0), Point(309.9, 929.7), Point(310.0, 930.0), Point(0.0, 0.0)]
+  route = Route(vertices, [Mark(:vertex(0), 0.0), Mark(:vertex(2), 1.0), Mark(:vertex(3), 2.0)])
+  point = Point(250.0, 950.0)
+  found = route.locate(point)
+  expect found.map(at => (at.measure, at.offset.round_to(2))) == [(1.0, -63.25)]
+  expect route.point_at(found[0].measure, found[0].offset).distance_to(point) < 1e-9
+}
