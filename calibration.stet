@@ -9,6 +9,9 @@ pub type Calibration {
   pub readonly measures: List<F64>,
   // The line's own rounding, as a distance.
   noise: F64,
+  // No measure is within rounding of a place that's farther than this from its own. That's far more
+  // than it usually comes to, and only saves working it out.
+  pub readonly most_blur: F64,
   section: Section?,
 } where distances.size == measures.size
   claim are_knots(@distances) and are_knots(@measures)
@@ -79,7 +82,13 @@ pub fn Calibration.new(distances: [F64], measures: [F64], noise: F64) -> Calibra
     }
   }
 
-  Calibration { distances, measures, noise, section: none }
+  Calibration {
+    distances,
+    measures,
+    noise,
+    most_blur: most_blur(distances, measures, noise),
+    section: none,
+  }
 }
 
 // Measures can be finer than distances, so a section's end can have a mark's very place but not its
@@ -146,7 +155,7 @@ pub fn Calibration.of_section(self, stretch: Stretch, from: F64, to: F64) -> Cal
     }
   }
 
-  Calibration { distances, measures, noise: @noise, section }
+  Calibration { distances, measures, noise: @noise, most_blur: @most_blur, section }
 }
 
 // Keeps just the marks that bear on the measures in `from..=to`. Beyond a route's first or last
@@ -198,14 +207,16 @@ pub fn Calibration.distance_at(self, measure: F64) -> F64 {
 pub fn Calibration.distance_between(self, behind: F64, ahead: F64, measure: F64) -> F64 {
   claim if behind <= ahead { behind <= result <= ahead }
 
-  distance = @distance_at(measure)
-  meant = if distance <= behind + (ahead - behind) / 2.0 {
-    if measure <= @greatest_near(behind) { behind } else { distance }
-  } else {
-    if measure >= @least_near(ahead) { ahead } else { distance }
+  distance = nearest_in(behind, ahead, @distance_at(measure))
+  if distance <= behind + (ahead - behind) / 2.0 {
+    if distance <= behind + @most_blur and measure <= @greatest_near(behind) {
+      return nearest_in(behind, distance, @stop_at_marks(measure, behind))
+    }
+  } else if distance >= ahead - @most_blur and measure >= @least_near(ahead) {
+    return nearest_in(distance, ahead, @stop_at_marks(measure, ahead))
   }
 
-  nearest_in(behind, ahead, @stop_at_marks(measure, nearest_in(behind, ahead, meant)))
+  distance
 }
 
 // A mark's measure is exactly at the mark, and no other measure is carried past it.
@@ -277,7 +288,23 @@ fn Calibration.blur(self, distance: F64, direction: F64) -> F64 {
     }
 
   measure = @measure_at(distance + scale * @noise)
-  measure + scale * 4.0 * F64.epsilon() * measure.abs()
+  measure + scale * measure_noise(measure)
+}
+
+// Returns a bound on how far rounding can put a measure that's been stated or worked out.
+fn measure_noise(measure: F64) -> F64 { 4.0 * F64.epsilon() * measure.abs() }
+
+fn most_blur(distances: [F64], measures: [F64], noise: F64) -> F64 {
+  require distances.size == measures.size
+
+  var coarsest = if measures.size == 1 { measure_noise(measures[0]) } else { 0.0 }
+  for index in 1..measures.size {
+    (run, rise) = (distances[index] - distances[index - 1], measures[index] - measures[index - 1])
+    size = max(measures[index - 1].abs(), measures[index].abs())
+    coarsest = max(coarsest, measure_noise(size) / rise * run)
+  }
+
+  2.0 * most_magnification * (noise + coarsest)
 }
 
 // If the outermost marks are a hair apart, rounding could explain any measure at all beyond them.

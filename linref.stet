@@ -15,7 +15,7 @@ import ./errors
 import ./fixes as fixing { are_good_fixes, check_fixes, fix_distances }
 import ./marks as marking
 import ./passes { nearest_passes }
-import ./plane { is_usable, is_usable_point, nearest_in, never_falls }
+import ./plane { is_usable, is_usable_point, nearest_in, never_falls, point_noise }
 import ./polyline { Polyline }
 import ./series { place_in_order }
 import ./stretch { Stretch }
@@ -176,10 +176,7 @@ pub fn Route.point_at(self, measure: F64, offset: F64 = 0.0) -> Point fails Quer
 
   (point, facing) = @stance_at(measure)
   if not is_usable(offset) { fail :bad_offset }
-  if offset == 0.0 { return point }
-
-  // A place that's within rounding of a corner counts as the corner, as it does for `locate`.
-  @line.segments[@line.segment_at(facing + @line.noise)].shift(point, offset)
+  if offset == 0.0 { point } else { @line.leg_at(facing).shift(point, offset) }
 }
 
 // Returns the stretch between two measures: the point at `from`, the original vertices in between,
@@ -452,16 +449,24 @@ fn Route.place_fix(self, fix: Fix, distance: F64?, reach: F64, latest: Waypoint?
   // A known start's measure rounds on its way to a distance and back, and a fix may snap to a
   // vertex or a mark. Neither may put the fix behind the start, or move it in no time.
   if fix.time == before.time or at.distance <= before.distance {
-    return Placement { ..at, distance: before.distance, measure: before.measure }
+    offset = if at.measure == before.measure {
+      at.offset
+    } else {
+      @offset_at(fix.point, at.distance, before.measure)
+    }
+
+    return Placement { ..at, distance: before.distance, measure: before.measure, offset }
   }
 
   Placement { ..at, measure: max(at.measure, before.measure) }
 }
 
 fn Route.placement(self, point: Point, distance: F64) -> Placement {
+  proved require @line.covers(distance)
+
   claim identical(result.distance, @calibration.snap(distance))
   claim identical(result.measure, @calibration.measure_at(result.distance))
-  claim if @line.covers(distance) { @has(result) }
+  claim @has(result)
 
   place = @line.point_at(distance)
   snapped = @calibration.snap(distance)
@@ -472,13 +477,28 @@ fn Route.placement(self, point: Point, distance: F64) -> Placement {
     measures_never_fall(@calibration, snapped, @length())
   }
 
+  measure = @calibration.measure_at(snapped)
   Placement {
-    measure: @calibration.measure_at(snapped),
-    offset: @line.offset_of(point, distance),
+    measure,
+    offset: @offset_at(point, distance, measure),
     gap: point.distance_to(place),
     distance: snapped,
     point: place,
   }
+}
+
+// Returns the offset of a point that's placed at a distance, and given a measure for it. It goes by
+// the leg that `point_at` would use, so that the measure and the offset lead back to the point.
+fn Route.offset_at(self, point: Point, distance: F64, measure: F64) -> F64 {
+  proved require @start_measure() <= measure <= @end_measure()
+
+  // Nearly every place is well clear of the vertices, and then its own segment is that leg.
+  segment = @line.segments[@line.segment_at(distance)]
+  margin = @calibration.most_blur + point_noise(point)
+  if segment.start + margin < distance < segment.end - margin { return segment.offset_of(point) }
+
+  (_, facing) = @stance_at(measure) catch _ { never }
+  @line.offset_of(point, distance, facing)
 }
 
 // Returns the point at a measure, and the distance whose heading an offset goes by.

@@ -252,19 +252,21 @@ pub fn Polyline.noise_at(self, point: Point) -> F64 { max(@noise, point_noise(po
 // Returns the distance from a point to the nearest place on the line.
 pub fn Polyline.gap_to(self, point: Point) -> F64 { @tree.gap_to(@segments, point) }
 
-// Returns how far a point is to the left of the line, as seen from a distance along it.
-pub fn Polyline.offset_of(self, point: Point, distance: F64) -> F64 {
-  // A place that's within rounding of a vertex counts as the vertex. Where the line turns straight
-  // back, rounding would otherwise choose the offset's sign.
-  noise = @noise_at(point)
+// Returns the segment that an offset goes by. A place that's within rounding of a vertex counts as
+// the vertex. Where the line turns straight back, rounding would otherwise choose the side.
+pub fn Polyline.leg_at(self, distance: F64) -> Segment { @segments[@segment_at(distance + @noise)] }
+
+// Returns how far a point is to the left of the line, as seen from a distance along it. The offset
+// goes by the leg at `facing`, which differs from that distance only by rounding.
+pub fn Polyline.offset_of(self, point: Point, distance: F64, facing: F64) -> F64 {
+  noise = @noise_at(point) + (facing - distance).abs()
   index = @segment_at(distance + noise)
   segment = @segments[index]
-  sideways = segment.offset_of(point)
-  if index == 0 or distance > segment.start + noise { return sideways }
+  if index == 0 or distance > segment.start + noise { return segment.offset_of(point) }
 
   // Several vertices can be within rounding of the place, and they make one corner.
   entering = @segments[min(@segment_at(distance - noise), index - 1)]
-  corner_offset(entering, segment, point, 2.0 * noise) else sideways
+  corner_offset(entering, segment, point, 2.0 * noise) else @leg_at(facing).offset_of(point)
 }
 
 // A point that's outside a corner is abreast of neither segment, so its offset is its distance
