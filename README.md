@@ -99,7 +99,8 @@ is off the route, a slice runs backward, or a number is unusable.
 - **At a corner,** an offset goes by the leg that leaves it. A measure that differs from a corner's only
   by rounding, its own included, is at that corner, however many vertices the route has. So a section
   that's cut there has its pass at that end. But a measure beyond the route's end is refused, however
-  slightly.
+  slightly. A placement's offset goes by the same leg as its measure, so where the path turns straight
+  back, `point_at` of the two is on your point's side.
 - **A section** keeps its route's measures and marks, so it runs from `from` to `to`, but its distances
   start again from 0. It answers every call that a route does, and knows nothing of the rest of the
   path. In the first example, `route.section(11.0, 12.0)` is the way back, and passes the sign once.
@@ -228,6 +229,8 @@ hair from a vertex, at very uneven rates. These are the package's only two panic
 - That a trip moves evenly by distance between its placed fixes.
 - That a measure within rounding of a corner's finds the corner, for an offset, a section's ends and
   a known start, and that one that's 0.01 mm from it doesn't.
+- That where the path turns straight back, a point that's abreast of the turn goes by the leg that
+  leaves, and that a placement's measure and offset lead back to a point that's at or near it.
 - That a section has the stretch's length, and its route's measures at the same places, exactly so at
   the vertices that are more than rounding from its ends. That `point_at` and `locate` are still
   exact at its marks.

@@ -75,7 +75,8 @@ pub fn fix_distances(
     since = fix.time
   }
 
-  found = line.snap_to_vertices(place_trip(line, steps, reach, start?.distance))
+  cheapest = place_trip(line, steps, reach, start?.distance)
+  found = line.snap_to_vertices(cheapest, steps.map(step => step.point))
   var distances = List<F64?>.filled(fixes.size, none)
   for index, distance in found {
     invariant every i, placed in distances {

@@ -247,6 +247,7 @@ pub fn Route.section(self, from: F64, to: F64) -> Route fails QueryError | Secti
   // corner.
   between = Stretch { start: @line.snap(first.distance), end: @line.snap(last.distance) }
   if from == to or not (between.length() > @line.noise) { fail SectionError.no_length }
+  prove between.start < between.end
   stretch = @calibration.clear_of_marks(between, from, to, @length())
   line = @line.section(stretch, vertices, first.after)
   calibration = @calibration.of_section(stretch, from, to)
@@ -337,7 +338,7 @@ pub fn Route.locate_series(self, points: [Point]) -> List<Placement> fails Query
     fail :bad_point(index)
   }
 
-  distances = @line.snap_to_vertices(place_in_order(@line, points))
+  distances = @line.snap_to_vertices(place_in_order(@line, points), points)
   prove every j in 0..distances.size {
     every i in 0..=j { @keeps_order(distances[i], distances[j]) }
   } by {

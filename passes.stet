@@ -1,6 +1,6 @@
 // Finds the passes that a line makes by a point. A pass is a place where the line stops getting
 // nearer to the point, and then moves away or ends.
-import ./plane { Point, Segment, always_rises }
+import ./plane { Point, always_rises, drift }
 import ./polyline { Polyline }
 
 type Pass { segment: Int, distance: F64, gap: F64 }
@@ -37,7 +37,8 @@ pub fn nearest_passes(line: Polyline, point: Point, tolerance: F64) -> List<F64>
 
   // Only rounding could hide every pass, and no input is known where it does.
   if passes.is_empty() { return [nearest_by_scan(line, point)] }
-  var distances = line.snap_to_vertices(passes.map(pass => pass.distance))
+  found = passes.map(pass => pass.distance)
+  var distances = line.snap_to_vertices(found, List.filled(found.size, point))
   distances.dedup()
   distances
 }
@@ -108,10 +109,4 @@ fn is_same_pass(line: Polyline, point: Point, earlier: Pass, later: Pass) -> Boo
   radius = max(earlier.gap, later.gap) + noise
   between = line.segments[earlier.segment..later.segment]
   between.all(segment => point.distance_to(segment.to) <= radius)
-}
-
-// Returns how far rounding can move a pass along a segment. An error in the segment's ends tilts
-// it, which moves the pass by more if the point is far away.
-fn drift(segment: Segment, gap: F64, noise: F64) -> F64 {
-  noise * (1.0 + gap / (segment.end - segment.start))
 }

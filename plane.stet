@@ -75,6 +75,12 @@ pub fn Segment.gap_to(self, point: Point) -> F64 {
   @offset_of(point).abs()
 }
 
+// Returns how far rounding can move a pass along a segment. An error in the segment's ends tilts
+// it, which moves the pass by more if the point is far away.
+pub fn drift(segment: Segment, gap: F64, noise: F64) -> F64 {
+  noise * (1.0 + gap / (segment.end - segment.start))
+}
+
 // This also rules out NaN, which isn't even equal to itself.
 pub spec fn never_falls(xs: [F64]) -> Bool {
   every j in 0..xs.size {

@@ -2,7 +2,7 @@
 import ./box_tree { BoxTree }
 import ./errors { RouteError }
 import ./plane {
-  Point, Segment, is_usable_point, nearest_in, never_falls, point_noise, rounding_noise,
+  Point, Segment, drift, is_usable_point, nearest_in, never_falls, point_noise, rounding_noise,
 }
 import ./stretch { Stretch, stretch_is_in_range, stretch_keeps_order }
 
@@ -223,27 +223,71 @@ pub fn Polyline.point_at(self, distance: F64) -> Point {
 }
 
 // Replaces each distance that differs from a vertex's only by rounding with the vertex's own, so
-// that locating a vertex gives exactly that vertex.
-pub fn Polyline.snap_to_vertices(self, distances: [F64]) -> List<F64> {
-  proved require never_falls(distances), distances.all(distance => @covers(distance))
+// that locating a vertex gives exactly that vertex. `points` has the point that each was found for.
+pub fn Polyline.snap_to_vertices(self, distances: [F64], points: [Point]) -> List<F64> {
+  require points.size == distances.size
+  proved require distances.all(distance => @covers(distance))
 
   claim result.size == distances.size and never_falls(result)
   claim every distance in result { @covers(distance) }
 
-  prove every j in 0..distances.size {
-    every i in 0..=j { @snap(distances[i]) <= @snap(distances[j]) }
+  var snapped = copy distances, next = @length()
+  for index in reverse 0..distances.size {
+    invariant snapped.size == distances.size and @covers(next) and never_falls(snapped[index..])
+    invariant every i in index..snapped.size { next <= snapped[i] and @covers(snapped[i]) }
+
+    distance = distances[index]
+    leg = @segment_at(distance)
+    own = @turn_abreast_of(points[index], leg, distance) else @snap_on(leg, distance)
+
+    // Of the points that share a place, only some may be abreast of a turn.
+    next = min(next, own)
+    snapped[index] = next
   }
 
-  distances.map(distance => @snap(distance))
+  snapped
 }
 
 pub fn Polyline.snap(self, distance: F64) -> F64 {
   claim if @covers(distance) { @covers(result) }
 
-  segment = @segments[@segment_at(distance)]
+  @snap_on(@segment_at(distance), distance)
+}
+
+fn Polyline.snap_on(self, index: Int, distance: F64) -> F64 {
+  require 0 <= index < @segments.size
+
+  claim if @covers(distance) { @covers(result) }
+
+  segment = @segments[index]
   if distance <= segment.start { return segment.start }
   if distance >= segment.end - @noise { return segment.end }
   if distance <= segment.start + @noise { segment.start } else { distance }
+}
+
+// Rounding tilts a short segment, and so can leave a point that's abreast of its end well short of
+// it. If the line turns straight back there, that's the wrong side, so this returns the turn's
+// distance.
+fn Polyline.turn_abreast_of(self, point: Point, index: Int, distance: F64) -> F64? {
+  require 0 <= index < @segments.size
+
+  claim if result is some(turn) { @covers(turn) }
+
+  (entering, leaving) = (@segments[index], try @segments.get(index + 1))
+  if entering.heading.x * leaving.heading.x + entering.heading.y * leaving.heading.y >= 0.0 {
+    return none
+  }
+
+  (noise, gap) = (@noise_at(point), entering.offset_of(point).abs())
+  slack = drift(entering, gap, noise)
+  is_abreast = -slack <= leaving.abreast(point) - leaving.start <= drift(leaving, gap, noise)
+  if entering.end - distance <= slack
+      and is_abreast
+      and left_turn(entering, leaving, 2.0 * noise) == 0.0 {
+    return entering.end
+  }
+
+  none
 }
 
 // Returns the noise in lengths that are measured between the line and a point.
@@ -259,14 +303,15 @@ pub fn Polyline.leg_at(self, distance: F64) -> Segment { @segments[@segment_at(d
 // Returns how far a point is to the left of the line, as seen from a distance along it. The offset
 // goes by the leg at `facing`, which differs from that distance only by rounding.
 pub fn Polyline.offset_of(self, point: Point, distance: F64, facing: F64) -> F64 {
-  noise = @noise_at(point) + (facing - distance).abs()
-  index = @segment_at(distance + noise)
+  noise = @noise_at(point)
+  (from, to) = (min(distance, facing) - noise, max(distance, facing) + noise)
+  index = @segment_at(to)
   segment = @segments[index]
-  if index == 0 or distance > segment.start + noise { return segment.offset_of(point) }
+  if index == 0 or from > segment.start { return segment.offset_of(point) }
 
   // Several vertices can be within rounding of the place, and they make one corner.
-  entering = @segments[min(@segment_at(distance - noise), index - 1)]
-  corner_offset(entering, segment, point, 2.0 * noise) else @leg_at(facing).offset_of(point)
+  entering = @segments[min(@segment_at(from), index - 1)]
+  corner_offset(entering, segment, point, to - from) else @leg_at(facing).offset_of(point)
 }
 
 // A point that's outside a corner is abreast of neither segment, so its offset is its distance
@@ -278,12 +323,19 @@ fn corner_offset(entering: Segment, leaving: Segment, point: Point, noise: F64) 
     return none
   }
 
-  left_turn = entering.heading.x * leaving.heading.y - entering.heading.y * leaving.heading.x
-  shorter = min(entering.end - entering.start, leaving.end - leaving.start)
-  if left_turn.abs() <= min(noise / shorter, most_tilt) { return none }
+  turn = left_turn(entering, leaving, noise)
+  if turn == 0.0 { return none }
 
   // To be left of a left turn, a point has to be left of both segments. At a right turn, one will
   // do.
   (a, b) = (entering.offset_of(point), leaving.offset_of(point))
-  point.distance_to(leaving.from).copysign(if left_turn > 0.0 { min(a, b) } else { max(a, b) })
+  point.distance_to(leaving.from).copysign(if turn > 0.0 { min(a, b) } else { max(a, b) })
+}
+
+// Returns the sine of a turn, or 0 if the line goes straight on or straight back, to within
+// rounding.
+fn left_turn(entering: Segment, leaving: Segment, noise: F64) -> F64 {
+  sine = entering.heading.x * leaving.heading.y - entering.heading.y * leaving.heading.x
+  shorter = min(entering.end - entering.start, leaving.end - leaving.start)
+  if sine.abs() <= min(noise / shorter, most_tilt) { 0.0 } else { sine }
 }

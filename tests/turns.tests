@@ -84,3 +84,19 @@ test "outside a corner or however near it, the offset is as large as the gap" (s
     }
   }
 }
+
+test "a mark that's at the very edge of rounding from a turn gives one side both ways" {
+  road = Approach {
+    end: Point(310.0, 930.0),
+    heading: Point(0.8919501618589019, 0.45213372884565783),
+    step: 0.20914017780256614,
+  }
+
+  far = road.point(-1000.0, 0.0)
+  marks = [Mark(:vertex(0), 0.0), Mark(:distance(999.999999999993), 1.0), Mark(:vertex(3), 2.0)]
+  route = Route([far, road.point(-road.step, 0.0), road.end, far], marks)
+  point = Point(383.6361944412292, 784.7336521027679)
+  for at in placements(route, point) {
+    expect route.point_at(at.measure, at.offset).distance_to(point) < 1e-9
+  }
+}
