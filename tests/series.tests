@@ -1,8 +1,8 @@
-import linref { Mark, Point, Route }
+import linref { Fix, Mark, Point, Route }
 import random
 import ../test/models/closest { closest_placement }
 import ./samples {
-  elbow, grid_walk, journey, out_and_back, points, random_marks, square, surveyed, trail,
+  elbow, grid_walk, journey, out_and_back, points, random_marks, road, square, surveyed, trail,
 }
 
 fn measures(vertices: [Point], series: [(Int, Int)]) -> List<F64> {
@@ -228,4 +228,24 @@ test "a series through the marks gives exactly their measures" (seed: u32) {
   route = Route(vertices, marks)
   placements = route.locate_series(marks.map(mark => route.point_at(mark.measure)))
   expect placements.map(at => at.measure) == marks.map(mark => mark.measure)
+}
+
+test "a far point doesn't spoil those before it" {
+  (route, away) = (Route(road()), each(1e7, 1e17, 1e30))
+  series = points([(100, 1), (200, 1), (300, 1)]) + [Point(away, away)]
+  placements = route.locate_series(series) catch e {
+    expect away > 1e7 and "{e}".starts_with("point 3 ")
+    return
+  }
+
+  expect placements.map(at => at.measure) == [100.0, 200.0, 300.0, 1000.0]
+}
+
+test "a point that's too far for a series can still be located, or left out of a trip" {
+  route = Route(road())
+  series = points([(100, 1), (200, 1), (300, 1)]) + [Point(1e30, 1e30)]
+  expect route.locate(series[3]).size == 1
+  fixes = List.filled_by(4, index => Fix(series[index], 10.0 * F64(index)))
+  expect route.locate_trip(fixes, 20.0, 50.0).placements.map(at => at?.measure)
+    == [100.0, 200.0, 300.0, none]
 }
