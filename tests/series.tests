@@ -249,3 +249,34 @@ test "a point that's too far for a series can still be located, or left out of a
   expect route.locate_trip(fixes, 20.0, 50.0).placements.map(at => at?.measure)
     == [100.0, 200.0, 300.0, none]
 }
+
+test "beside a point at any distance, the others are placed closest or the series is refused" (
+  seed: u32,
+) {
+  var rng = random.new(seed)
+  origin = if rng.chance(0.5) { Point(0.0, 0.0) } else { Point(500_000.0, 5_000_000.0) }
+  length = F64(10.0).powi(rng.between(1, 4))
+  route = Route(List.filled_by(5, index => Point(origin.x + length * F64(index) / 4.0, origin.y)))
+
+  // The good points are in order, and some are only a millimeter apart.
+  var along = 0.0
+  expected = List.filled_by(6, _ => {
+    along += if rng.chance(0.5) { 0.001 } else { 0.001 + 0.15 * length * rng.float() }
+    along
+  })
+
+  // The far point belongs at an end, or abreast of a good one, so it has no reason to move any.
+  var series = expected.map(x => Point(origin.x + x, origin.y + rng.normal()))
+  away =
+    length * F64(10.0).pow(if rng.chance(0.7) { 12.0 * rng.float() } else { 90.0 * rng.float() })
+  index = rng.below(7)
+  x = if index == 0 { -away } else if index == 6 { away } else { expected[index] }
+  series.insert(index, Point(origin.x + x, origin.y + away))
+  var placements = route.locate_series(series) catch e {
+    expect away > 1e4 * length and "{e}".starts_with("point {index} ")
+    return
+  }
+
+  _ = placements.remove(index)
+  for which, at in placements { expect at.distance.is_near(expected[which], 1e-6) }
+}
