@@ -29,7 +29,8 @@ None.
 ## Other rules that a user would notice
 - Coordinates, offsets and marks' measures have to be within ±1e100, so that squares can't overflow.
 - "Equally near" means to within rounding: about 4e-15 of the largest coordinate or of the route's
-  length, whichever is more, and at least 1e-100. In a series, the farthest point sets this for all.
+  length, whichever is more, and at least 1e-100. In a series, the farthest point sets this for all,
+  which is why README.md gives a limit. A point that's unusable is named before one that's too far.
 - A measure is within rounding of a place if it's that near, give or take about 1e-15 of the measure
   itself. Beyond the outermost marks, each further span of the nearest two adds half as much again,
   up to 10,000 times in all.
@@ -39,6 +40,8 @@ None.
   vertices, a distance can differ from a plain running sum of the lengths.
 - Two ways to place a series are equally close if the roots of their summed squared gaps are within
   rounding. The sums start at the first group of points with one place that they treat differently.
+  So where a point that's 1e7 away could go on either of two passes, a gain of less than about 1 in
+  the sum counts as a tie, and it takes the earlier.
 - A point that's located within rounding of a vertex is exactly at that vertex, and so is a `:point`
   mark. A `:distance` mark stays where it's stated.
 - A place that's within four times that of a mark gets the mark's measure, and two passes that both

@@ -75,16 +75,16 @@ measure that's off the route, or outside what they span by more than rounding.
 | `slice(from, to)` | The points at two measures, with the original vertices between them. |
 | `section(from, to)` | That slice as a route of its own. It fails with the slice's `QueryError`, or with `SectionError.no_length` if its ends are at one place, to within rounding. |
 | `locate(point, tolerance = 0.0)` | A `Placement` for each pass that's nearest, in path order. There's always at least one. A tolerance also admits passes that are up to that much farther away. |
-| `locate_series(points)` | A `Placement` for each point, never moving backward, with the least sum of squared gaps. Of equally close answers, it's the earliest. |
+| `locate_series(points)` | A `Placement` for each point, never moving backward, with the least sum of squared gaps. Of equally close answers, it's the earliest. It fails with `QueryError.too_far` if a point is beyond the limit below. |
 | `locate_trip(fixes, top_speed, reach, start = none)` | A `Trip`, whose `placements` has each fix's `Placement`, or none if it was left out. It fails with a `TripError`, which names any fix at fault, if a number is unusable, a time is out of order or the start is off the route. |
 | `trip.measure_at(time)`, `trip.time_at(measure)` | The trip's measure at a time, and the first time that it reached a measure. |
 | `measure_at(distance)`, `distance_at(measure)` | The official measure at a distance from the start, and the reverse. |
 | `length()`, `start_measure()`, `end_measure()` | The route's extent. |
 
 A `Placement` has the `measure`, the sideways `offset`, the whole `gap` between your point and the
-route, the `distance` from the start, and the `point` on the route. Nothing is refused for being
-far away, so test `gap` for what you count as nearby. A call fails with a `QueryError` if a measure
-is off the route, a slice runs backward, or a number is unusable.
+route, the `distance` from the start, and the `point` on the route. Only a series refuses a point
+for being far away, and only if it's very far, so test `gap` for what you count as nearby. A call fails
+with a `QueryError` if a measure is off the route, a slice runs backward, or a number is unusable.
 
 - **Coordinates** are flat, so project longitudes and latitudes first. Only measures are in the
   marks' units. Offsets are positive to the left, when x points right and y points up.
@@ -108,6 +108,10 @@ is off the route, a slice runs backward, or a number is unusable.
   toward it, so drop those first. If the route has laps to spare, a point that falls behind skips to
   the next lap, so give it only the laps that were driven, with `section`:
   `route.section(from, to).locate_series(points)`. If you have times, use a trip instead.
+- **A series has one limit.** No coordinate of a point may be larger, without its sign, than 100,000
+  times the route's length plus twice the route's largest coordinate. So a stray (0, 0) always gets
+  through, and a section has its route's limit. The refusal names the first point beyond it, since the
+  farthest point sets the rounding for all, and a stand-in such as 1e30 would spoil the rest.
 
 ## Speed
 On a winding road with a million vertices, making the route takes 0.2 s, `locate` takes 3 µs, and a
@@ -194,8 +198,8 @@ only tested (see "What's checked at run time").
 
 **Every call**
 - `point_at`, `slice`, `measure_at`, `distance_at`, `locate` and `locate_series` fail exactly when a
-  measure or a distance is off the route, a slice runs backward, or a point, offset or tolerance is
-  out of range.
+  measure or a distance is off the route, a slice runs backward, a point, offset or tolerance is out
+  of range, or a series' point is beyond the route's limit. The size of that limit is only tested.
 - Every call ends, and no index or integer in the package goes out of range. That doesn't limit time
   or memory.
 
@@ -216,7 +220,8 @@ hair from a vertex, at very uneven rates. These are the package's only two panic
   of every way to place them. Longer ones are compared with a search that goes leg by leg
   (test/models/closest.stet): random ones of up to 80 points, and six of 600 points on 300 vertices.
   Beyond that, a series is only checked to be as close as the places that it was made from.
-- That far points at a series' start don't make the rest less close.
+- That far points at a series' start don't make the rest less close, and that on a straight road, no
+  one point that's let through does.
 - That a trip costs the least, and is the earliest of those, and so which fixes it leaves out. Trips
   of up to five fixes are compared with an exact search (test/models/cheapest.stet), and those of up
   to 60 with a search of sampled places. Up to 900, they're compared with the package's own search

@@ -36,6 +36,9 @@ pub type QueryError =
   | backward
   // A coordinate of this point is NaN, or beyond ±1e100. A lone point is number 0.
   | bad_point(Int)
+  // This point of a series is so far away that the others couldn't be placed closest. A coordinate
+  // can be at most 100,000 times the route's length, plus twice the route's largest coordinate.
+  | too_far(Int)
   // The tolerance is negative or NaN.
   | bad_tolerance
 
@@ -46,6 +49,7 @@ QueryError is Shown {
       :bad_offset => "an offset has to be within ±1e100"
       :backward => "a slice can't end before it starts"
       :bad_point(index) => "point {index} needs coordinates within ±1e100"
+      :too_far(index) => "point {index} is too far from the path to be part of a series"
       :bad_tolerance => "a tolerance has to be 0 or more"
     }
   }

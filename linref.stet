@@ -17,7 +17,7 @@ import ./marks as marking
 import ./passes { nearest_passes }
 import ./plane { is_usable, is_usable_point, nearest_in, never_falls, point_noise }
 import ./polyline { Polyline }
-import ./series { place_in_order }
+import ./series { place_in_order, series_limit }
 import ./stretch { Stretch }
 import ./timeline { Timeline, Waypoint, are_in_order, can_follow }
 
@@ -53,6 +53,9 @@ pub type Route {
   calibration: Calibration,
   // The measure of each vertex.
   measures: List<F64>,
+  // The largest coordinate that a series' points may have. A section keeps its route's, as it does
+  // its rounding.
+  series_limit: F64,
 } where measures.size == line.vertices.size and marks.size == calibration.distances.size
   claim never_falls(@measures)
   claim @measures[0] < @measures[@measures.size - 1]
@@ -130,7 +133,8 @@ pub fn Route.new(vertices: [Point], marks: [Mark] = []) -> Route fails RouteErro
 
   // A lone mark's measure can be so large that adding the path's length doesn't change it.
   if not (measures[0] < measures[measures.size - 1]) { fail :bad_mark(0) }
-  Route { line, marks, calibration, measures }
+  limit = series_limit(line)
+  Route { line, marks, calibration, measures, series_limit: limit }
 }
 
 // Returns the length in the coordinates' own units.
@@ -268,7 +272,7 @@ pub fn Route.section(self, from: F64, to: F64) -> Route fails QueryError | Secti
     measures_never_fall(calibration, line.distances[i], line.distances[j])
   }
 
-  Route { line, marks, calibration, measures }
+  Route { line, marks, calibration, measures, series_limit: @series_limit }
 }
 
 // Returns the nearest place to a point. If the route makes several passes that are equally near,
@@ -326,9 +330,9 @@ pub fn Route.locate(self, point: Point, tolerance: F64 = 0.0) -> List<Placement>
 // Returns one placement for each point of a series, such as a vehicle's positions over time. They
 // never move backward, and have the least sum of squared gaps that allows. So a point that falls
 // behind shares a place with those just before it. If several answers are equally close, this is
-// the earliest.
+// the earliest. A point that's very far away would spoil the rest, so it's refused as `too_far`.
 pub fn Route.locate_series(self, points: [Point]) -> List<Placement> fails QueryError {
-  claim succeeds == points.all(is_usable_point)
+  claim succeeds == points.all(point => is_usable_point(point) and not @is_too_far(point))
   claim if succeeds { result.size == points.size and is_in_path_order(result) }
   claim if succeeds {
     every at in result { @has(at) }
@@ -337,6 +341,8 @@ pub fn Route.locate_series(self, points: [Point]) -> List<Placement> fails Query
   if points.find_where(point => not is_usable_point(point)) is some(index) {
     fail :bad_point(index)
   }
+
+  if points.find_where(point => @is_too_far(point)) is some(index) { fail :too_far(index) }
 
   distances = @line.snap_to_vertices(place_in_order(@line, points), points)
   prove every j in 0..distances.size {
@@ -347,6 +353,8 @@ pub fn Route.locate_series(self, points: [Point]) -> List<Placement> fails Query
 
   List.filled_by(points.size, index => @placement(points[index], distances[index]))
 }
+
+fn Route.is_too_far(self, point: Point) -> Bool { point.size() > @series_limit }
 
 // Timed fixes that have been placed on a route. It never changes once it's made.
 pub type Trip {

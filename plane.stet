@@ -20,13 +20,16 @@ pub fn Point.new(x: F64, y: F64) -> Point { Point { x, y } }
 
 pub fn Point.distance_to(self, other: Point) -> F64 { (other.x - @x).hypot(other.y - @y) }
 
+// Returns the larger coordinate, without its sign.
+pub fn Point.size(self) -> F64 { max(@x.abs(), @y.abs()) }
+
 pub fn is_usable_point(point: Point) -> Bool {
   claim result == (-1e100 <= point.x <= 1e100 and -1e100 <= point.y <= 1e100)
 
   is_usable(point.x) and is_usable(point.y)
 }
 
-pub fn point_noise(point: Point) -> F64 { rounding_noise(max(point.x.abs(), point.y.abs())) }
+pub fn point_noise(point: Point) -> F64 { rounding_noise(point.size()) }
 
 // One leg of a polyline. `start` and `end` are the distances along the whole polyline at which it
 // leaves `from` and reaches `to`, and `heading` is a unit vector.

@@ -298,6 +298,14 @@ fn place_without_budget(line: Polyline, points: [Point], noise: F64) -> List<F64
 // more than any series can cost, so this limit is only here to make plain that the search ends.
 const most_attempts = 100
 
+// Returns the largest coordinate that a series' points may have. The farthest point sets the
+// rounding for all of them, so one that's much beyond this would blur the others' places.
+pub fn series_limit(line: Polyline) -> F64 {
+  var largest = 0.0
+  for vertex in line.vertices { largest = max(largest, vertex.size()) }
+  100_000.0 * line.length() + 2.0 * largest
+}
+
 // Returns how far along the line each point goes. Of equally close placements, it's the earliest.
 pub fn place_in_order(line: Polyline, points: [Point]) -> List<F64> {
   claim is_placement(line, points, result)

@@ -17,6 +17,18 @@ fn is_on(route: Route, at: Placement) -> Bool {
     and [at.measure, at.offset, at.gap, at.point.x, at.point.y].all(number => number.is_finite())
 }
 
+// Places a series, without the points that are refused as too far.
+fn place_series(route: Route, series: [Point]) -> List<Placement> {
+  var kept = copy series
+  loop {
+    return route.locate_series(kept) catch :too_far(index) {
+      expect max(kept[index].x.abs(), kept[index].y.abs()) > 1e5 * route.length()
+      _ = kept.remove(index)
+      continue
+    }
+  }
+}
+
 test "any route that's accepted answers every call with finite numbers" (seed: u32) {
   var rng = random.new(seed)
   vertices = awkward_points(edit rng)
@@ -30,7 +42,7 @@ test "any route that's accepted answers every call with finite numbers" (seed: u
     expect not passes.is_empty() and passes.all(at => is_on(route, at))
   }
 
-  for at in route.locate_series(series) {
+  for at in place_series(route, series) {
     expect is_on(route, at)
     point = route.point_at(at.measure, awkward(edit rng))
     expect point.x.is_finite() and point.y.is_finite()
@@ -163,7 +175,7 @@ test "any section that's accepted keeps its ends, points and marks, and answers 
     expect usable.all(point => section.locate(point).all(at => at.gap <= rounding))
     series = awkward_points(edit rng)
     expect series.all(point => section.locate(point).all(at => is_on(section, at)))
-    expect section.locate_series(series).all(at => is_on(section, at))
+    expect place_series(section, series).all(at => is_on(section, at))
     trip = section.locate_trip(usable.last_items(1).map(point => Fix(point, 1e100)), 1e100, 1e100)
     expect trip.placements.all(placed => placed is some(at) and is_on(section, at))
     route = section

@@ -280,3 +280,20 @@ test "beside a point at any distance, the others are placed closest or the serie
   _ = placements.remove(index)
   for which, at in placements { expect at.distance.is_near(expected[which], 1e-6) }
 }
+
+test "the first point beyond the limit is named, and a section keeps its route's limit" {
+  whole = Route(road())
+  route = each(whole, whole.section(0.0, 1e-3))
+  (x, y) = each((1.0, 0.0), (-1.0, 1.0), (0.0, -1.0))
+  (last, beyond) =
+    (Point(100_002_000.0 * x, 100_002_000.0 * y), Point(100_002_001.0 * x, 100_002_001.0 * y))
+  expect route.locate_series([last]).size == 1
+  expect route.locate_series([last, beyond, Point(1e30, 1e30)]) fails :too_far(1)
+}
+
+test "a stray (0, 0) is let through on a route in map coordinates, however short" {
+  length = each(0.001, 10.0, 1000.0)
+  route = Route([Point(500_000.0, 5_000_000.0), Point(500_000.0 + length, 5_000_000.0)])
+  series = [Point(0.0, 0.0), Point(500_000.0 + length / 2.0, 5_000_001.0)]
+  expect route.locate_series(series).map(at => at.measure.round_to(6)) == [0.0, length / 2.0]
+}
