@@ -134,6 +134,10 @@ A log that the trip can't follow is slower. That day's log takes 17 s if it leap
 times, 40 s if it runs the wrong way, and two minutes if it's over the top speed all day. It can take
 longer still if it drives the route twice, or if the reach is so large that wild fixes are trusted.
 
+Some other days can take minutes: a parked trip whose position drifts smoothly, a trip on 100 round
+trips of one road or with all its times equal, and a series that turns back halfway, even on a road of
+two vertices. Each trip also keeps its own copy of its route's marks.
+
 ## What's proved
 These hold exactly, for the floating-point numbers themselves. They're about order, exact measures and
 what's refused. The geometry is only tested: lengths, offsets and gaps, which places are nearest to a
@@ -166,8 +170,8 @@ only tested (see "What's checked at run time").
 - A section starts and ends at exactly the two measures that were given.
 - Its slice from start to end is exactly the same slice of the route that it came from.
 - It's refused exactly when that slice is, or when the slice's ends are no more than rounding apart
-  along the path, or both within rounding of one vertex. If the slice is refused as backward or as off
-  the route, so is the section.
+  along the path, once each has gone to any vertex that it's within rounding of. If the slice is
+  refused as backward or as off the route, so is the section.
 - It keeps each mark whose measure it spans, so `distance_at` and then `measure_at` give that measure
   back exactly. That the mark is still at the same place is only tested.
 - Its measures never fall, and all that's said here of slices, locating, trips and every call holds

@@ -1,4 +1,7 @@
 # Reviews
+Each review is of the commit that it names. Since then, bugs 1, 2, 3 and 6 have been fixed, and so have
+the arrival times and the stand-in for a missing point. The owner has settled the rest: the slow cases
+and a trip's memory may stay as they are, and a measure beyond the route's end is still refused.
 
 ## 2027-01-08, of f78dec7
 Two bugs, both to do with how measures round. Each was seen through a caller that isn't committed.

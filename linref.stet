@@ -391,6 +391,8 @@ pub fn Route.locate_trip(
   claim if succeeds { never_goes_back(fixes, result.placements) }
   claim if succeeds {
     are_waypoints(result.timeline.waypoints, start, fixes, result.placements)
+      and result.timeline.start_measure == @start_measure()
+      and result.timeline.end_measure == @end_measure()
   }
 
   if not (top_speed > 0.0 and is_usable(top_speed)) { fail :bad_speed }

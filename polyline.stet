@@ -231,7 +231,7 @@ pub fn Polyline.snap_to_vertices(self, distances: [F64], points: [Point]) -> Lis
   claim result.size == distances.size and never_falls(result)
   claim every distance in result { @covers(distance) }
 
-  var snapped = copy distances, next = @length()
+  var snapped = List.filled(distances.size, 0.0), next = @length()
   for index in reverse 0..distances.size {
     invariant snapped.size == distances.size and @covers(next) and never_falls(snapped[index..])
     invariant every i in index..snapped.size { next <= snapped[i] and @covers(snapped[i]) }

@@ -12,8 +12,8 @@ pub type Timeline {
   reached: List<F64>,
   calibration: Calibration,
   // The measures at the route's ends.
-  start_measure: F64,
-  end_measure: F64,
+  pub readonly start_measure: F64,
+  pub readonly end_measure: F64,
 } where reached.size == waypoints.size
   claim are_in_order(@waypoints) and never_falls(@reached)
   claim every waypoint in @waypoints { @start_measure <= waypoint.measure <= @end_measure }

@@ -191,6 +191,20 @@ fn time_sections(route: Route, marks: [Mark], fixes: [Point], places: [Point]) {
   check("sections don't add up", length.is_near(route.length(), 1e-6))
 }
 
+// However many vertices come before it, a lap's measure is at the lap's start, and a measure that's
+// a ten-millionth of a lap short isn't.
+fn check_corners(size: Int) {
+  lap_size = size / 10
+  vertices = laps(10 * lap_size + 1, lap_size)
+  track = Route(vertices, [Mark(:vertex(0), 1000.3), Mark(:vertex(10 * lap_size), 1004.3)])
+  for (lap, measure) in [(1, 1000.7), (7, 1003.1), (9, 1003.9)] {
+    check("a corner was missed", track.point_at(measure) == vertices[0])
+    check("a corner reaches too far", track.point_at(measure - 4e-8) != vertices[0])
+    passes = track.section(measure, 1004.3).locate(Point(vertices[0].x + 5.0, 0.0))
+    check("a section lost a pass", passes.size == 11 - lap and passes[0].measure == measure)
+  }
+}
+
 fn main() {
   size = match Env.args() {
     [text] => text.to_int() else fail Wrong { what: "the size isn't a number" }
@@ -208,6 +222,7 @@ fn main() {
   time_lookups(route, marks, vertices, fixes)
   time_series("a drive", route, fixes, places)
   time_sections(route, marks, fixes, places)
+  check_corners(size)
 
   var strays = copy fixes
   for index in size / 20..size by size / 10 { strays[index].x += 2000.0 }
