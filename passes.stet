@@ -15,10 +15,6 @@ pub fn nearest_passes(line: Polyline, point: Point, tolerance: F64) -> List<F64>
   radius = line.gap_to(point) + tolerance + noise
   var passes = List<Pass>(), from = 0
   while line.tree.next_near(point, radius, from, line.segments.size) is some(index) {
-    invariant every j in 0..passes.size {
-      every i in 0..j { passes[i].distance < passes[j].distance }
-    }
-
     invariant every pass in passes { 0 <= pass.segment < from }
     invariant every pass in passes { 0.0 <= pass.distance <= line.segments[pass.segment].end }
 

@@ -98,7 +98,6 @@ pub fn Polyline.new(vertices: [Point]) -> Polyline fails RouteError {
   var distances: List<F64> = [0.0], segments = List<Segment>(), start = 0.0, lost = 0.0
   for index in 1..vertices.size {
     invariant distances.size == index and never_falls(distances) and start >= 0.0
-    invariant every distance in distances { distance <= start }
     invariant distances[0] == 0.0 and distances[index - 1] == start
     invariant are_in_order(segments)
       and every segment in segments { 0.0 <= segment.start and segment.end <= start }
