@@ -63,6 +63,7 @@ None.
   that's outside a corner is located at the vertex, with its whole distance as the offset.
 - Where the path turns straight back, a point that's abreast of the turn is placed at it. Rounding
   tilts a short last step, so that allows for rounding times the point's gap over the step's length.
+  But a fix isn't moved there if that would pass the top speed.
 - A point that's beyond an end is located at that end. Its offset is only the sideways part of its
   gap, as it is beyond a vertex where the path turns straight back, and for a point that a series
   holds back.

@@ -76,7 +76,12 @@ pub fn fix_distances(
   }
 
   cheapest = place_trip(line, steps, reach, start?.distance)
-  found = line.snap_to_vertices(cheapest, steps.map(step => step.point))
+  limits = List.filled_by(steps.size, index => {
+    before = cheapest.get(index - 1) else start?.distance else F64.infinity()
+    before + steps[index].stride
+  })
+
+  found = line.snap_to_vertices(cheapest, steps.map(step => step.point), limits)
   var distances = List<F64?>.filled(fixes.size, none)
   for index, distance in found {
     invariant every i, placed in distances {

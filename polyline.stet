@@ -223,7 +223,13 @@ pub fn Polyline.point_at(self, distance: F64) -> Point {
 
 // Replaces each distance that differs from a vertex's only by rounding with the vertex's own, so
 // that locating a vertex gives exactly that vertex. `points` has the point that each was found for.
-pub fn Polyline.snap_to_vertices(self, distances: [F64], points: [Point]) -> List<F64> {
+// A turn can draw one from farther than the noise, but not past its limit, if `limits` has one.
+pub fn Polyline.snap_to_vertices(
+  self,
+  distances: [F64],
+  points: [Point],
+  limits: [F64] = [],
+) -> List<F64> {
   require points.size == distances.size
   proved require distances.all(distance => @covers(distance))
 
@@ -237,7 +243,12 @@ pub fn Polyline.snap_to_vertices(self, distances: [F64], points: [Point]) -> Lis
 
     distance = distances[index]
     leg = @segment_at(distance)
-    own = @turn_abreast_of(points[index], leg, distance) else @snap_on(leg, distance)
+    own = if @turn_abreast_of(points[index], leg, distance) is some(turn)
+        and turn <= (limits.get(index) else turn) {
+      turn
+    } else {
+      @snap_on(leg, distance)
+    }
 
     // Of the points that share a place, only some may be abreast of a turn.
     next = min(next, own)
@@ -278,10 +289,10 @@ fn Polyline.turn_abreast_of(self, point: Point, index: Int, distance: F64) -> F6
   }
 
   (noise, gap) = (@noise_at(point), entering.offset_of(point).abs())
-  slack = drift(entering, gap, noise)
-  is_abreast = -slack <= leaving.abreast(point) - leaving.start <= drift(leaving, gap, noise)
+  (slack, leaving_slack) =
+    (noise + drift(entering, gap, @noise), noise + drift(leaving, gap, @noise))
   if entering.end - distance <= slack
-      and is_abreast
+      and -slack <= leaving.abreast(point) - leaving.start <= leaving_slack
       and left_turn(entering, leaving, 2.0 * noise) == 0.0 {
     return entering.end
   }

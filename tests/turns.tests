@@ -100,3 +100,13 @@ test "a mark that's at the very edge of rounding from a turn gives one side both
     expect route.point_at(at.measure, at.offset).distance_to(point) < 1e-9
   }
 }
+
+test "a fix isn't taken to a turn faster than the top speed, however far off it is" {
+  route = Route([Point(0.0, 0.0), Point(1000.0, 0.0), Point(0.0, 0.0)])
+  far = Fix(Point(1000.0, 1e20), 1.0)
+  known = route.locate_trip([far], 20.0, 1e100, Start { measure: 0.0, time: 0.0 })
+  expect known.placements[0] is some(at) and at.distance <= 20.0
+
+  trip = route.locate_trip([Fix(Point(-1e20, 0.0), 0.0), far], 20.0, 1e100)
+  expect trip.placements is [some(first), some(last)] and last.distance - first.distance <= 20.0
+}
