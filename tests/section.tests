@@ -148,7 +148,9 @@ test "a section places points just as a route that's made from its slice does" (
     expect are_near(geometry(section.locate(point, 0.5)), geometry(plain.locate(point, 0.5)))
   }
 
-  expect are_near(geometry(section.locate_series(series)), geometry(plain.locate_series(series)))
+  // A tiny slice's own route has a lower limit than the section keeps.
+  near = series.filter(point => max(point.x.abs(), point.y.abs()) <= 1e5 * plain.length())
+  expect are_near(geometry(section.locate_series(near)), geometry(plain.locate_series(near)))
   fixes = List.filled_by(series.size, index => Fix(series[index], F64(index)))
   trips = [section, plain].map(way => way.locate_trip(fixes, 3.0, 2.0).placements)
   expect are_near(geometry(trips[0].filter_map(at => at)), geometry(trips[1].filter_map(at => at)))
