@@ -479,7 +479,8 @@ fn Route.placement(self, point: Point, distance: F64) -> Placement {
   claim identical(result.measure, @calibration.measure_at(result.distance))
   claim @has(result)
 
-  place = @line.point_at(distance)
+  index = @line.segment_at(distance)
+  place = @line.point_on(index, distance)
   snapped = @calibration.snap(distance)
 
   // A place between the route's ends has a measure between theirs.
@@ -489,9 +490,13 @@ fn Route.placement(self, point: Point, distance: F64) -> Placement {
   }
 
   measure = @calibration.measure_at(snapped)
+
+  // Nearly every place is well clear of the vertices, and then its own segment gives the offset.
+  (segment, margin) = (@line.segments[index], @calibration.most_blur + point_noise(point))
+  is_clear = segment.start + margin < distance < segment.end - margin
   Placement {
     measure,
-    offset: @offset_at(point, distance, measure),
+    offset: if is_clear { segment.offset_of(point) } else { @offset_at(point, distance, measure) },
     gap: point.distance_to(place),
     distance: snapped,
     point: place,
@@ -502,11 +507,6 @@ fn Route.placement(self, point: Point, distance: F64) -> Placement {
 // the leg that `point_at` would use, so that the measure and the offset lead back to the point.
 fn Route.offset_at(self, point: Point, distance: F64, measure: F64) -> F64 {
   proved require @start_measure() <= measure <= @end_measure()
-
-  // Nearly every place is well clear of the vertices, and then its own segment is that leg.
-  segment = @line.segments[@line.segment_at(distance)]
-  margin = @calibration.most_blur + point_noise(point)
-  if segment.start + margin < distance < segment.end - margin { return segment.offset_of(point) }
 
   (_, facing) = @stance_at(measure) catch _ { never }
   @line.offset_of(point, distance, facing)

@@ -216,9 +216,16 @@ pub fn Polyline.segment_at(self, distance: F64) -> Int {
 }
 
 pub fn Polyline.point_at(self, distance: F64) -> Point {
+  @point_on(@segment_at(distance), distance)
+}
+
+// The same, where the distance's segment is already known.
+pub fn Polyline.point_on(self, index: Int, distance: F64) -> Point {
+  require 0 <= index < @segments.size
+
   // A section's first segment may only come within rounding of the point where it was cut.
   if distance == 0.0 and @segments[0].skipped != 0.0 { return @vertices[0] }
-  @segments[@segment_at(distance)].point_at(distance)
+  @segments[index].point_at(distance)
 }
 
 // Replaces each distance that differs from a vertex's only by rounding with the vertex's own, so
