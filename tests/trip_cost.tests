@@ -155,10 +155,28 @@ fn expect_like_series(vertices: [Point], series: [Point], tolerance: F64) {
   }
 }
 
-test "with limits too large to matter, a trip is a series" (seed: u32) {
+fn expect_drawn_trip_like_series(seed: u32) {
   var rng = random.new(seed)
-  vertices = trail(edit rng)
-  expect_like_series(vertices, journey(edit rng, Route(vertices), rng.between(1, 80)), 1e-9)
+  route = Route(trail(edit rng))
+  series = journey(edit rng, route, rng.between(1, 80))
+  expected = route.locate_series(series)
+  for limit in [1e9, 1e100] {
+    placements = route.locate_trip(one_by_one(series), limit, limit).placements
+    for index, other in expected {
+      // At the very edge of a tie, they may choose places that are close by and as good.
+      expect placements[index] is some(at)
+        and (at.distance.is_near(other.distance, 1e-9)
+          or (at.distance.is_near(other.distance, 1e-3) and at.gap.is_near(other.gap, 1e-11)))
+    }
+  }
+}
+
+test "with limits too large to matter, a trip is a series" (seed: u32) {
+  expect_drawn_trip_like_series(seed)
+}
+
+test "at the edge of a tie, a trip and a series are as close as each other" {
+  expect_drawn_trip_like_series(1491438205)
 }
 
 test "with limits too large to matter, a trip breaks ties as a series does" (seed: u32) {
