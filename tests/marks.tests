@@ -68,6 +68,24 @@ test "a mark that's off the path or has no usable measure is named" {
   expect Route(elbow(), [Mark(:vertex(0), 0.0), second]) fails :bad_mark(1)
 }
 
+test "a mark at the plain sum of many steps can be off the path, but one at the last vertex isn't" {
+  vertices = List.filled_by(10_001, index => Point(0.1 * F64(index % 2), 0.0))
+  expect Route(vertices).length().is_near(1000.0, 4e-12)
+  first = Mark(:vertex(0), 0.0)
+  expect (Route(vertices, [first, Mark(:distance(1000.0000000001588), 1.0)]) fails e)
+    and "{e}" == "mark 1 needs a place on the path and a usable measure"
+  expect Route(vertices, [first, Mark(:vertex(10_000), 1.0)]).end_measure() == 1.0
+}
+
+test "an end that's beyond the marks can be a hair short of its round measure, which is refused" {
+  vertices = points([(0, 0), (100, 0), (200, 0), (300, 0)])
+  route = Route(vertices, [Mark(:vertex(1), 10.1), Mark(:vertex(2), 10.2)])
+  expect route.end_measure() == 10.299999999999999
+  expect route.point_at(route.end_measure()) == Point(300.0, 0.0)
+  expect (route.point_at(10.3) fails e)
+    and "{e}" == "10.3 isn't between the path's start and its end"
+}
+
 test "a measure so large that the whole path would share it is refused" {
   expect Route(elbow(), [Mark(:vertex(0), 1e30)]) fails :bad_mark(0)
 }

@@ -33,6 +33,12 @@ test "a vertex that repeats to within rounding doesn't turn the offset" {
   expect route.point_at(route.end_measure(), 1.0).distance_to(Point(10.0, 8.0)) < 1e-14
 }
 
+test "a last step of a micrometer sets which way the end's offset goes" {
+  route = Route([Point(0.0, 0.0), Point(10.0, 0.0), Point(10.0, 0.000001)])
+  expect route.point_at(route.end_measure(), 1.0) == Point(9.0, 0.000001)
+  expect route.point_at(9.999, 1.0) == Point(9.999, 1.0)
+}
+
 test "a measure off the path is refused" {
   expect Route(elbow()).point_at(each(-1e-9, 20.000001, F64.nan(), F64.infinity())) fails :off_path(
     _

@@ -28,6 +28,12 @@ test "a point that falls behind meets the one before it halfway" {
   expect placements.map(at => (at.offset, at.gap))[1..3] == [(0.0, 1.0), (0.0, 1.0)]
 }
 
+test "a point that's held back has only the sideways part of its gap as its offset" {
+  placements = Route(road()).locate_series(points([(60, 3), (52, -3)]))
+  expect placements.map(at => (at.measure, at.offset, at.gap))
+    == [(56.0, 3.0, 5.0), (56.0, -3.0, 5.0)]
+}
+
 test "one stray fix doesn't drag the rest onto a later pass" {
   lanes = points([(0, 0), (100, 0), (100, 3), (0, 3)])
   expect measures(lanes, [(10, 0), (20, 2), (30, 0), (40, 0)]) == [10.0, 20.0, 30.0, 40.0]
@@ -102,6 +108,14 @@ test "the earliest of equal passes is chosen for a point that's far away too" {
 test "an unusable point is named" {
   series = [Point(1.0, 1.0), Point(each(F64.nan(), F64.infinity(), 1e101), 1.0)]
   expect Route(elbow()).locate_series(series) fails :bad_point(1)
+}
+
+test "an unusable point is named before one that's too far" {
+  (route, far) = (Route(road()), Point(1e30, 1e30))
+  expect (route.locate_series([far, Point(F64.nan(), 0.0)]) fails e)
+    and "{e}" == "point 1 needs coordinates within ±1e100"
+  expect (route.locate_series([far, Point(5.0, 0.0)]) fails e)
+    and "{e}" == "point 0 is too far from the path to be part of a series"
 }
 
 // Returns the least cost of putting all the points at one place on a leg, and how far along the leg

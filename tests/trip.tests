@@ -122,3 +122,22 @@ test "a known start that's off the route is refused" {
   start = Start { measure: each(1001.0, -1.0, F64.nan()), time: 0.0 }
   expect follow([], start) fails :start_off_path(_)
 }
+
+fn refusal(fix: Fix, top_speed: F64, reach: F64, start: Start) -> Text? {
+  _ = Route(road()).locate_trip([fix], top_speed, reach, start) catch e { return "{e}" }
+  none
+}
+
+test "of several faults, the speed comes first, and then the reach, the start and the fixes" {
+  var fix = Fix(Point(F64.nan(), 0.0), F64.nan())
+  var start = Start { measure: 2000.0, time: F64.nan() }
+  expect refusal(fix, 0.0, 0.0, start) == "a top speed has to be above 0 and at most 1e100"
+  expect refusal(fix, 20.0, 0.0, start) == "a reach has to be above 0 and at most 1e100"
+  expect refusal(fix, 20.0, 50.0, start) == "the known start needs a time within ±1e100"
+  start.time = 0.0
+  expect refusal(fix, 20.0, 50.0, start) == "the known start's measure, 2000, isn't on the path"
+  start.measure = 0.0
+  expect refusal(fix, 20.0, 50.0, start) == "fix 0 needs coordinates within ±1e100"
+  fix.point = Point(5.0, 0.0)
+  expect refusal(fix, 20.0, 50.0, start) == "fix 0 needs a time within ±1e100"
+}

@@ -38,6 +38,16 @@ test "the known start counts, even with no fixes" {
   expect empty.measure_at(3.5) fails :time_outside(_)
 }
 
+test "with only a known start, a trip answers for its time and, to within rounding, its measure" {
+  start = Start { measure: 7.0, time: 3.0 }
+  trip = Route(road()).locate_trip(timed([(500, 60, 4)]), 20.0, 50.0, start)
+  expect trip.placements is [none]
+  expect trip.time_at(each(6.999999999999999, 7.000000000000001)) == 3.0
+  expect (trip.time_at(7.001) fails e)
+    and "{e}" == "the trip's known places don't span the measure 7.001"
+  expect (trip.measure_at(4.0) fails e) and "{e}" == "the trip's known places don't span the time 4"
+}
+
 test "a trip with nothing placed refuses every time and measure" {
   trip = Route(road()).locate_trip(timed([(500, 50, 0)])[..each(0, 1)], 20.0, 50.0)
   expect trip.measure_at(0.0) fails :time_outside(_)

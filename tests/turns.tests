@@ -1,6 +1,7 @@
 // Points at and beside the place where a path turns straight back, or turns a corner.
 import linref { Fix, Mark, Placement, Point, Route, Start }
 import random
+import ./samples { out_and_back }
 
 // A road that ends at `end`, after a last step that may be very short.
 type Approach { end: Point, heading: Point, step: F64 }
@@ -109,4 +110,10 @@ test "a fix isn't taken to a turn faster than the top speed, however far off it 
 
   trip = route.locate_trip([Fix(Point(-1e20, 0.0), 0.0), far], 20.0, 1e100)
   expect trip.placements is [some(first), some(last)] and last.distance - first.distance <= 20.0
+}
+
+test "a point that's beyond a turn has one pass, with the sideways part of its gap" {
+  y = each(3.0, -3.0)
+  found = Route(out_and_back()).locate(Point(14.0, y))
+  expect found.map(at => (at.measure, at.offset, at.gap)) == [(10.0, -y, 5.0)]
 }
