@@ -1,12 +1,7 @@
 // A corner's measure is worked out as a user would, so it differs from the route's own by rounding.
 import linref { Fix, Mark, Point, Route, Start }
 import random
-import ./samples { points, surveyed }
-
-// Goes around a lap several times, and ends where it began.
-fn laps_of(lap: [Point], count: Int) -> List<Point> {
-  List.filled_by(count * lap.size + 1, index => lap[index % lap.size])
-}
+import ./samples { laps_of, one_by_one, points, surveyed, three_laps }
 
 // Splits each side of a shape into equal steps.
 fn in_steps(corners: [Point], steps: Int) -> List<Point> {
@@ -47,8 +42,7 @@ test "with kilometer posts, an offset at a turn goes by the leg that leaves it" 
 }
 
 test "with kilometer posts, a section that starts at a corner keeps its first pass" {
-  track = laps_of(points([(0, 0), (100, 0), (100, 100), (0, 100)]), 3)
-  section = measured(track, 1000.3, 1001.5).section(1000.7, 1001.5)
+  section = measured(three_laps(), 1000.3, 1001.5).section(1000.7, 1001.5)
   series = points([(-3, -4), (30, 0), (100, 20)])
   expect passes(section, series[0]) == [1000.7, 1001.1, 1001.5]
   expect_followed(section, series, [0.0, 10.0, 40.0], [1000.7, 1000.73, 1000.82])
@@ -162,7 +156,7 @@ test "a section from corner to corner has a pass at each end, and a wait stays o
 
   wait = List.filled(30, point)
   expect section.locate_series(wait).all(at => at.distance < 1e-6)
-  fixes = List.filled_by(wait.size, index => Fix(point, 100.0 * F64(index + 1)))
+  fixes = one_by_one(wait, interval: 100.0, first: 100.0)
   expect section.locate_trip(fixes, 20.0, 50.0).placements.all(at => (at?.distance else 1.0) < 1e-6)
 
   // So does a wait at a known start.

@@ -1,7 +1,7 @@
 // Numbers from the ends of the allowed range, mixed with ordinary ones.
 import linref { Fix, Mark, Placement, Point, Route, SectionError, Start }
 import random
-import ./samples { grid_walk }
+import ./samples { grid_walk, one_by_one }
 
 fn awkward(edit rng: random.Rng) -> F64 {
   sizes = [0.0, 5e-324, 1e-200, 1e-99, 1e-15, 1.0, 1.0000000000000002, 3.0, 1e15, 1e99, 1e100]
@@ -82,10 +82,7 @@ test "the units of length and time don't change a trip" (seed: u32) {
   (vertices, series) = (grid_walk(edit rng, 8), grid_walk(edit rng, 20))
   scale = F64(1.0).ldexp(each(-250, 300))
   trips = [1.0, scale].map(unit => {
-    fixes = List.filled_by(
-      series.size,
-      i => Fix(Point(series[i].x * unit, series[i].y * unit), F64(i) * unit),
-    )
+    fixes = one_by_one(series.map(point => Point(point.x * unit, point.y * unit)), interval: unit)
     route = Route(vertices.map(point => Point(point.x * unit, point.y * unit)))
     route.locate_trip(fixes, 1.0, 1.7 * unit).placements.map(at => (at?.measure else -unit) / unit)
   })

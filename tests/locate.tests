@@ -1,6 +1,8 @@
 import linref { Mark, Placement, Point, Route }
 import random
-import ./samples { elbow, grid_walk, out_and_back, points, random_marks, square, surveyed }
+import ./samples {
+  elbow, grid_walk, out_and_back, points, random_marks, square, surveyed, surveyed_scale,
+}
 
 // Returns each pass's measure and offset.
 fn passes(vertices: [Point], x: F64, y: F64, tolerance: F64 = 0.0) -> List<(F64, F64)> {
@@ -213,7 +215,6 @@ test "the passes are those that exact arithmetic finds, even after rounding" (se
   vertices = grid_walk(edit rng, 60)
   plain = Route(vertices)
   rounded = Route(vertices.map(surveyed))
-  scale = F64(9.1).hypot(4.3)
   for _ in 0..10 {
     point = Point(F64(rng.between(-1, 5)), F64(rng.between(-1, 5)))
     expected = exact_passes(vertices, point)
@@ -222,8 +223,8 @@ test "the passes are those that exact arithmetic finds, even after rounding" (se
     expect found.size == expected.size and moved.size == expected.size
     for index, distance in expected {
       expect found[index].measure.is_near(distance, 1e-9)
-      expect moved[index].measure.is_near(distance * scale, 1e-6)
-      expect moved[index].offset.is_near(found[index].offset * scale, 1e-6)
+      expect moved[index].measure.is_near(distance * surveyed_scale, 1e-6)
+      expect moved[index].offset.is_near(found[index].offset * surveyed_scale, 1e-6)
     }
   }
 }
@@ -254,22 +255,21 @@ test "with a tolerance too, the passes are those that exact arithmetic finds" (s
   vertices = grid_walk(edit rng, 30)
   plain = Route(vertices)
   rounded = Route(vertices.map(surveyed))
-  scale = F64(9.1).hypot(4.3)
   for _ in 0..10 {
     // A point that's far away makes the most of any error in a leg's heading.
-    reach = if rng.chance(0.8) { 1 } else { 40 }
-    point = Point(F64(rng.between(-reach, 4 + reach)), F64(rng.between(-reach, 4 + reach)))
+    away = if rng.chance(0.8) { 1 } else { 40 }
+    point = Point(F64(rng.between(-away, 4 + away)), F64(rng.between(-away, 4 + away)))
     all = exact_local_passes(vertices, point)
     for tolerance in [0, 1, 2, 100] {
       expected = all.filter(pass => all.all(other => is_within(pass, other, tolerance)))
       found = plain.locate(point, F64(tolerance))
-      moved = rounded.locate(surveyed(point), F64(tolerance) * scale)
+      moved = rounded.locate(surveyed(point), F64(tolerance) * surveyed_scale)
       expect found.size == expected.size and moved.size == expected.size
       for index, pass in expected {
         expect found[index].measure.is_near(pass.distance, 1e-9)
         expect found[index].gap.is_near((F64(pass.over) / F64(pass.under)).sqrt(), 1e-9)
-        expect moved[index].measure.is_near(pass.distance * scale, 1e-6)
-        expect moved[index].offset.is_near(found[index].offset * scale, 1e-6)
+        expect moved[index].measure.is_near(pass.distance * surveyed_scale, 1e-6)
+        expect moved[index].offset.is_near(found[index].offset * surveyed_scale, 1e-6)
       }
     }
   }

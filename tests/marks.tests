@@ -1,6 +1,8 @@
 import linref { Mark, Point, Route }
 import random
-import ./samples { elbow, grid_walk, out_and_back, points, random_marks, square, surveyed }
+import ./samples {
+  coarse_clusters, elbow, grid_walk, out_and_back, points, random_marks, square, surveyed,
+}
 
 test "measures run evenly between marks" {
   marks = [Mark(:vertex(0), 100.0), Mark(:distance(5.0), 110.0), Mark(:vertex(2), 113.0)]
@@ -108,9 +110,7 @@ test "a mark's measure leads to the mark, even if a vertex beside it rounds to t
   beside = each(9.999999999999998, 10.000000000000002)
   expect Route(elbow(), [Mark(:distance(beside), 1000.0)]).distance_at(1000.0) == beside
 
-  // Measures this large only come in eighths, so the whole of each cluster shares one.
-  vertices = points([(0, 0), (1, 0), (2, 0), (50, 0), (51, 0), (52, 0), (98, 0), (99, 0), (100, 0)])
-  marks = [Mark(:vertex(1), 1e15), Mark(:vertex(4), 1e15 + 0.5), Mark(:vertex(7), 1e15 + 1.0)]
+  (vertices, marks) = coarse_clusters()
   route = Route(vertices, marks)
   expect marks.map(mark => route.distance_at(mark.measure)) == [1.0, 51.0, 99.0]
   expect marks.map(mark => route.point_at(mark.measure)) == points([(1, 0), (51, 0), (99, 0)])

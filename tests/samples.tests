@@ -1,4 +1,4 @@
-// Paths that the tests share.
+// The paths, points and fixes that the tests share.
 import linref { Fix, Mark, Point, Route }
 import random
 
@@ -24,6 +24,9 @@ pub fn surveyed(point: Point) -> Point {
   Point(512_345.678 + 9.1 * point.x - 4.3 * point.y, 5_412_345.678 + 4.3 * point.x + 9.1 * point.y)
 }
 
+// How much `surveyed` stretches a length.
+pub const surveyed_scale = F64(9.1).hypot(4.3)
+
 // Makes up to four marks with awkward numbers.
 pub fn random_marks(edit rng: random.Rng, vertices: [Point]) -> List<Mark> {
   length = Route(vertices).length()
@@ -46,9 +49,29 @@ pub fn square() -> List<Point> { points([(0, 0), (10, 0), (10, 10), (0, 10), (0,
 // Runs 1,000 east.
 pub fn road() -> List<Point> { points([(0, 0), (1000, 0)]) }
 
+// Goes around a lap several times, and ends where it began.
+pub fn laps_of(lap: [Point], count: Int) -> List<Point> {
+  List.filled_by(count * lap.size + 1, index => lap[index % lap.size])
+}
+
+// Goes three times around a square with sides of 100, turning left.
+pub fn three_laps() -> List<Point> { laps_of(points([(0, 0), (100, 0), (100, 100), (0, 100)]), 3) }
+
+// Returns a path whose vertices are in three clusters, and a mark in the middle of each. Measures
+// this large only come in eighths, so the whole of each cluster shares one.
+pub fn coarse_clusters() -> (List<Point>, List<Mark>) {
+  vertices = points([(0, 0), (1, 0), (2, 0), (50, 0), (51, 0), (52, 0), (98, 0), (99, 0), (100, 0)])
+  (vertices, [Mark(:vertex(1), 1e15), Mark(:vertex(4), 1e15 + 0.5), Mark(:vertex(7), 1e15 + 1.0)])
+}
+
 // Makes a fix from each x, y and time.
 pub fn timed(rows: [(Int, Int, Int)]) -> List<Fix> {
   rows.map(((x, y, time)) => Fix(Point(F64(x), F64(y)), F64(time)))
+}
+
+// Makes a fix from each point, at even intervals from the time `first`.
+pub fn one_by_one(series: [Point], interval: F64 = 1.0, first: F64 = 0.0) -> List<Fix> {
+  List.filled_by(series.size, index => Fix(series[index], first + interval * F64(index)))
 }
 
 // Wanders for a while, and may then go around the same way again, or back the way that it came.
@@ -81,4 +104,31 @@ pub fn journey(edit rng: random.Rng, route: Route, size: Int) -> List<Point> {
     error = if rng.chance(0.02) { 20.0 } else { scatter }
     Point(place.x + error * rng.normal(), place.y + error * rng.normal())
   })
+}
+
+// Returns a route's vertices, some points far beyond its start, and more that follow it. The route
+// comes in from the west, so the far points belong at its start, and leave the rest free to go
+// anywhere.
+pub fn far_start(edit rng: random.Rng) -> (List<Point>, List<Point>, List<Point>) {
+  once = trail(edit rng)
+  rest = journey(edit rng, Route(once), rng.between(1, 40))
+  away = F64(10.0).powi(rng.between(3, 7))
+  first = List.filled_by(rng.between(1, 20), _ => Point(-away, 0.1 * away * rng.normal()))
+  ([Point(-300.0, 0.0)] + once, first, rest)
+}
+
+// Returns two tracks that are 4 apart in map coordinates, and a series that starts with a stray
+// (0, 0) and ends just nearer the second track.
+pub fn stray_before_two_tracks() -> (List<Point>, List<Point>) {
+  tracks = points([(0, 0), (100, 0), (100, 4), (0, 4)])
+  vertices = tracks.map(point => Point(500_000.0 + point.x, 5_000_000.0 + point.y))
+  (vertices, [Point(0.0, 0.0), Point(500_010.0, 5_000_000.0), Point(500_020.0, 5_000_002.01)])
+}
+
+// Goes out and comes back the same way. The way back has a vertex of its own, so it rounds
+// differently.
+pub fn uneven_round_trip(edit rng: random.Rng) -> List<Point> {
+  turn = Point(10.0 + 50.0 * rng.float(), 10.0 + 50.0 * rng.float())
+  part = rng.float()
+  [Point(0.0, 0.0), turn, Point(part * turn.x, part * turn.y), Point(0.0, 0.0)]
 }

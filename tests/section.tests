@@ -1,12 +1,6 @@
-import linref { Fix, Mark, Point, QueryError, Route, SectionError, Start }
+import linref { Mark, Point, QueryError, Route, SectionError, Start }
 import random
-import ./samples { elbow, journey, points, road, timed, trail }
-
-// Goes three times around a square with sides of 100.
-fn track() -> Route {
-  lap = points([(100, 0), (100, 100), (0, 100), (0, 0)])
-  Route(points([(0, 0)]) + lap + lap + lap)
-}
+import ./samples { elbow, journey, one_by_one, points, road, three_laps, timed, trail }
 
 fn are_near(found: [F64], expected: [F64]) -> Bool {
   if found.size != expected.size { return false }
@@ -50,7 +44,7 @@ test "a section has only its own passes" {
 }
 
 test "a series on one lap can't skip to the next" {
-  route = track()
+  route = Route(three_laps())
   series = points([(30, 0), (29, 0), (100, 20)])
   lap = route.section(400.0, 800.0)
   expect lap.locate_series(series).map(at => at.measure) == [429.5, 429.5, 520.0]
@@ -58,7 +52,7 @@ test "a series on one lap can't skip to the next" {
 }
 
 test "a section has sections of its own" {
-  lap = track().section(400.0, 800.0)
+  lap = Route(three_laps()).section(400.0, 800.0)
   section = lap.section(450.0, 650.0)
   expect section.length() == 200.0
   expect section.slice(450.0, 650.0) == points([(50, 0), (100, 0), (100, 100), (50, 100)])
@@ -66,7 +60,7 @@ test "a section has sections of its own" {
 }
 
 test "a section follows a trip" {
-  lap = track().section(400.0, 800.0)
+  lap = Route(three_laps()).section(400.0, 800.0)
   fixes = timed([(30, 0, 10), (100, 20, 40)])
   trip = lap.locate_trip(fixes, 20.0, 50.0, Start { measure: 400.0, time: 0.0 })
   expect trip.placements.filter_map(at => at?.measure) == [430.0, 520.0]
@@ -151,7 +145,7 @@ test "a section places points just as a route that's made from its slice does" (
   // A tiny slice's own route has a lower limit than the section keeps.
   near = series.filter(point => max(point.x.abs(), point.y.abs()) <= 1e5 * plain.length())
   expect are_near(geometry(section.locate_series(near)), geometry(plain.locate_series(near)))
-  fixes = List.filled_by(series.size, index => Fix(series[index], F64(index)))
+  fixes = one_by_one(series)
   trips = [section, plain].map(way => way.locate_trip(fixes, 3.0, 2.0).placements)
   expect are_near(geometry(trips[0].filter_map(at => at)), geometry(trips[1].filter_map(at => at)))
 

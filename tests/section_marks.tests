@@ -1,7 +1,7 @@
 // A section's marks and measures are those of the route that it came from.
 import linref { Mark, Place, Point, Route, SectionError }
 import random
-import ./samples { grid_walk, points, road, surveyed, trail }
+import ./samples { coarse_clusters, grid_walk, points, road, surveyed, trail }
 
 test "a section's measures change their rate at the marks, and only there" {
   marks = [Mark(:distance(200.0), 1.0), Mark(:distance(400.0), 2.0), Mark(:distance(500.0), 6.0)]
@@ -32,9 +32,7 @@ test "a mark is exact, and so is the end of a section that's cut at it or a hair
 }
 
 test "a section keeps a mark that shares its first measure with other vertices" {
-  // Measures this large only come in eighths, so the whole of each cluster shares one.
-  vertices = points([(0, 0), (1, 0), (2, 0), (50, 0), (51, 0), (52, 0), (98, 0), (99, 0), (100, 0)])
-  marks = [Mark(:vertex(1), 1e15), Mark(:vertex(4), 1e15 + 0.5), Mark(:vertex(7), 1e15 + 1.0)]
+  (vertices, marks) = coarse_clusters()
   route = Route(vertices, marks)
   section = route.section(1e15 + 0.5, 1e15 + 1.0)
   expect section.slice(1e15 + 0.5, 1e15 + 1.0) == vertices[3..]

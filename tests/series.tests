@@ -1,8 +1,9 @@
-import linref { Fix, Mark, Point, Route }
+import linref { Mark, Point, Route }
 import random
 import ../test/models/closest { closest_placement }
 import ./samples {
-  elbow, grid_walk, journey, out_and_back, points, random_marks, road, square, surveyed, trail,
+  elbow, far_start, grid_walk, journey, one_by_one, out_and_back, points, random_marks, road,
+  square, stray_before_two_tracks, surveyed, surveyed_scale, trail, uneven_round_trip,
 }
 
 fn measures(vertices: [Point], series: [(Int, Int)]) -> List<F64> {
@@ -52,11 +53,7 @@ test "of equally close answers, the earliest is chosen" {
 
 test "a long stop stays on the earlier of two equal passes, as its rounding adds up" (seed: u32) {
   var rng = random.new(seed)
-  turn = Point(10.0 + 50.0 * rng.float(), 10.0 + 50.0 * rng.float())
-  part = rng.float()
-
-  // The way back has a vertex of its own, so it rounds differently.
-  route = Route([Point(0.0, 0.0), turn, Point(part * turn.x, part * turn.y), Point(0.0, 0.0)])
+  route = Route(uneven_round_trip(edit rng))
   stop = route.point_at(0.5 * route.length() * rng.float(), 10.0 * rng.normal())
   placements = route.locate_series(List.filled(10_000, stop))
   expect placements.all(at => at.distance.is_near(placements[0].distance, 1e-9))
@@ -85,10 +82,8 @@ test "a later pass wins if it's closer by more than rounding" {
 }
 
 test "a first fix at (0, 0) doesn't put a later one on the farther of two tracks" {
-  tracks = points([(0, 0), (100, 0), (100, 4), (0, 4)])
-  route = Route(tracks.map(point => Point(500_000.0 + point.x, 5_000_000.0 + point.y)))
-  series = [Point(0.0, 0.0), Point(500_010.0, 5_000_000.0), Point(500_020.0, 5_000_002.01)]
-  expect route.locate_series(series).map(at => at.measure) == [0.0, 10.0, 184.0]
+  (vertices, series) = stray_before_two_tracks()
+  expect Route(vertices).locate_series(series).map(at => at.measure) == [0.0, 10.0, 184.0]
 }
 
 test "a point just past a vertex isn't left at the vertex, though that's all but as close" {
@@ -184,7 +179,7 @@ test "no placement that keeps the order is closer" (seed: u32) {
   if jitter == 0.0 {
     moved = Route(vertices.map(surveyed)).locate_series(series.map(surveyed))
     for index, at in placements {
-      expect moved[index].distance.is_near(at.distance * F64(9.1).hypot(4.3), 1e-6)
+      expect moved[index].distance.is_near(at.distance * surveyed_scale, 1e-6)
     }
   }
 }
@@ -207,14 +202,7 @@ test "a longer series is as close as a search leg by leg can make it" (seed: u32
 
 test "however costly its start, the rest of a series is as close as it can be" (seed: u32) {
   var rng = random.new(seed)
-  once = trail(edit rng)
-  rest = journey(edit rng, Route(once), rng.between(1, 40))
-
-  // The route comes in from the west, and the first points are far beyond that. They belong at its
-  // start, and so leave the rest free to go anywhere.
-  vertices = [Point(-300.0, 0.0)] + once
-  away = F64(10.0).powi(rng.between(3, 7))
-  start = List.filled_by(rng.between(1, 20), _ => Point(-away, 0.1 * away * rng.normal()))
+  (vertices, start, rest) = far_start(edit rng)
   placements = Route(vertices).locate_series(start + rest)
   expect placements[start.size - 1].distance == 0.0
 
@@ -231,7 +219,7 @@ test "a longer series that's full of ties gets the earliest of its closest answe
   moved = Route(vertices.map(surveyed)).locate_series(series.map(surveyed))
   for index, distance in closest_placement(vertices, series).distances {
     expect plain[index].distance.is_near(distance, 1e-9)
-    expect moved[index].distance.is_near(distance * F64(9.1).hypot(4.3), 1e-6)
+    expect moved[index].distance.is_near(distance * surveyed_scale, 1e-6)
   }
 }
 
@@ -259,7 +247,7 @@ test "a point that's too far for a series can still be located, or left out of a
   route = Route(road())
   series = points([(100, 1), (200, 1), (300, 1)]) + [Point(1e30, 1e30)]
   expect route.locate(series[3]).size == 1
-  fixes = List.filled_by(4, index => Fix(series[index], 10.0 * F64(index)))
+  fixes = one_by_one(series, interval: 10.0)
   expect route.locate_trip(fixes, 20.0, 50.0).placements.map(at => at?.measure)
     == [100.0, 200.0, 300.0, none]
 }

@@ -1,6 +1,6 @@
 import linref { Fix, Mark, Point, Route, Start, Trip, TripError }
 import random
-import ./samples { elbow, points, random_marks, road, surveyed, timed }
+import ./samples { elbow, one_by_one, points, random_marks, road, surveyed, three_laps, timed }
 
 fn follow(fixes: [Fix], start: Start? = none) -> Trip {
   Route(road()).locate_trip(fixes, top_speed: 20.0, reach: 50.0, start: start)
@@ -36,8 +36,7 @@ test "wild fixes are left out, on the route or off it" {
 }
 
 test "a known start decides the lap" {
-  lap = points([(100, 0), (100, 100), (0, 100), (0, 0)])
-  route = Route(points([(0, 0)]) + lap + lap + lap)
+  route = Route(three_laps())
   fixes = timed([(0, 3, 1), (30, 0, 10), (100, 20, 40)])
   expect measures(route.locate_trip(fixes, 20.0, 50.0)) == [397.0, 430.0, 520.0]
 
@@ -78,7 +77,7 @@ test "a trip through the marks gives exactly their measures" (seed: u32) {
   vertices = elbow().map(surveyed)
   marks = random_marks(edit rng, vertices)
   route = Route(vertices, marks)
-  fixes = List.filled_by(marks.size, index => Fix(route.point_at(marks[index].measure), F64(index)))
+  fixes = one_by_one(marks.map(mark => route.point_at(mark.measure)))
   trip = route.locate_trip(fixes, 200.0, 5.0)
   expect trip.placements.map(at => at?.measure) == marks.map(mark => some(mark.measure))
 }

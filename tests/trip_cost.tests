@@ -3,7 +3,10 @@ import linref { Fix, Point, Route, Start, Trip }
 import random
 import ../test/models/cheapest { Problem }
 import ../test/models/closest { closest_placement }
-import ./samples { grid_walk, journey, points, surveyed, trail }
+import ./samples {
+  far_start, grid_walk, journey, one_by_one, stray_before_two_tracks, surveyed, surveyed_scale,
+  trail, uneven_round_trip,
+}
 
 fn solve(problem: Problem) -> Trip {
   route = Route(problem.vertices)
@@ -84,16 +87,15 @@ test "a trip that's full of ties gets the earliest answer, however it rounds" (s
   expected = problem.cheapest().distances
   expect_distances(solve(problem), expected, 1.0, 1e-9)
 
-  scale = F64(9.1).hypot(4.3)
   moved = Problem {
     vertices: problem.vertices.map(surveyed),
     fixes: problem.fixes.map(fix => Fix(surveyed(fix.point), fix.time)),
-    top_speed: problem.top_speed * scale,
-    reach: problem.reach * scale,
-    start: problem.start.map(start => Start { ..start, measure: start.measure * scale }),
+    top_speed: problem.top_speed * surveyed_scale,
+    reach: problem.reach * surveyed_scale,
+    start: problem.start.map(start => Start { ..start, measure: start.measure * surveyed_scale }),
   }
 
-  expect_distances(solve(moved), expected, scale, 1e-6)
+  expect_distances(solve(moved), expected, surveyed_scale, 1e-6)
 }
 
 fn long_problem(edit rng: random.Rng) -> Problem {
@@ -142,10 +144,6 @@ test "a fix that's out of reach of the whole route changes no other" (seed: u32)
   expect solve(problem).placements == expected
 }
 
-fn one_by_one(series: [Point]) -> List<Fix> {
-  List.filled_by(series.size, index => Fix(series[index], F64(index)))
-}
-
 fn expect_like_series(vertices: [Point], series: [Point], tolerance: F64) {
   route = Route(vertices)
   fixes = one_by_one(series)
@@ -186,20 +184,11 @@ test "with limits too large to matter, a trip breaks ties as a series does" (see
   expect_like_series(vertices.map(surveyed), series.map(surveyed), 1e-6)
 }
 
-// Returns a route's vertices, some points far beyond its start, and more that follow it.
-fn far_start(seed: u32) -> (List<Point>, List<Point>, List<Point>) {
-  var rng = random.new(seed)
-  once = trail(edit rng)
-  rest = journey(edit rng, Route(once), rng.between(1, 40))
-  away = F64(10.0).powi(rng.between(3, 7))
-  first = List.filled_by(rng.between(1, 20), _ => Point(-away, 0.1 * away * rng.normal()))
-  ([Point(-300.0, 0.0)] + once, first, rest)
-}
-
 // This compares costs and not places. Far points make rounding so coarse that some drawn answers
 // are at the very edge of a tie, where a trip and a series may each choose either.
 test "what a trip's first fixes cost doesn't blur the rest" (seed: u32) {
-  (vertices, first, rest) = far_start(seed)
+  var rng = random.new(seed)
+  (vertices, first, rest) = far_start(edit rng)
   trip = Route(vertices).locate_trip(one_by_one(first + rest), 1e100, 1e100)
   cost = trip.placements[first.size..].sum(at => (at?.gap else 1e100).powi(2))
   least = closest_placement(vertices, rest).cost
@@ -207,26 +196,21 @@ test "what a trip's first fixes cost doesn't blur the rest" (seed: u32) {
 }
 
 test "after far fixes, a gap that's smaller by 3e-8 still wins" {
-  (vertices, first, rest) = far_start(each(4118361796, 1880742830))
+  var rng = random.new(u32(each(4118361796, 1880742830)))
+  (vertices, first, rest) = far_start(edit rng)
   expect_like_series(vertices, first + rest, 1e-6)
 }
 
 test "a trusted first fix at (0, 0) doesn't put a later one on the farther of two tracks" {
-  tracks = points([(0, 0), (100, 0), (100, 4), (0, 4)])
-  vertices = tracks.map(point => Point(500_000.0 + point.x, 5_000_000.0 + point.y))
-  series = [Point(0.0, 0.0), Point(500_010.0, 5_000_000.0), Point(500_020.0, 5_000_002.01)]
+  (vertices, series) = stray_before_two_tracks()
   expect_like_series(vertices, series, 1e-9)
 }
 
 test "a long wait stays on the earlier of two equal passes, as its rounding adds up" (seed: u32) {
   var rng = random.new(seed)
-  turn = Point(10.0 + 50.0 * rng.float(), 10.0 + 50.0 * rng.float())
-  part = rng.float()
-
-  // The way back has a vertex of its own, so it rounds differently.
-  route = Route([Point(0.0, 0.0), turn, Point(part * turn.x, part * turn.y), Point(0.0, 0.0)])
+  route = Route(uneven_round_trip(edit rng))
   distance = 0.5 * route.length() * rng.float()
   stop = route.point_at(distance, 10.0 * rng.normal())
-  trip = route.locate_trip(List.filled_by(1000, index => Fix(stop, F64(index))), 20.0, 100.0)
+  trip = route.locate_trip(one_by_one(List.filled(1000, stop)), 20.0, 100.0)
   expect_distances(trip, List.filled(1000, some(distance)), 1.0, 1e-9)
 }

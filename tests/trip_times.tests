@@ -1,6 +1,6 @@
 import linref { Fix, Mark, Point, Route, Start }
 import random
-import ./samples { points, random_marks, road, timed }
+import ./samples { one_by_one, points, random_marks, road, three_laps, timed }
 
 test "a trip reached the place where it waits at the start of the wait" {
   route = Route(points([(0, 0), (1000, 0), (0, 0)]))
@@ -27,8 +27,7 @@ test "a trip moves evenly by distance, and not by measure" {
 }
 
 test "the known start counts, even with no fixes" {
-  lap = points([(100, 0), (100, 100), (0, 100), (0, 0)])
-  route = Route(points([(0, 0)]) + lap + lap + lap)
+  route = Route(three_laps())
   start = Start { measure: 0.0, time: 0.0 }
   trip = route.locate_trip(timed([(0, 3, 1), (30, 0, 10), (100, 20, 40)]), 20.0, 50.0, start)
   expect (trip.measure_at(0.0), trip.time_at(0.0)) == (0.0, 0.0)
@@ -90,7 +89,7 @@ const stop_at_6 = Point(500_003.6, 5_000_004.8)
 test "a bus reached its stop when it arrived, though rounding leaves it a hair short" {
   route = map_road()
   step = each(600, 1)
-  wait = List.filled_by(600 / step + 1, index => Fix(stop_at_6, F64(60 + index * step)))
+  wait = one_by_one(List.filled(600 / step + 1, stop_at_6), interval: F64(step), first: 60.0)
   fixes = [Fix(route.point_at(0.0), 0.0)] + wait + [Fix(route.point_at(1000.0), 720.0)]
   trip = route.locate_trip(fixes, 20.0, 50.0)
   expect trip.time_at(6.0) == 60.0
