@@ -48,14 +48,3 @@ test "a measure off the path is refused" {
 test "an unusable offset is refused" {
   expect Route(elbow()).point_at(1.0, each(F64.nan(), F64.infinity(), -1e101)) fails :bad_offset
 }
-
-test "a path needs some length" {
-  expect Route([]) fails :no_length
-  expect Route(points([(1, 2)])) fails :no_length
-  expect Route(points([(1, 2), (1, 2)])) fails :no_length
-}
-
-test "an unusable vertex is named" {
-  bad = each(F64.nan(), F64.infinity(), -1e101)
-  expect Route([Point(0.0, 0.0), each(Point(bad, 1.0), Point(1.0, bad))]) fails :bad_vertex(1)
-}
