@@ -1,27 +1,79 @@
-// A corner's measure is worked out as a user would, so it differs from the route's own by rounding.
+// Offsets at a corner, and sections that are cut at one. A corner's measure is worked out as a user
+// would, so it differs from the route's own by rounding. turns.tests has the corners where a path
+// turns straight back.
 import linref { Fix, Mark, Point, Route, Start }
 import random
-import ./samples { laps_of, one_by_one, points, surveyed, three_laps }
-
-// Splits each side of a shape into equal steps.
-fn in_steps(corners: [Point], steps: Int) -> List<Point> {
-  List.filled_by(corners.size * steps, index => {
-    (from, to) = (corners[index / steps], corners[(index / steps + 1) % corners.size])
-    step = F64(index % steps)
-    Point(
-      from.x + (to.x - from.x) * step / F64(steps),
-      from.y + (to.y - from.y) * step / F64(steps),
-    )
-  })
+import ./checks { passes, placements }
+import ./samples {
+  any_approach, any_offset, elbow, in_steps, laps_of, measured, one_by_one, points, surveyed,
+  three_laps,
 }
 
-fn measured(vertices: [Point], first: F64, last: F64) -> Route {
-  Route(vertices, [Mark(:vertex(0), first), Mark(:vertex(vertices.size - 1), last)])
+test "an offset at a corner follows the segment that leaves it, and at the end the last one" {
+  route = Route(elbow())
+  expect route.point_at(10.0, -1.0) == Point(11.0, 0.0)
+  expect route.point_at(20.0, -1.0) == Point(11.0, 10.0)
 }
 
-fn is_at(point: Point, x: F64, y: F64) -> Bool { point.distance_to(Point(x, y)) < 1e-9 }
+test "outside a corner, the offset is the distance from it" {
+  expect passes(elbow(), 13.0, -4.0) == [(10.0, -5.0)]
+  expect passes(elbow(), 10.0, -4.0) == [(10.0, -4.0)]
+  expect passes(elbow(), 13.0, 0.0) == [(10.0, -3.0)]
+}
 
-fn passes(route: Route, point: Point) -> List<F64> {
+test "outside a corner whose vertex all but repeats, the offset is still the distance from it" {
+  route = Route([
+    Point(500_000.0, 5_000_000.0),
+    Point(500_100.0, 5_000_000.0),
+    Point(500_100.000_000_02, 5_000_000.000_000_02),
+    Point(500_100.0, 5_000_100.0),
+  ])
+
+  expect route.locate(Point(500_104.0, 4_999_997.0))[0].offset.is_near(-5.0, 1e-6)
+}
+
+test "outside a hairpin, the side is the same all the way around" {
+  y = each(-3.0, 3.0)
+  expect passes(points([(0, 0), (10, 0), (0, 1)]), 14.0, y) == [(10.0, -5.0)]
+  expect passes(points([(0, 0), (10, 0), (0, -1)]), 14.0, y) == [(10.0, 5.0)]
+}
+
+test "outside a corner or however near it, the offset is as large as the gap" (seed: u32) {
+  var rng = random.new(seed)
+  road = any_approach(edit rng)
+  route = road.route(edit rng, road.point(0.0, 1000.0))
+  for _ in 0..20 {
+    short = rng.float() * F64(10.0).powi(-rng.between(4, 14))
+    right = any_offset(edit rng).abs()
+    for at in placements(route, road.point(-short, -right)) {
+      expect at.offset.is_near(-right, 1e-6)
+    }
+  }
+}
+
+fn toward(from: Point, angle: F64, length: F64) -> Point {
+  Point(from.x + length * angle.cos(), from.y + length * angle.sin())
+}
+
+test "a step of any size in a corner leaves the offset as large as the gap" (seed: u32) {
+  var rng = random.new(seed)
+  corner = if rng.chance(0.5) { Point(1.0, 2.0) } else { Point(512_345.678, 5_412_345.678) }
+  step = F64(10.0).pow(-15.0 + 12.0 * rng.float())
+
+  // None of the three legs runs straight back along another, since that leaves no side to be on.
+  entering = 7.0 * rng.float()
+  across = entering + 5.6 * (rng.float() - 0.5)
+  leaving = (entering + across) / 2.0 + 2.8 * (rng.float() - 0.5)
+  beside = toward(corner, across, step)
+  route = Route([toward(corner, entering, -100.0), corner, beside, toward(beside, leaving, 100.0)])
+  for _ in 0..20 {
+    for pass in route.locate(toward(corner, 7.0 * rng.float(), 10.0 * rng.float())) {
+      expect pass.offset.abs().is_near(pass.gap, 1e-6)
+    }
+  }
+}
+
+fn pass_measures(route: Route, point: Point) -> List<F64> {
   route.locate(point).map(at => at.measure.round_to(9))
 }
 
@@ -32,19 +84,10 @@ fn expect_followed(route: Route, series: [Point], times: [F64], expected: [F64])
   expect placements.filter_map(at => at?.measure).map(measure => measure.round_to(9)) == expected
 }
 
-test "with kilometer posts, an offset at a turn goes by the leg that leaves it" {
-  route = measured(points([(0, 0), (100, 0), (0, 0)]), 16.1, 16.3)
-  expect is_at(route.point_at(16.2, 5.0), 100.0, -5.0)
-  expect is_at(route.section(16.2, 16.3).point_at(16.2, 5.0), 100.0, -5.0)
-  expect is_at(route.section(16.1, 16.2).point_at(16.2, 5.0), 100.0, 5.0)
-  expect is_at(route.point_at(16.199999, 5.0), 99.999, 5.0)
-  expect is_at(route.point_at(16.200001, 5.0), 99.999, -5.0)
-}
-
 test "with kilometer posts, a section that starts at a corner keeps its first pass" {
   section = measured(three_laps(), 1000.3, 1001.5).section(1000.7, 1001.5)
   series = points([(-3, -4), (30, 0), (100, 20)])
-  expect passes(section, series[0]) == [1000.7, 1001.1, 1001.5]
+  expect pass_measures(section, series[0]) == [1000.7, 1001.1, 1001.5]
   expect_followed(section, series, [0.0, 10.0, 40.0], [1000.7, 1000.73, 1000.82])
 }
 
@@ -52,14 +95,8 @@ test "with many vertices, a section that starts at a corner keeps its first pass
   lap = in_steps(points([(0, 0), (100, 100), (0, 200), (-100, 100)]), 100)
   section = measured(laps_of(lap, 10), 0.0, 10.0).section(7.0, 10.0)
   series = points([(0, -5), (50, 50), (50, 150)])
-  expect passes(section, series[0]) == [7.0, 8.0, 9.0, 10.0]
+  expect pass_measures(section, series[0]) == [7.0, 8.0, 9.0, 10.0]
   expect_followed(section, series, [0.0, 10.0, 30.0], [7.0, 7.125, 7.375])
-}
-
-test "with many vertices, an offset at a turn goes by the leg that leaves it" {
-  route = Route(laps_of(in_steps(points([(0, 0), (10_000, 10_000)]), 1000), 1))
-  side = 5.0 / F64(2.0).sqrt()
-  expect is_at(route.point_at(route.length() / 2.0, 5.0), 10_000.0 + side, 10_000.0 - side)
 }
 
 // Each lap starts at a corner, and takes the measure up by `per_lap`.
@@ -162,13 +199,6 @@ test "a section from corner to corner has a pass at each end, and a wait stays o
   // So does a wait at a known start.
   trip = route.locate_trip(fixes, 20.0, 50.0, Start { measure: from, time: 0.0 })
   expect trip.placements.all(placed => placed is some(at) and at.measure.is_near(from, 1e-6))
-}
-
-test "a turn's measure goes by the leg that leaves, even if the last step is too short to measure" {
-  vertices = [Point(0.0, 0.0), Point(100.0 - 1e-11, 0.0), Point(100.0, 0.0), Point(0.0, 0.0)]
-  route = measured(vertices, 1000.1, 1000.3)
-  measure = each(1000.1999999999999, 1000.2, 1000.2000000000002)
-  expect is_at(route.point_at(measure, 5.0), 100.0, -5.0)
 }
 
 test "a mark beside a corner keeps its place, and no measure is carried past it" {

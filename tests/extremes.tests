@@ -194,25 +194,3 @@ test "a section is accepted even if its cut rounds to beyond the largest coordin
   expect shape.any(point => point.x > 1e100)
   expect outer.section(from, to).slice(from, to) == shape
 }
-
-test "a step of any size in a corner leaves the offset as large as the gap" (seed: u32) {
-  var rng = random.new(seed)
-  corner = if rng.chance(0.5) { Point(1.0, 2.0) } else { Point(512_345.678, 5_412_345.678) }
-  step = F64(10.0).pow(-15.0 + 12.0 * rng.float())
-
-  // None of the three legs runs straight back along another, since that leaves no side to be on.
-  entering = 7.0 * rng.float()
-  across = entering + 5.6 * (rng.float() - 0.5)
-  leaving = (entering + across) / 2.0 + 2.8 * (rng.float() - 0.5)
-  beside = toward(corner, across, step)
-  route = Route([toward(corner, entering, -100.0), corner, beside, toward(beside, leaving, 100.0)])
-  for _ in 0..20 {
-    for pass in route.locate(toward(corner, 7.0 * rng.float(), 10.0 * rng.float())) {
-      expect pass.offset.abs().is_near(pass.gap, 1e-6)
-    }
-  }
-}
-
-fn toward(from: Point, angle: F64, length: F64) -> Point {
-  Point(from.x + length * angle.cos(), from.y + length * angle.sin())
-}

@@ -1,12 +1,8 @@
 import linref { Mark, Placement, Point, Route }
 import random
+import ./checks { passes }
 import ./samples {
   elbow, grid_walk, out_and_back, points, random_marks, square, surveyed, surveyed_scale,
-}
-
-// Returns each pass's measure and offset.
-fn passes(vertices: [Point], x: F64, y: F64, tolerance: F64 = 0.0) -> List<(F64, F64)> {
-  Route(vertices).locate(Point(x, y), tolerance).map(pass => (pass.measure, pass.offset))
 }
 
 test "a nearby point has a measure and an offset" {
@@ -30,49 +26,11 @@ test "a vertex is one pass" {
   expect passes(out_and_back(), 11.0, 0.0) == [(10.0, 0.0)]
 }
 
-test "outside a corner, the offset is the distance from it" {
-  expect passes(elbow(), 13.0, -4.0) == [(10.0, -5.0)]
-  expect passes(elbow(), 10.0, -4.0) == [(10.0, -4.0)]
-  expect passes(elbow(), 13.0, 0.0) == [(10.0, -3.0)]
-}
-
-test "outside a corner whose vertex all but repeats, the offset is still the distance from it" {
-  route = Route([
-    Point(500_000.0, 5_000_000.0),
-    Point(500_100.0, 5_000_000.0),
-    Point(500_100.000_000_02, 5_000_000.000_000_02),
-    Point(500_100.0, 5_000_100.0),
-  ])
-
-  expect route.locate(Point(500_104.0, 4_999_997.0))[0].offset.is_near(-5.0, 1e-6)
-}
-
-test "outside a hairpin, the side is the same all the way around" {
-  y = each(-3.0, 3.0)
-  expect passes(points([(0, 0), (10, 0), (0, 1)]), 14.0, y) == [(10.0, -5.0)]
-  expect passes(points([(0, 0), (10, 0), (0, -1)]), 14.0, y) == [(10.0, 5.0)]
-}
-
-test "where the path turns straight back, the offset follows the segment that leaves" {
-  route = Route(out_and_back().map(surveyed))
-  for y in 1..50 {
-    expect route.locate(surveyed(Point(10.0, F64(y)))).map(pass => pass.offset < 0.0) == [true]
-  }
-}
-
 test "equally near passes are all listed, in path order" {
   expect passes(out_and_back(), 3.0, 1.0) == [(3.0, 1.0), (17.0, -1.0)]
   expect passes(elbow(), 8.0, 2.0) == [(8.0, 2.0), (12.0, 2.0)]
   expect passes(square(), 0.0, 0.0) == [(0.0, 0.0), (40.0, 0.0)]
   expect passes(square(), 5.0, 5.0) == [(5.0, 5.0), (15.0, 5.0), (25.0, 5.0), (35.0, 5.0)]
-}
-
-test "passes just either side of a turn are still two" {
-  route = Route(out_and_back().map(surveyed))
-  expect route.locate(surveyed(Point(9.99999, 1.0))).size == 2
-
-  hairpin = Route(points([(0, 0), (10, 0), (0, 3)]).map(surveyed))
-  expect hairpin.locate(surveyed(Point(9.99999, 1.0)), 1.0).size == 2
 }
 
 test "passes that both get a mark's place are listed once" {
@@ -273,13 +231,4 @@ test "with a tolerance too, the passes are those that exact arithmetic finds" (s
       }
     }
   }
-}
-
-test "after a short step, a point that's abreast of a turn goes by the leg that leaves" {
-  vertices = [Point(0.0, 0.0), Point(309.9, 929.7), Point(310.0, 930.0), Point(0.0, 0.0)]
-  route = Route(vertices, [Mark(:vertex(0), 0.0), Mark(:vertex(2), 1.0), Mark(:vertex(3), 2.0)])
-  point = Point(250.0, 950.0)
-  found = route.locate(point)
-  expect found.map(at => (at.measure, at.offset.round_to(2))) == [(1.0, -63.25)]
-  expect route.point_at(found[0].measure, found[0].offset).distance_to(point) < 1e-9
 }

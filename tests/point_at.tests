@@ -16,12 +16,6 @@ test "a positive offset is to the left" {
   expect route.point_at(14.0, -2.0) == Point(12.0, 4.0)
 }
 
-test "an offset at a corner follows the segment that leaves it, and at the end the last one" {
-  route = Route(elbow())
-  expect route.point_at(10.0, -1.0) == Point(11.0, 0.0)
-  expect route.point_at(20.0, -1.0) == Point(11.0, 10.0)
-}
-
 test "repeated vertices change nothing" {
   route = Route(points([(0, 0), (0, 0), (10, 0), (10, 0), (10, 10), (10, 10)]))
   measure = each(0.0, 4.0, 10.0, 20.0)

@@ -54,6 +54,23 @@ pub fn laps_of(lap: [Point], count: Int) -> List<Point> {
   List.filled_by(count * lap.size + 1, index => lap[index % lap.size])
 }
 
+// Splits each side of a shape into equal steps.
+pub fn in_steps(corners: [Point], steps: Int) -> List<Point> {
+  List.filled_by(corners.size * steps, index => {
+    (from, to) = (corners[index / steps], corners[(index / steps + 1) % corners.size])
+    step = F64(index % steps)
+    Point(
+      from.x + (to.x - from.x) * step / F64(steps),
+      from.y + (to.y - from.y) * step / F64(steps),
+    )
+  })
+}
+
+// Makes a route with a mark at each end.
+pub fn measured(vertices: [Point], first: F64, last: F64) -> Route {
+  Route(vertices, [Mark(:vertex(0), first), Mark(:vertex(vertices.size - 1), last)])
+}
+
 // Goes three times around a square with sides of 100, turning left.
 pub fn three_laps() -> List<Point> { laps_of(points([(0, 0), (100, 0), (100, 100), (0, 100)]), 3) }
 
@@ -131,4 +148,41 @@ pub fn uneven_round_trip(edit rng: random.Rng) -> List<Point> {
   turn = Point(10.0 + 50.0 * rng.float(), 10.0 + 50.0 * rng.float())
   part = rng.float()
   [Point(0.0, 0.0), turn, Point(part * turn.x, part * turn.y), Point(0.0, 0.0)]
+}
+
+// A road that ends at `end`, after a last step that may be very short.
+pub data Approach { end: Point, heading: Point, step: F64 }
+
+pub fn any_approach(edit rng: random.Rng) -> Approach {
+  angle = 7.0 * rng.float()
+  Approach {
+    end: if rng.chance(0.5) { Point(310.0, 930.0) } else { Point(512_345.6, 5_412_345.7) },
+    heading: Point(angle.cos(), angle.sin()),
+    step: F64(10.0).pow(2.0 - 4.0 * rng.float()),
+  }
+}
+
+pub fn Approach.point(self, ahead: F64, left: F64) -> Point {
+  Point(
+    @end.x + ahead * @heading.x - left * @heading.y,
+    @end.y + ahead * @heading.y + left * @heading.x,
+  )
+}
+
+// Goes on from the end to `next`, 1,000 away. There may be a mark at the turn, or a hair from it.
+pub fn Approach.route(self, edit rng: random.Rng, next: Point) -> Route {
+  vertices = [@point(-1000.0, 0.0), @point(-@step, 0.0), @end, next]
+  first = [0.0, 16.1, 1000.3][rng.below(3)]
+  (start, end) = (Mark(:vertex(0), first), Mark(:vertex(3), first + 2.0))
+  hair = rng.normal() * F64(10.0).powi(-rng.between(8, 12))
+  match rng.below(4) {
+    0 => Route(vertices)
+    1 => Route(vertices, [start, end])
+    2 => Route(vertices, [start, Mark(:vertex(2), first + 1.0), end])
+    else => Route(vertices, [start, Mark(:distance(1000.0 + hair), first + 1.0), end])
+  }
+}
+
+pub fn any_offset(edit rng: random.Rng) -> F64 {
+  F64(10.0).pow(4.0 * rng.float()).copysign(rng.normal())
 }

@@ -1,49 +1,63 @@
-// Points at and beside the place where a path turns straight back, or turns a corner.
-import linref { Fix, Mark, Placement, Point, Route, Start }
+// Measures and points at and beside a turn, where a path goes straight back the way that it came.
+import linref { Fix, Mark, Point, Route, Start }
 import random
-import ./samples { out_and_back }
+import ./checks { placements }
+import ./samples {
+  Approach, any_approach, any_offset, in_steps, laps_of, measured, out_and_back, points, surveyed,
+}
 
-// A road that ends at `end`, after a last step that may be very short.
-type Approach { end: Point, heading: Point, step: F64 }
+fn is_at(point: Point, x: F64, y: F64) -> Bool { point.distance_to(Point(x, y)) < 1e-9 }
 
-fn any_approach(edit rng: random.Rng) -> Approach {
-  angle = 7.0 * rng.float()
-  Approach {
-    end: if rng.chance(0.5) { Point(310.0, 930.0) } else { Point(512_345.6, 5_412_345.7) },
-    heading: Point(angle.cos(), angle.sin()),
-    step: F64(10.0).pow(2.0 - 4.0 * rng.float()),
+test "with kilometer posts, an offset at a turn goes by the leg that leaves it" {
+  route = measured(points([(0, 0), (100, 0), (0, 0)]), 16.1, 16.3)
+  expect is_at(route.point_at(16.2, 5.0), 100.0, -5.0)
+  expect is_at(route.section(16.2, 16.3).point_at(16.2, 5.0), 100.0, -5.0)
+  expect is_at(route.section(16.1, 16.2).point_at(16.2, 5.0), 100.0, 5.0)
+  expect is_at(route.point_at(16.199999, 5.0), 99.999, 5.0)
+  expect is_at(route.point_at(16.200001, 5.0), 99.999, -5.0)
+}
+
+test "with many vertices, an offset at a turn goes by the leg that leaves it" {
+  route = Route(laps_of(in_steps(points([(0, 0), (10_000, 10_000)]), 1000), 1))
+  side = 5.0 / F64(2.0).sqrt()
+  expect is_at(route.point_at(route.length() / 2.0, 5.0), 10_000.0 + side, 10_000.0 - side)
+}
+
+test "a turn's measure goes by the leg that leaves, even if the last step is too short to measure" {
+  vertices = [Point(0.0, 0.0), Point(100.0 - 1e-11, 0.0), Point(100.0, 0.0), Point(0.0, 0.0)]
+  route = measured(vertices, 1000.1, 1000.3)
+  measure = each(1000.1999999999999, 1000.2, 1000.2000000000002)
+  expect is_at(route.point_at(measure, 5.0), 100.0, -5.0)
+}
+
+test "a point that's beyond a turn has one pass, with the sideways part of its gap" {
+  y = each(3.0, -3.0)
+  found = Route(out_and_back()).locate(Point(14.0, y))
+  expect found.map(at => (at.measure, at.offset, at.gap)) == [(10.0, -y, 5.0)]
+}
+
+test "where the path turns straight back, the offset follows the segment that leaves" {
+  route = Route(out_and_back().map(surveyed))
+  for y in 1..50 {
+    expect route.locate(surveyed(Point(10.0, F64(y)))).map(pass => pass.offset < 0.0) == [true]
   }
 }
 
-fn Approach.point(self, ahead: F64, left: F64) -> Point {
-  Point(
-    @end.x + ahead * @heading.x - left * @heading.y,
-    @end.y + ahead * @heading.y + left * @heading.x,
-  )
+test "after a short step, a point that's abreast of a turn goes by the leg that leaves" {
+  vertices = [Point(0.0, 0.0), Point(309.9, 929.7), Point(310.0, 930.0), Point(0.0, 0.0)]
+  route = Route(vertices, [Mark(:vertex(0), 0.0), Mark(:vertex(2), 1.0), Mark(:vertex(3), 2.0)])
+  point = Point(250.0, 950.0)
+  found = route.locate(point)
+  expect found.map(at => (at.measure, at.offset.round_to(2))) == [(1.0, -63.25)]
+  expect route.point_at(found[0].measure, found[0].offset).distance_to(point) < 1e-9
 }
 
-// Goes on from the end to `next`, 1,000 away. There may be a mark at the turn, or a hair from it.
-fn Approach.route(self, edit rng: random.Rng, next: Point) -> Route {
-  vertices = [@point(-1000.0, 0.0), @point(-@step, 0.0), @end, next]
-  first = [0.0, 16.1, 1000.3][rng.below(3)]
-  (start, end) = (Mark(:vertex(0), first), Mark(:vertex(3), first + 2.0))
-  hair = rng.normal() * F64(10.0).powi(-rng.between(8, 12))
-  match rng.below(4) {
-    0 => Route(vertices)
-    1 => Route(vertices, [start, end])
-    2 => Route(vertices, [start, Mark(:vertex(2), first + 1.0), end])
-    else => Route(vertices, [start, Mark(:distance(1000.0 + hair), first + 1.0), end])
-  }
-}
+test "passes just either side of a turn are still two" {
+  route = Route(out_and_back().map(surveyed))
+  expect route.locate(surveyed(Point(9.99999, 1.0))).size == 2
 
-// Returns where each call puts a point.
-fn placements(route: Route, point: Point) -> List<Placement> {
-  trip = route.locate_trip([Fix(point, 0.0), Fix(point, 9.0)], 20.0, 1e5)
-  route.locate(point) + route.locate_series([point, point]) + trip.placements.filter_map(at => at)
-}
-
-fn any_offset(edit rng: random.Rng) -> F64 {
-  F64(10.0).pow(4.0 * rng.float()).copysign(rng.normal())
+  hairpin = Route(points([(0, 0), (10, 0), (0, 3)]).map(surveyed))
+  expect hairpin.locate(surveyed(Point(9.99999, 1.0)), 1.0).size == 2
 }
 
 test "at a turn or however near it, a placement's measure and offset lead back to its point" (
@@ -73,19 +87,6 @@ test "a point that's abreast of a turn goes by the leg that leaves it" (seed: u3
   for at in placements(route, road.point(0.0, left)) { expect at.offset.is_near(-left, 1e-6) }
 }
 
-test "outside a corner or however near it, the offset is as large as the gap" (seed: u32) {
-  var rng = random.new(seed)
-  road = any_approach(edit rng)
-  route = road.route(edit rng, road.point(0.0, 1000.0))
-  for _ in 0..20 {
-    short = rng.float() * F64(10.0).powi(-rng.between(4, 14))
-    right = any_offset(edit rng).abs()
-    for at in placements(route, road.point(-short, -right)) {
-      expect at.offset.is_near(-right, 1e-6)
-    }
-  }
-}
-
 test "a mark that's at the very edge of rounding from a turn gives one side both ways" {
   road = Approach {
     end: Point(310.0, 930.0),
@@ -110,10 +111,4 @@ test "a fix isn't taken to a turn faster than the top speed, however far off it 
 
   trip = route.locate_trip([Fix(Point(-1e20, 0.0), 0.0), far], 20.0, 1e100)
   expect trip.placements is [some(first), some(last)] and last.distance - first.distance <= 20.0
-}
-
-test "a point that's beyond a turn has one pass, with the sideways part of its gap" {
-  y = each(3.0, -3.0)
-  found = Route(out_and_back()).locate(Point(14.0, y))
-  expect found.map(at => (at.measure, at.offset, at.gap)) == [(10.0, -y, 5.0)]
 }
