@@ -3,6 +3,7 @@ import linref { Fix, Point, Route, Start, Trip }
 import random
 import ../test/models/cheapest { Problem }
 import ../test/models/closest { closest_placement }
+import ./past_failures { edge_of_a_tie, far_start_and_many_more, far_start_and_two_more }
 import ./samples {
   far_start, grid_walk, journey, one_by_one, stray_before_two_tracks, surveyed, surveyed_scale,
   trail, uneven_round_trip,
@@ -153,10 +154,7 @@ fn expect_like_series(vertices: [Point], series: [Point], tolerance: F64) {
   }
 }
 
-fn expect_drawn_trip_like_series(seed: u32) {
-  var rng = random.new(seed)
-  route = Route(trail(edit rng))
-  series = journey(edit rng, route, rng.between(1, 80))
+fn expect_as_close_as_series(route: Route, series: [Point]) {
   expected = route.locate_series(series)
   for limit in [1e9, 1e100] {
     placements = route.locate_trip(one_by_one(series), limit, limit).placements
@@ -170,11 +168,14 @@ fn expect_drawn_trip_like_series(seed: u32) {
 }
 
 test "with limits too large to matter, a trip is a series" (seed: u32) {
-  expect_drawn_trip_like_series(seed)
+  var rng = random.new(seed)
+  route = Route(trail(edit rng))
+  expect_as_close_as_series(route, journey(edit rng, route, rng.between(1, 80)))
 }
 
 test "at the edge of a tie, a trip and a series are as close as each other" {
-  expect_drawn_trip_like_series(1491438205)
+  (vertices, series) = edge_of_a_tie()
+  expect_as_close_as_series(Route(vertices), series)
 }
 
 test "with limits too large to matter, a trip breaks ties as a series does" (seed: u32) {
@@ -196,9 +197,8 @@ test "what a trip's first fixes cost doesn't blur the rest" (seed: u32) {
 }
 
 test "after far fixes, a gap that's smaller by 3e-8 still wins" {
-  var rng = random.new(u32(each(4118361796, 1880742830)))
-  (vertices, first, rest) = far_start(edit rng)
-  expect_like_series(vertices, first + rest, 1e-6)
+  (vertices, series) = each(far_start_and_many_more(), far_start_and_two_more())
+  expect_like_series(vertices, series, 1e-6)
 }
 
 test "a trusted first fix at (0, 0) doesn't put a later one on the farther of two tracks" {
