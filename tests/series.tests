@@ -233,14 +233,12 @@ test "a series through the marks gives exactly their measures" (seed: u32) {
 }
 
 test "a far point doesn't spoil those before it" {
-  (route, away) = (Route(road()), each(1e7, 1e17, 1e30))
-  series = points([(100, 1), (200, 1), (300, 1)]) + [Point(away, away)]
-  placements = route.locate_series(series) catch e {
-    expect away > 1e7 and "{e}".starts_with("point 3 ")
-    return
-  }
-
+  (route, near) = (Route(road()), points([(100, 1), (200, 1), (300, 1)]))
+  placements = route.locate_series(near + [Point(1e7, 1e7)])
   expect placements.map(at => at.measure) == [100.0, 200.0, 300.0, 1000.0]
+
+  away = each(1e17, 1e30)
+  expect route.locate_series(near + [Point(away, away)]) fails :too_far(3)
 }
 
 test "a point that's too far for a series can still be located, or left out of a trip" {
@@ -252,7 +250,7 @@ test "a point that's too far for a series can still be located, or left out of a
     == [100.0, 200.0, 300.0, none]
 }
 
-test "beside a point at any distance, the others are placed closest or the series is refused" (
+test "a point beyond the limit is refused, and beside any other, the rest are placed closest" (
   seed: u32,
 ) {
   var rng = random.new(seed)
@@ -273,12 +271,14 @@ test "beside a point at any distance, the others are placed closest or the serie
     length * F64(10.0).pow(if rng.chance(0.7) { 12.0 * rng.float() } else { 90.0 * rng.float() })
   index = rng.below(7)
   x = if index == 0 { -away } else if index == 6 { away } else { expected[index] }
-  series.insert(index, Point(origin.x + x, origin.y + away))
-  var placements = route.locate_series(series) catch e {
-    expect away > 1e4 * length and "{e}".starts_with("point {index} ")
+  far = Point(origin.x + x, origin.y + away)
+  series.insert(index, far)
+  if max(far.x.abs(), far.y.abs()) > 1e5 * length + 2.0 * max(origin.x + length, origin.y) {
+    expect route.locate_series(series) fails :too_far(named) and named == index
     return
   }
 
+  var placements = route.locate_series(series)
   _ = placements.remove(index)
   for which, at in placements { expect at.distance.is_near(expected[which], 1e-6) }
 }
