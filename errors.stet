@@ -100,7 +100,8 @@ TripError is Shown {
 pub type SpanError =
   // This time is NaN, or outside those of the placed fixes and the known start.
   | time_outside(F64)
-  // The same, for a measure.
+  // This measure is NaN or off the route, or it's outside those of the placed fixes and the known
+  // start by more than rounding.
   | measure_outside(F64)
 
 SpanError is Shown {

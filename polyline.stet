@@ -310,6 +310,13 @@ fn Polyline.turn_abreast_of(self, point: Point, index: Int, distance: F64) -> F6
 // Returns the noise in lengths that are measured between the line and a point.
 pub fn Polyline.noise_at(self, point: Point) -> F64 { max(@noise, point_noise(point)) }
 
+// The same, for the farthest of several points.
+pub fn Polyline.noise_among(self, points: [Point]) -> F64 {
+  var noise = @noise
+  for point in points { noise = max(noise, point_noise(point)) }
+  noise
+}
+
 // Returns the distance from a point to the nearest place on the line.
 pub fn Polyline.gap_to(self, point: Point) -> F64 { @tree.gap_to(@segments, point) }
 

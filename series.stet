@@ -3,15 +3,15 @@
 //
 // This is dynamic programming over the whole line, and not over sampled places. After each point,
 // it knows this function of d: the least cost so far, if the latest point is no farther along than
-// d. That function never rises. It's made of falling pieces of parabolas, here called slopes, and
-// is level between them. The next point either shares a place with the latest one, on a slope, or
-// moves ahead to a level stretch and leaves the others at the foot of the slope before it.
+// d. That function never rises. It's made of falling pieces of parabolas, here called descents, and
+// is level between them. The next point either shares a place with the latest one, on a descent, or
+// moves ahead to a level stretch and leaves the others at the foot of the descent before it.
 //
 // What the earlier points cost mustn't blur a choice for the later ones. So costs are counted from
 // the least one before the latest point, and two placements are compared by just the points that
 // they place differently.
 import math
-import ./plane { Point, Segment, never_falls, rounding_noise }
+import ./plane { Point, Segment, nearest_in, never_falls, rounding_noise }
 import ./polyline { Polyline }
 
 // No list can be longer than this.
@@ -33,7 +33,7 @@ spec fn is_behind(earlier: Frozen<Group>?, distance: F64) -> Bool {
 
 // The cost of putting the latest `size` points together at a distance in `from..=to`, which is
 // within one segment.
-type Slope {
+type Descent {
   segment: Size,
   from: F64,
   to: F64,
@@ -44,22 +44,22 @@ type Slope {
   earlier: Frozen<Group>?,
   // The cost of the earlier groups, which `floor` leaves out.
   earlier_cost: F64,
-  // The cost of those earlier groups that the slope before this one has too.
+  // The cost of those earlier groups that the descent before this one has too.
   shared_cost: F64,
 }
   claim 0.0 <= @from <= @to and is_behind(@earlier, @from)
 
-// Makes a slope with no points on it yet.
-fn Slope.level(
+// Makes a descent with no points on it yet.
+fn Descent.level(
   segment: Size,
   from: F64,
   to: F64,
   cost: F64,
   take earlier: Frozen<Group>?,
-) -> Slope {
+) -> Descent {
   proved require 0.0 <= from <= to, is_behind(earlier, from)
 
-  Slope {
+  Descent {
     segment,
     from,
     to,
@@ -72,23 +72,23 @@ fn Slope.level(
   }
 }
 
-fn Slope.cost_at(self, distance: F64) -> F64 {
+fn Descent.cost_at(self, distance: F64) -> F64 {
   @earlier_cost + (@floor + F64(@size) * (distance - @center) * (distance - @center))
 }
 
-fn Slope.counted_from(self, cost: F64) -> Slope {
-  Slope { ..self, earlier_cost: @earlier_cost - cost, shared_cost: @shared_cost - cost }
+fn Descent.counted_from(self, cost: F64) -> Descent {
+  Descent { ..self, earlier_cost: @earlier_cost - cost, shared_cost: @shared_cost - cost }
 }
 
 // Adds one more point's parabola. This is Welford's update, which subtracts no large sums.
-fn Slope.joined_by(self, point: Point, segment: Segment) -> Slope {
+fn Descent.joined_by(self, point: Point, segment: Segment) -> Descent {
   proved require @size < most_points
 
   abreast = segment.abreast(point)
   offset = segment.offset_of(point)
   pull = abreast - @center
   share = F64(@size) / F64(@size + 1)
-  Slope {
+  Descent {
     ..self,
     size: @size + 1,
     center: abreast - share * pull,
@@ -96,84 +96,81 @@ fn Slope.joined_by(self, point: Point, segment: Segment) -> Slope {
   }
 }
 
-// Returns the distance in `from..=to` that's nearest to the given one.
-fn Slope.nearest_to(self, distance: F64) -> F64 {
-  if distance >= @to { @to } else if distance > @from { distance } else { @from }
-}
-
-fn Slope.group_at_foot(self) -> Frozen<Group> {
+fn Descent.group_at_foot(self) -> Frozen<Group> {
   Frozen.of(Group { distance: @to, size: @size, earlier: @earlier })
 }
 
-// The function that the top of this file describes, as its slopes in path order. `least` is its
+// The function that the top of this file describes, as its descents in path order. `least` is its
 // value after the last of them, or the limit while there are none.
-type Costs {
-  slopes: List<Slope>,
+type SeriesCosts {
+  descents: List<Descent>,
   least: F64,
-  // The cost of the groups that the last slope shares with every one that's been offered since.
+  // The cost of the groups that the last descent shares with every one that's been offered since.
   shared_cost: F64 = 0.0,
 }
 
-// Whether every slope is on the line, and places this many points along with the groups before it.
-spec fn Costs.places(self, line: Polyline, count: Int) -> Bool {
-  every slope in @slopes {
-    slope.segment < line.segments.size
-      and slope.to <= line.length()
-      and slope.size + points_in(slope.earlier) == count
+// Whether every descent is on the line, and places this many points along with the groups before
+// it.
+spec fn SeriesCosts.places(self, line: Polyline, count: Int) -> Bool {
+  every descent in @descents {
+    descent.segment < line.segments.size
+      and descent.to <= line.length()
+      and descent.size + points_in(descent.earlier) == count
   }
 }
 
-spec fn Costs.count(self) -> Int { @slopes[0].size + points_in(@slopes[0].earlier) }
+spec fn SeriesCosts.count(self) -> Int { @descents[0].size + points_in(@descents[0].earlier) }
 
-fn Costs.of_no_points() -> Costs {
-  Costs { slopes: [Slope.level(0, 0.0, 0.0, 0.0, none)], least: 0.0 }
+fn SeriesCosts.of_no_points() -> SeriesCosts {
+  SeriesCosts { descents: [Descent.level(0, 0.0, 0.0, 0.0, none)], least: 0.0 }
 }
 
 // Keeps the part of a parabola, if any, that falls below everything before it.
-fn Costs.offer(edit self, take slope: Slope, noise: F64) {
-  foot = slope.nearest_to(slope.center)
-  cost = slope.cost_at(foot)
-  @shared_cost = min(@shared_cost, slope.shared_cost)
+fn SeriesCosts.offer(edit self, take descent: Descent, noise: F64) {
+  foot = nearest_in(descent.from, descent.to, descent.center)
+  cost = descent.cost_at(foot)
+  @shared_cost = min(@shared_cost, descent.shared_cost)
 
   // A descent that carries straight on is followed to its foot, however little that gains. Any
   // other place has to win by more than rounding, so that the earlier of two equal passes is kept.
-  carries_on = @slopes.last() is some(last) and slope.from <= last.to + noise < foot
+  carries_on = @descents.last() is some(last) and descent.from <= last.to + noise < foot
   if carries_on {
-    @slopes.push(Slope { ..slope, to: foot, shared_cost: @shared_cost })
+    @descents.push(Descent { ..descent, to: foot, shared_cost: @shared_cost })
   } else if @least == F64.infinity() or @is_beaten_by(cost, noise) {
-    crossing = slope.center - ((@least - slope.earlier_cost - slope.floor) / F64(slope.size)).sqrt()
-    from = min(slope.nearest_to(crossing), foot)
-    @slopes.push(Slope { ..slope, from, to: foot, shared_cost: @shared_cost })
+    crossing =
+      descent.center - ((@least - descent.earlier_cost - descent.floor) / F64(descent.size)).sqrt()
+    from = min(nearest_in(descent.from, descent.to, crossing), foot)
+    @descents.push(Descent { ..descent, from, to: foot, shared_cost: @shared_cost })
   } else {
     return
   }
 
   @least = cost
-  @shared_cost = slope.earlier_cost
+  @shared_cost = descent.earlier_cost
 }
 
-fn Costs.is_beaten_by(self, cost: F64, noise: F64) -> Bool {
-  if @slopes.is_empty() { return cost < @least }
+fn SeriesCosts.is_beaten_by(self, cost: F64, noise: F64) -> Bool {
+  if @descents.is_empty() { return cost < @least }
   (cost - @shared_cost).sqrt() + noise < (@least - @shared_cost).sqrt()
 }
 
-// Offers each place for the point on the level stretch between two slopes, or after the last one.
-fn Costs.offer_ahead(
+// Offers each place for the point on the level stretch between two descents, or after the last one.
+fn SeriesCosts.offer_ahead(
   edit self,
   line: Polyline,
   point: Point,
-  behind: Slope,
-  ahead: Slope?,
+  behind: Descent,
+  ahead: Descent?,
   noise: F64,
 ) {
   proved require behind.segment < line.segments.size
-  proved require if ahead is some(slope) {
-    slope.segment < line.segments.size and slope.from <= line.length()
+  proved require if ahead is some(descent) {
+    descent.segment < line.segments.size and descent.from <= line.length()
   }
 
   spec count = behind.size + points_in(behind.earlier) + 1
   claim if (old self).places(line, count) { @places(line, count) }
-  claim @slopes.size >= old @slopes.size
+  claim @descents.size >= old @descents.size
 
   end = ahead?.from else line.length()
   if behind.to >= end { return }
@@ -190,7 +187,7 @@ fn Costs.offer_ahead(
     from = max(segment.start, behind.to)
     to = min(segment.end, end)
     if from < to {
-      @offer(Slope.level(index, from, to, level, earlier).joined_by(point, segment), noise)
+      @offer(Descent.level(index, from, to, level, earlier).joined_by(point, segment), noise)
     }
 
     next = index + 1
@@ -199,36 +196,36 @@ fn Costs.offer_ahead(
 
 // Returns the costs after one more point, leaving out every place that costs more than the limit.
 // They and the limit are counted from the least cost before that point.
-fn Costs.after(self, line: Polyline, point: Point, limit: F64, noise: F64) -> Costs {
-  proved require not @slopes.is_empty() and @places(line, @count()) and @count() < most_points
+fn SeriesCosts.after(self, line: Polyline, point: Point, limit: F64, noise: F64) -> SeriesCosts {
+  proved require not @descents.is_empty() and @places(line, @count()) and @count() < most_points
 
   claim result.places(line, @count() + 1)
-  claim if limit == F64.infinity() { not result.slopes.is_empty() }
+  claim if limit == F64.infinity() { not result.descents.is_empty() }
 
-  var next = Costs { slopes: [], least: limit }
-  for index in 0..@slopes.size {
-    // With no limit, the first slope that's offered is always kept.
-    invariant if next.slopes.is_empty() and limit == F64.infinity() {
+  var next = SeriesCosts { descents: [], least: limit }
+  for index in 0..@descents.size {
+    // With no limit, the first descent that's offered is always kept.
+    invariant if next.descents.is_empty() and limit == F64.infinity() {
       index == 0 and next.least == limit
     }
 
-    slope = @slopes[index].counted_from(@least)
-    next.offer(slope.joined_by(point, line.segments[slope.segment]), noise)
-    next.offer_ahead(line, point, slope, @slopes.get(index + 1), noise)
+    descent = @descents[index].counted_from(@least)
+    next.offer(descent.joined_by(point, line.segments[descent.segment]), noise)
+    next.offer_ahead(line, point, descent, @descents.get(index + 1), noise)
   }
 
   next
 }
 
 // Returns the distance of each point so far, in the cheapest placement.
-fn Costs.distances(self) -> List<F64> {
-  require not @slopes.is_empty()
+fn SeriesCosts.distances(self) -> List<F64> {
+  require not @descents.is_empty()
 
-  spec last = @slopes[@slopes.size - 1]
+  spec last = @descents[@descents.size - 1]
   claim never_falls(result) and result.size == last.size + points_in(last.earlier)
   claim every distance in result { 0.0 <= distance <= last.to }
 
-  var distances = List<F64>(), next = some(@slopes[@slopes.size - 1].group_at_foot())
+  var distances = List<F64>(), next = some(@descents[@descents.size - 1].group_at_foot())
   while next is some(group) {
     invariant every distance in distances {
       is_behind(next, distance) and 0.0 <= distance <= last.to
@@ -247,7 +244,7 @@ fn Costs.distances(self) -> List<F64> {
 
 // A placement's excess is what it costs over putting each point at its own nearest place. It can
 // only grow as points are added, so whatever is over budget can be dropped at once, and that leaves
-// just a few slopes near the answer.
+// just a few descents near the answer.
 type Attempt =
   | placed(List<F64>)
   // The budget ran out at some point, where the least excess was this.
@@ -259,13 +256,13 @@ fn attempt(line: Polyline, points: [Point], gaps: [F64], budget: F64, noise: F64
 
   claim if result is :placed(distances) { is_placement(line, points, distances) }
 
-  var costs = Costs.of_no_points(), excess = 0.0
+  var costs = SeriesCosts.of_no_points(), excess = 0.0
   for index, point in points {
-    invariant not costs.slopes.is_empty() and costs.places(line, index)
+    invariant not costs.descents.is_empty() and costs.places(line, index)
 
     unavoidable = gaps[index] * gaps[index]
     next = costs.after(line, point, unavoidable + (budget - excess), noise)
-    if next.slopes.is_empty() {
+    if next.descents.is_empty() {
       least = costs.after(line, point, F64.infinity(), noise).least
       return :over_budget(excess + (least - unavoidable))
     }
@@ -280,13 +277,13 @@ fn attempt(line: Polyline, points: [Point], gaps: [F64], budget: F64, noise: F64
   :placed(costs.distances())
 }
 
-// Gives the same answer as an attempt that succeeds, but keeps every slope, which is slow.
+// Gives the same answer as an attempt that succeeds, but keeps every descent, which is slow.
 fn place_without_budget(line: Polyline, points: [Point], noise: F64) -> List<F64> {
   claim is_placement(line, points, result)
 
-  var costs = Costs.of_no_points()
+  var costs = SeriesCosts.of_no_points()
   for index, point in points {
-    invariant not costs.slopes.is_empty() and costs.places(line, index)
+    invariant not costs.descents.is_empty() and costs.places(line, index)
 
     costs = costs.after(line, point, F64.infinity(), noise)
   }
@@ -310,8 +307,7 @@ pub fn series_limit(line: Polyline) -> F64 {
 pub fn place_in_order(line: Polyline, points: [Point]) -> List<F64> {
   claim is_placement(line, points, result)
 
-  var noise = line.noise
-  for point in points { noise = max(noise, line.noise_at(point)) }
+  noise = line.noise_among(points)
   gaps = points.map(point => line.gap_to(point))
 
   // The budget starts with only what rounding needs. Any budget that's enough gives the best

@@ -39,7 +39,7 @@ spec fn has_distances(curve: Parabola) -> Bool {
   curve.from >= 0.0 and curve.low >= 0.0 and curve.to >= 0.0
 }
 
-pub type Costs {
+pub type TripCosts {
   // These are in path order, and their costs are counted from the least.
   pieces: List<Piece>,
   pub readonly least: F64,
@@ -47,17 +47,17 @@ pub type Costs {
 }
 
 // Before its first fix, a trip is somewhere in `from..=to`.
-pub fn Costs.new(from: F64, to: F64) -> Costs {
+pub fn TripCosts.new(from: F64, to: F64) -> TripCosts {
   proved require from >= 0.0, to >= 0.0
 
   piece = Piece { curve: Parabola.level(from, to, 0.0), settled: no_fixes, shared: no_fixes }
-  Costs { pieces: [piece], least: 0.0, so_far: no_fixes }
+  TripCosts { pieces: [piece], least: 0.0, so_far: no_fixes }
 }
 
 // Returns the costs after the trip has moved ahead by up to a stride, and no farther than `end`.
 // What falls stays where it is, what rises moves a stride ahead, and each dip widens to fill the
 // space.
-pub fn Costs.after_moving(self, stride: F64, end: F64) -> Costs {
+pub fn TripCosts.after_moving(self, stride: F64, end: F64) -> TripCosts {
   proved require stride >= 0.0, end >= 0.0
 
   var next = Pieces(3 * @pieces.size)
@@ -83,13 +83,13 @@ pub fn Costs.after_moving(self, stride: F64, end: F64) -> Costs {
     if rising.from < to { next.offer(Parabola { ..rising, to }, piece.settled) }
   }
 
-  Costs { pieces: next.kept, least: @least, so_far: @so_far }
+  TripCosts { pieces: next.kept, least: @least, so_far: @so_far }
 }
 
 // Whether the costs stop falling at a piece's lowest place. Where two pieces touch, their costs
 // are equal or too high to matter. So this doesn't compare them, which would find dips in the
 // rounding.
-fn Costs.has_dip(self, index: Int) -> Bool {
+fn TripCosts.has_dip(self, index: Int) -> Bool {
   require 0 <= index < @pieces.size
 
   low = @pieces[index].curve.low
@@ -97,14 +97,20 @@ fn Costs.has_dip(self, index: Int) -> Bool {
   not was_rising and not @falls_to_next(index)
 }
 
-fn Costs.falls_to_next(self, index: Int) -> Bool {
+fn TripCosts.falls_to_next(self, index: Int) -> Bool {
   require 0 <= index < @pieces.size
 
   @pieces.get(index + 1) is some(next) and next.curve.from <= @pieces[index].curve.low
 }
 
 // Returns the costs after one more fix, without the pieces that are wholly over a limit.
-pub fn Costs.after_fix(self, line: Polyline, point: Point, reach: F64, limit: F64) -> Costs {
+pub fn TripCosts.after_fix(
+  self,
+  line: Polyline,
+  point: Point,
+  reach: F64,
+  limit: F64,
+) -> TripCosts {
   if @pieces.is_empty() { return self }
   (from, to) = (@pieces[0].curve.from, @pieces[@pieces.size - 1].curve.to)
   spare = limit - @least
@@ -128,7 +134,7 @@ pub fn Costs.after_fix(self, line: Polyline, point: Point, reach: F64, limit: F6
 
   for edit piece in next.kept { piece.curve.least -= least }
   so_far = Prefix { count: @so_far.count + 1.0, gaps: @so_far.gaps + least.abs().sqrt() }
-  Costs { pieces: next.kept, least: @least + least, so_far }
+  TripCosts { pieces: next.kept, least: @least + least, so_far }
 }
 
 // Returns what one fix costs at each place in `from..=to`, in path order. Where that's more than
@@ -169,7 +175,7 @@ fn charges_for(
 
 // Returns the latest fix's cheapest place that's no more than a stride behind the next one's. Of
 // places that are equal to within rounding, it's the earliest.
-pub fn Costs.best_behind(self, next: F64, stride: F64, noise: F64) -> F64 {
+pub fn TripCosts.best_behind(self, next: F64, stride: F64, noise: F64) -> F64 {
   proved require next >= 0.0, next.is_finite(), stride >= 0.0
 
   claim result >= 0.0 and is_within_stride(result, next, stride)
@@ -200,7 +206,7 @@ pub spec fn is_within_stride(from: F64, to: F64, stride: F64) -> Bool {
 }
 
 // Returns what a piece's cost would gain if each gap after the shared fixes grew by the noise.
-fn Costs.rounding(self, cost: F64, shared: Prefix, noise: F64) -> F64 {
+fn TripCosts.rounding(self, cost: F64, shared: Prefix, noise: F64) -> F64 {
   count = @so_far.count - shared.count
   gaps = (@so_far.gaps - shared.gaps) + (count * (cost - shared.excess).abs()).sqrt()
   noise * (2.0 * gaps + count * noise) + rounding_noise(cost)

@@ -1,7 +1,7 @@
 import random
 
 // The least cost anywhere in `from..=to`.
-fn Costs.least_in(self, from: F64, to: F64) -> F64 {
+fn TripCosts.least_in(self, from: F64, to: F64) -> F64 {
   var least = F64.infinity()
   for piece in @pieces {
     (low, high) = (max(from, piece.curve.from), min(to, piece.curve.to))
@@ -17,7 +17,7 @@ test "each step changes the cost of every place as it should" (seed: u32) {
   var rng = random.new(seed)
   line = Polyline(List.filled_by(rng.between(2, 12), _ => scatter(edit rng)))
   reach = 0.1 + 4.0 * rng.float()
-  var costs = Costs(0.0, line.length())
+  var costs = TripCosts(0.0, line.length())
   for _ in 0..12 {
     stride = if rng.chance(0.2) { 0.0 } else { 20.0 * rng.float().powi(3) }
     point = scatter(edit rng)

@@ -8,7 +8,7 @@
 // makes larger ones quick to solve, and so on up to the whole trip.
 import ./plane { Point, never_falls, rounding_noise }
 import ./polyline { Polyline }
-import ./trip_costs { Costs, is_within_stride }
+import ./trip_costs { TripCosts, is_within_stride }
 
 // One fix of a trip.
 pub data Step {
@@ -22,9 +22,9 @@ pub data Step {
 // Each block is made of this many smaller ones. More would take fewer rounds, with looser bounds.
 const block_growth = 8
 
-// Each attempt has four times the slack of the one before. After about 75 of them, that's more than
+// Each sweep has four times the slack of the one before. After about 75 of them, that's more than
 // any trip can cost, so this limit is only here to make plain that the search ends.
-const most_attempts = 100
+const most_sweeps = 100
 
 // To save memory, only the costs before every so many fixes are kept for the way back.
 const checkpoint_spacing = 256
@@ -54,9 +54,7 @@ pub fn place_trip(line: Polyline, steps: [Step], reach: F64, start: F64?) -> Lis
   claim every distance in result { line.covers(distance) }
   claim every i in 1..steps.size { is_within_stride(result[i - 1], result[i], steps[i].stride) }
 
-  var noise = line.noise
-  for step in steps { noise = max(noise, line.noise_at(step.point)) }
-  var search = Search { line, reach, noise }
+  var search = Search { line, reach, noise: line.noise_among(steps.map(step => step.point)) }
   (from, to) = (start else 0.0, start else line.length())
 
   // At first, each fix is a block.
@@ -67,19 +65,19 @@ pub fn place_trip(line: Polyline, steps: [Step], reach: F64, start: F64?) -> Lis
       invariant farthest >= 0.0
 
       edit block = stages[first..min(first + size, stages.size)]
-      _ = search.join(edit block, Costs(from, min(farthest, line.length())))
+      _ = search.join(edit block, TripCosts(from, min(farthest, line.length())))
       for stage in block { farthest += stage.step.stride }
     }
 
     size *= block_growth
   }
 
-  attempt = search.join(edit stages, Costs(from, to))
-  search.trace_back(stages, attempt)
+  sweep = search.join(edit stages, TripCosts(from, to))
+  search.trace_back(stages, sweep)
 }
 
 // Makes one block out of several, and finds its least cost.
-fn Search.join(edit self, edit stages: [Stage], initial: Costs) -> Attempt {
+fn Search.join(edit self, edit stages: [Stage], initial: TripCosts) -> Sweep {
   claim result.covers(stages)
   claim every i, stage in stages { identical(stage.step, (old stages)[i].step) }
 
@@ -89,25 +87,25 @@ fn Search.join(edit self, edit stages: [Stage], initial: Costs) -> Attempt {
     bound += replace(edit stages[index].alone, 0.0)
   }
 
-  attempt = @solve(stages, initial, bound)
-  if not stages.is_empty() { stages[0].alone = attempt.cost }
-  @excess = attempt.cost - bound
-  attempt
+  sweep = @solve(stages, initial, bound)
+  if not stages.is_empty() { stages[0].alone = sweep.cost }
+  @excess = sweep.cost - bound
+  sweep
 }
 
 // Tries larger budgets until one is enough. Any that is gives the same answer.
-fn Search.solve(self, stages: [Stage], initial: Costs, bound: F64) -> Attempt {
+fn Search.solve(self, stages: [Stage], initial: TripCosts, bound: F64) -> Sweep {
   claim result.covers(stages)
 
   count = F64(stages.size + 1)
   var slack = 2.0 * (max(@excess, bound / count) + @margin(bound, count))
-  for _ in 0..most_attempts {
-    attempt = @attempt(stages, initial, bound + slack)
-    if attempt.cost + @margin(attempt.cost, count) <= attempt.budget { return attempt }
+  for _ in 0..most_sweeps {
+    sweep = @sweep(stages, initial, bound + slack)
+    if sweep.cost + @margin(sweep.cost, count) <= sweep.budget { return sweep }
     slack *= 4.0
   }
 
-  @attempt(stages, initial, F64.infinity())
+  @sweep(stages, initial, F64.infinity())
 }
 
 // At the edge of the budget, rounding could drop the earlier of two equal answers and keep the
@@ -116,32 +114,33 @@ fn Search.margin(self, cost: F64, count: F64) -> F64 {
   8.0 * @noise * ((count * cost.abs()).sqrt() + count * @noise) + count * rounding_noise(cost)
 }
 
-// The cost is infinite if nothing was within the budget.
-type Attempt { budget: F64, cost: F64, checkpoints: List<Costs> }
+// One run forward through a block's fixes, within a budget. The cost is infinite if nothing was
+// within it.
+type Sweep { budget: F64, cost: F64, checkpoints: List<TripCosts> }
 
-spec fn Attempt.covers(self, stages: [Stage]) -> Bool {
+spec fn Sweep.covers(self, stages: [Stage]) -> Bool {
   @checkpoints.size * checkpoint_spacing >= stages.size
 }
 
-fn Search.attempt(self, stages: [Stage], initial: Costs, budget: F64) -> Attempt {
+fn Search.sweep(self, stages: [Stage], initial: TripCosts, budget: F64) -> Sweep {
   claim result.covers(stages)
 
-  var costs = initial, checkpoints = List<Costs>()
+  var costs = initial, checkpoints = List<TripCosts>()
   for index, stage in stages {
     if index % checkpoint_spacing == 0 { checkpoints.push(costs) }
     costs = @after(costs, stage, budget)
   }
 
-  Attempt { budget, cost: costs.least, checkpoints }
+  Sweep { budget, cost: costs.least, checkpoints }
 }
 
-fn Search.after(self, costs: Costs, stage: Stage, budget: F64) -> Costs {
+fn Search.after(self, costs: TripCosts, stage: Stage, budget: F64) -> TripCosts {
   moved = costs.after_moving(stage.step.stride, @line.length())
   moved.after_fix(@line, stage.step.point, @reach, budget - stage.rest)
 }
 
-fn Search.trace_back(self, stages: [Stage], attempt: Attempt) -> List<F64> {
-  proved require attempt.covers(stages)
+fn Search.trace_back(self, stages: [Stage], sweep: Sweep) -> List<F64> {
+  proved require sweep.covers(stages)
 
   claim result.size == stages.size and never_falls(result)
   claim every distance in result { @line.covers(distance) }
@@ -149,7 +148,7 @@ fn Search.trace_back(self, stages: [Stage], attempt: Attempt) -> List<F64> {
     is_within_stride(result[i - 1], result[i], stages[i].step.stride)
   }
 
-  var distances = List.filled(stages.size, 0.0), history = List<Costs>()
+  var distances = List.filled(stages.size, 0.0), history = List<TripCosts>()
 
   // The trip can end anywhere, as if it then had all the time it needed to reach the line's end.
   var next = @line.length(), stride = F64.infinity()
@@ -164,9 +163,9 @@ fn Search.trace_back(self, stages: [Stage], attempt: Attempt) -> List<F64> {
     }
 
     if history.is_empty() {
-      var costs = attempt.checkpoints[index / checkpoint_spacing]
+      var costs = sweep.checkpoints[index / checkpoint_spacing]
       for stage in stages[index - index % checkpoint_spacing..=index] {
-        costs = @after(costs, stage, attempt.budget)
+        costs = @after(costs, stage, sweep.budget)
         history.push(costs)
       }
     }

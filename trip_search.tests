@@ -2,7 +2,7 @@ import random
 
 // Keeps every place after every fix.
 fn place_plainly(line: Polyline, steps: [Step], reach: F64, start: F64?) -> List<F64> {
-  var costs = Costs(start else 0.0, start else line.length()), noise = line.noise
+  var costs = TripCosts(start else 0.0, start else line.length()), noise = line.noise
   history = steps.map(step => {
     noise = max(noise, line.noise_at(step.point))
     costs = costs.after_moving(step.stride, line.length())
