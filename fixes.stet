@@ -1,6 +1,7 @@
 // The timed points of a trip, and finding where on a line they go.
 import ./errors { TripError }
-import ./plane { Point, is_usable, is_usable_point }
+import ./numbers { is_usable }
+import ./plane { Point, is_usable_point }
 import ./polyline { Polyline }
 import ./timeline { Waypoint }
 import ./trip_search { Step, place_trip }

@@ -14,8 +14,9 @@ import ./calibration {
 import ./errors
 import ./fixes as fixing { are_good_fixes, check_fixes, fix_distances }
 import ./marks as marking
+import ./numbers { is_usable, nearest_in, never_falls }
 import ./passes { nearest_passes }
-import ./plane { is_usable, is_usable_point, nearest_in, never_falls, point_noise }
+import ./plane { is_usable_point, point_noise }
 import ./polyline { Polyline }
 import ./series { place_in_order, series_limit }
 import ./stretch { Stretch }

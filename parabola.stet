@@ -1,5 +1,5 @@
 // Pieces of parabolas. Along one segment, a point's squared gap is one, and so is a sum of them.
-import ./plane { nearest_in }
+import ./numbers { nearest_in }
 
 // A cost for each distance in `from..=to`. It's counted from its lowest place in that range, and
 // not from its center, so that no large numbers are subtracted even if the center is far away.

@@ -1,6 +1,7 @@
 // Finds the passes that a line makes by a point. A pass is a place where the line stops getting
 // nearer to the point, and then moves away or ends.
-import ./plane { Point, always_rises, drift }
+import ./numbers { always_rises }
+import ./plane { Point, drift }
 import ./polyline { Polyline }
 
 type Pass { segment: Int, distance: F64, gap: F64 }

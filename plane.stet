@@ -1,18 +1,8 @@
 // Points in a flat plane, and the straight segments between them.
-
-// Distances get squared and summed, and this leaves room to do so without overflow.
-const largest_number = 1e100
-
-// Returns false for NaN and the infinities too.
-pub fn is_usable(number: F64) -> Bool { number.abs() <= largest_number }
+import ./numbers { is_usable }
 
 // Returns a bound on what a few steps of arithmetic can lose on numbers of this size.
 pub fn rounding_noise(size: F64) -> F64 { 16.0 * F64.epsilon() * size }
-
-// Returns the number in `from..=to` that's nearest to the given one.
-pub fn nearest_in(from: F64, to: F64, number: F64) -> F64 {
-  if number >= to { to } else if number > from { number } else { from }
-}
 
 pub data Point { x: F64, y: F64 }
 
@@ -82,17 +72,4 @@ pub fn Segment.gap_to(self, point: Point) -> F64 {
 // it, which moves the pass by more if the point is far away.
 pub fn drift(segment: Segment, gap: F64, noise: F64) -> F64 {
   noise * (1.0 + gap / (segment.end - segment.start))
-}
-
-// This also rules out NaN, which isn't even equal to itself.
-pub spec fn never_falls(xs: [F64]) -> Bool {
-  every j in 0..xs.size {
-    every i in 0..=j { xs[i] <= xs[j] }
-  }
-}
-
-pub spec fn always_rises(xs: [F64]) -> Bool {
-  every j in 0..xs.size {
-    every i in 0..j { xs[i] < xs[j] }
-  }
 }

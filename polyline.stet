@@ -1,9 +1,8 @@
 // The shape of a path. It knows distances along the line, and nothing of official measures.
 import ./box_tree { BoxTree }
 import ./errors { RouteError }
-import ./plane {
-  Point, Segment, drift, is_usable_point, nearest_in, never_falls, point_noise, rounding_noise,
-}
+import ./numbers { nearest_in, never_falls }
+import ./plane { Point, Segment, drift, is_usable_point, point_noise, rounding_noise }
 import ./stretch { Stretch, stretch_is_in_range, stretch_keeps_order }
 
 // Far below this, the squares of distances would underflow.

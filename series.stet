@@ -11,7 +11,8 @@
 // the least one before the latest point, and two placements are compared by just the points that
 // they place differently.
 import math
-import ./plane { Point, Segment, nearest_in, never_falls, rounding_noise }
+import ./numbers { nearest_in, never_falls }
+import ./plane { Point, Segment, rounding_noise }
 import ./polyline { Polyline }
 
 // No list can be longer than this.

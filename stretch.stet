@@ -1,5 +1,5 @@
 // A part of a line, and how its distances start again from 0.
-import ./plane { nearest_in }
+import ./numbers { nearest_in }
 
 // The distances along the whole line at which the part starts and ends.
 pub data Stretch { start: F64, end: F64 }

@@ -1,7 +1,7 @@
 // Where a trip was at each time. From one waypoint to the next, it moves evenly by distance.
-import ./calibration { Calibration, distances_never_fall, on_line }
+import ./calibration { Calibration, distances_never_fall }
 import ./errors { SpanError }
-import ./plane { nearest_in, never_falls }
+import ./numbers { nearest_in, never_falls, on_line }
 
 // A place that a trip was at, and when. It's a placed fix or the known start.
 pub data Waypoint { time: F64, distance: F64, measure: F64 }

@@ -3,8 +3,9 @@
 //
 // Each fix changes it in two steps. First the trip may move up to a stride ahead, so each place
 // gets the least cost of the stride behind it. Then each place pays for its gap from the fix.
+import ./numbers { nearest_in }
 import ./parabola { Parabola }
-import ./plane { Point, nearest_in, rounding_noise }
+import ./plane { Point, rounding_noise }
 import ./polyline { Polyline }
 
 // The first fixes of a placement. Two placements are compared by just the fixes after those that

@@ -6,7 +6,8 @@
 // bound for the fixes to come are over a budget that the answer meets. A block of fixes never costs
 // less in the trip than it does on its own. So the bounds come from solving small blocks, which
 // makes larger ones quick to solve, and so on up to the whole trip.
-import ./plane { Point, never_falls, rounding_noise }
+import ./numbers { never_falls }
+import ./plane { Point, rounding_noise }
 import ./polyline { Polyline }
 import ./trip_costs { TripCosts, is_within_stride }
 
