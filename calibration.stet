@@ -1,48 +1,23 @@
 // Converts between distances along a line and its official measures.
 import ./errors { RouteError }
-import ./interpolation {
-  Ends, are_knots, are_within, interpolate, interpolating_keeps_order, is_in_range, knots_up_to,
-  pin, pinning_keeps_order,
-}
+import ./interpolation { are_knots, is_in_range, knots_up_to }
 import ./numbers { is_usable, nearest_in }
+import ./scale { Scale, scale_keeps_order }
 import ./stretch { Stretch, stretch_is_in_range }
+import ./window { Window, window_keeps_order }
 
-// The marks' distances and measures, in path order.
 pub type Calibration {
-  pub readonly distances: List<F64>,
-  pub readonly measures: List<F64>,
+  pub readonly marks: Scale,
+  // Only a section has one.
+  window: Window?,
   // The line's own rounding, as a distance.
   noise: F64,
   // No measure is within rounding of a place that's farther than this from its own. That's far more
   // than it usually comes to, and only saves working it out.
   pub readonly most_blur: F64,
-  section: Section?,
-} where distances.size == measures.size
-  claim are_knots(@distances) and are_knots(@measures)
+}
   claim @noise >= 0.0
-  claim if @section is some(section) { section.has_room_for(@distances, @measures) }
-
-// A section's own marks and ends are exact. Between them it asks the route that it came from, so
-// that a vertex has the very same measure on both.
-type Section { distances: Ends, measures: Ends, source: Source }
-
-// The marks are between the ends, and one that's at an end has that end's measure.
-spec fn Section.has_room_for(self, distances: [F64], measures: [F64]) -> Bool {
-  distances.size == measures.size
-    and are_within(@distances, distances)
-    and are_within(@measures, measures)
-    and every i, distance in distances { @agrees_with(distance, measures[i]) }
-}
-
-fn Section.agrees_with(self, distance: F64, measure: F64) -> Bool {
-  (distance > @distances.first or measure == @measures.first)
-    and (distance < @distances.last or measure == @measures.last)
-}
-
-// The marks that set the original route's measures, and how far along it a section starts.
-type Source { distances: List<F64>, measures: List<F64>, origin: F64 }
-  where distances.size == measures.size
-  claim are_knots(@distances) and are_knots(@measures) and @origin >= 0.0
+  claim if @window is some(window) { window.has_room_for(@marks) }
 
 // A place that's this near a mark can't be told from it, after rounding.
 fn mark_reach(noise: F64) -> F64 { 4.0 * noise }
@@ -63,10 +38,10 @@ pub fn Calibration.new(distances: [F64], measures: [F64], noise: F64) -> Calibra
     })
 
   claim if succeeds {
-    identical(result.distances, distances) and identical(result.measures, measures)
+    identical(result.marks.distances, distances) and identical(result.marks.measures, measures)
   }
 
-  claim if succeeds { result.section is none }
+  claim if succeeds { result.window is none }
 
   for index, measure in measures {
     invariant are_knots(distances[..index]) and are_knots(measures[..index])
@@ -80,11 +55,10 @@ pub fn Calibration.new(distances: [F64], measures: [F64], noise: F64) -> Calibra
   }
 
   Calibration {
-    distances,
-    measures,
+    marks: Scale(distances, measures),
+    window: none,
     noise,
     most_blur: most_blur(distances, measures, noise),
-    section: none,
   }
 }
 
@@ -102,12 +76,12 @@ pub fn Calibration.clear_of_marks(
   claim 0.0 <= result.start < result.end <= length
 
   // A mark that has one end's measure still has to be clear of the other end.
-  after_start = @distances.get(knots_up_to(@measures, from)) else F64.infinity()
-  before_end =
-    @distances.get(@measures.partition_point(measure => measure < to) - 1) else -F64.infinity()
+  after_start = @marks.distances.get(knots_up_to(@marks.measures, from)) else F64.infinity()
+  before_end = @marks.distances.get(@marks.measures.partition_point(measure => measure < to) - 1)
+    else -F64.infinity()
 
   // The new ends have to be distances that the original route can hold too.
-  origin = @section?.source.origin else 0.0
+  origin = @origin()
   hair = @noise / 8.0
   Stretch {
     start: nearest_in(0.0, stretch.start, (origin + after_start - hair) - origin),
@@ -119,80 +93,41 @@ pub fn Calibration.clear_of_marks(
 pub fn Calibration.of_section(self, stretch: Stretch, from: F64, to: F64) -> Calibration {
   proved require from < to, 0.0 <= stretch.start < stretch.end <= 1e300
 
+  spec within = @marks.indexes_within(from, to)
   claim result.measure_at(0.0) == from and result.measure_at(stretch.length()) == to
-  claim identical(result.measures, @measures[@marks_within(from, to).0..@marks_within(from, to).1])
-  claim every i, distance in result.distances {
-    0.0 <= distance <= stretch.length() and from <= result.measures[i] <= to
+  claim identical(result.marks.measures, @marks.measures[within.0..within.1])
+  claim every i, distance in result.marks.distances {
+    0.0 <= distance <= stretch.length() and from <= result.marks.measures[i] <= to
   }
 
   proof stretch_is_in_range(stretch)
-  (first, until) = @marks_within(from, to)
-  distances = @distances[first..until].map(distance => stretch.distance_of(distance))
-  measures = @measures[first..until]
-  source = if @section is some(Section { source: outer, .. }) {
-    source_for(outer.distances, outer.measures, outer.origin + stretch.origin(), from, to)
-  } else {
-    source_for(@distances, @measures, stretch.origin(), from, to)
-  }
-
-  section = Section { distances: Ends(0.0, stretch.length()), measures: Ends(from, to), source }
-
-  // Subtracting a stretch's origin never rounds, but the prover can't follow that.
-  for index, distance in distances {
-    invariant are_knots(distances[..index])
-    invariant every i in 0..index { section.agrees_with(distances[i], measures[i]) }
-
-    if (index > 0 and distance <= distances[index - 1])
-        or not section.agrees_with(distance, measures[index]) {
-      panic("a section gave one place two measures")
-    }
-  }
-
-  Calibration { distances, measures, noise: @noise, most_blur: @most_blur, section }
+  window = Window(@original(), @origin() + stretch.origin(), stretch.length(), from, to)
+  marks = window.marks_from(@marks, stretch)
+  Calibration { marks, window, noise: @noise, most_blur: @most_blur }
 }
 
-// Keeps just the marks that bear on the measures in `from..=to`. Beyond a route's first or last
-// mark, it takes two to set the rate.
-fn source_for(distances: [F64], measures: [F64], origin: F64, from: F64, to: F64) -> Source {
-  require distances.size == measures.size
-  proved require are_knots(distances), are_knots(measures), origin >= 0.0
+// These two return the original route's scale, and how far along it this one starts. A route that
+// isn't a section is its own original.
+fn Calibration.original(self) -> read Scale { @window?.original else @marks }
 
-  until = min(knots_up_to(measures, to) + 2, measures.size)
-  first = max(knots_up_to(measures[..until], from) - 2, 0)
-  Source { distances: distances[first..until], measures: measures[first..until], origin }
-}
-
-// Returns the indexes, as `first..until`, of the marks whose measures are in `from..=to`.
-pub fn Calibration.marks_within(self, from: F64, to: F64) -> (Int, Int) {
-  proved require from <= to
-
-  claim 0 <= result.0 <= result.1 <= @measures.size
-  claim every i, measure in @measures { (result.0 <= i < result.1) == (from <= measure <= to) }
-
-  until = knots_up_to(@measures, to)
-  (@measures[..until].partition_point(measure => measure < from), until)
-}
+fn Calibration.origin(self) -> F64 { @window?.origin else 0.0 }
 
 pub fn Calibration.measure_at(self, distance: F64) -> F64 {
-  claim every i, mark in @distances {
-    if distance == mark { result == @measures[i] }
+  claim every i, mark in @marks.distances {
+    if distance == mark { result == @marks.measures[i] }
   }
 
   // A whole route's measures are its distances if it has no marks, and one mark only shifts them.
-  claim if @section is none and @measures.is_empty() { identical(result, distance) }
-  claim if @section is none and @measures.size == 1 and distance >= 0.0 {
-    result == @measures[0] + (distance - @distances[0])
+  claim if @window is none and @marks.measures.is_empty() { identical(result, distance) }
+  claim if @window is none and @marks.measures.size == 1 and distance >= 0.0 {
+    result == @marks.measures[0] + (distance - @marks.distances[0])
   }
 
-  section = @section else return interpolate(@distances, @measures, distance)
-  estimate = section.source.measure_at(distance)
-  pin(@distances, @measures, section.distances, section.measures, distance, estimate)
+  @window?.measure_at(@marks, distance) else @marks.measure_at(distance)
 }
 
 pub fn Calibration.distance_at(self, measure: F64) -> F64 {
-  section = @section else return interpolate(@measures, @distances, measure)
-  estimate = section.source.distance_at(measure)
-  pin(@measures, @distances, section.measures, section.distances, measure, estimate)
+  @window?.distance_at(@marks, measure) else @marks.distance_at(measure)
 }
 
 // Returns the distance of a measure that's between those of two neighboring vertices. Rounding
@@ -214,38 +149,21 @@ pub fn Calibration.distance_between(self, behind: F64, ahead: F64, measure: F64)
 
 // A mark's measure is exactly at the mark, and no other measure is carried past it.
 fn Calibration.stop_at_marks(self, measure: F64, distance: F64) -> F64 {
-  next = knots_up_to(@measures, measure)
-  if next > 0 and measure == @measures[next - 1] { return @distances[next - 1] }
-  behind = @distances.get(next - 1) else -F64.infinity()
-  nearest_in(behind, @distances.get(next) else F64.infinity(), distance)
-}
-
-fn Source.measure_at(self, distance: F64) -> F64 {
-  interpolate(@distances, @measures, @origin + distance)
-}
-
-fn Source.distance_at(self, measure: F64) -> F64 {
-  interpolate(@measures, @distances, measure) - @origin
-}
-
-// Returns the index of the mark that states this measure, if one does.
-pub fn Calibration.mark_with(self, measure: F64) -> Int? {
-  claim every i, stated in @measures { (stated == measure) == (result == some(i)) }
-  claim if result is some(index) { 0 <= index < @measures.size }
-
-  index = knots_up_to(@measures, measure) - 1
-  if index >= 0 and @measures[index] == measure { index } else { none }
+  next = knots_up_to(@marks.measures, measure)
+  if next > 0 and measure == @marks.measures[next - 1] { return @marks.distances[next - 1] }
+  behind = @marks.distances.get(next - 1) else -F64.infinity()
+  nearest_in(behind, @marks.distances.get(next) else F64.infinity(), distance)
 }
 
 // Returns a mark's own distance in place of one that differs from it only by rounding, so that
 // locating a mark's point gives exactly its measure.
 pub fn Calibration.snap(self, distance: F64) -> F64 {
-  claim if @distances.has(distance) { result == distance }
+  claim if @marks.distances.has(distance) { result == distance }
 
-  next = knots_up_to(@distances, distance)
+  next = knots_up_to(@marks.distances, distance)
   reach = mark_reach(@noise)
-  if @distances.get(next - 1) is some(behind) and distance <= behind + reach { return behind }
-  if @distances.get(next) is some(ahead) and distance >= ahead - reach { return ahead }
+  if @marks.distances.get(next - 1) is some(behind) and distance <= behind + reach { return behind }
+  if @marks.distances.get(next) is some(ahead) and distance >= ahead - reach { return ahead }
   distance
 }
 
@@ -256,13 +174,7 @@ pub fn Calibration.greatest_near(self, distance: F64) -> F64 { @blur(distance, 1
 
 // Both the place and its measure round, and either may be much the coarser.
 fn Calibration.blur(self, distance: F64, direction: F64) -> F64 {
-  scale = direction
-    * if @section is some(Section { source, .. }) {
-      magnification(source.distances, source.origin + distance)
-    } else {
-      magnification(@distances, distance)
-    }
-
+  scale = direction * magnification(@original().distances, @origin() + distance)
   measure = @measure_at(distance + scale * @noise)
   measure + scale * measure_noise(measure)
 }
@@ -296,66 +208,16 @@ fn magnification(marks: [F64], distance: F64) -> F64 {
   nearest_in(1.0, most_magnification, 1.0 + max(before, after) / 2.0)
 }
 
-// However they round, a place that's farther along never has a smaller measure.
-pub proof fn measures_never_fall(calibration: Calibration, a: F64, b: F64) {
+// However they round, a place that's farther along never has a smaller measure, and a greater
+// measure is never nearer the start.
+pub proof fn calibration_keeps_order(calibration: Calibration, a: F64, b: F64) {
   require a <= b
 
   claim calibration.measure_at(a) <= calibration.measure_at(b)
-
-  (xs, ys) = (calibration.distances, calibration.measures)
-  if calibration.section is some(Section { distances, measures, source }) {
-    source_keeps_order(source, a, b)
-    pinning_keeps_order(
-      xs,
-      ys,
-      distances,
-      measures,
-      (a, source.measure_at(a)),
-      (b, source.measure_at(b)),
-    )
-  } else {
-    interpolating_keeps_order(xs, ys, a, b)
-  }
-}
-
-pub proof fn distances_never_fall(calibration: Calibration, a: F64, b: F64) {
-  require a <= b
-
   claim calibration.distance_at(a) <= calibration.distance_at(b)
 
-  (xs, ys) = (calibration.measures, calibration.distances)
-  if calibration.section is some(Section { distances, measures, source }) {
-    source_keeps_order(source, a, b)
-    pinning_keeps_order(
-      xs,
-      ys,
-      measures,
-      distances,
-      (a, source.distance_at(a)),
-      (b, source.distance_at(b)),
-    )
-  } else {
-    interpolating_keeps_order(xs, ys, a, b)
-  }
-}
-
-proof fn source_keeps_order(source: Source, a: F64, b: F64) {
-  require a <= b
-
-  claim if a.is_finite() and b.is_finite() { source.measure_at(a) <= source.measure_at(b) }
-  claim not (source.distance_at(a) > -F64.infinity())
-    or source.distance_at(a) <= source.distance_at(b)
-
-  if a.is_finite() and b.is_finite() {
-    interpolating_keeps_order(
-      source.distances,
-      source.measures,
-      source.origin + a,
-      source.origin + b,
-    )
-  }
-
-  interpolating_keeps_order(source.measures, source.distances, a, b)
+  scale_keeps_order(calibration.marks, a, b)
+  if calibration.window is some(window) { window_keeps_order(window, calibration.marks, a, b) }
 }
 
 pub proof fn snapping_keeps_order(calibration: Calibration, a: F64, b: F64) {

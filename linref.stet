@@ -8,9 +8,7 @@ pub module
 must only panic explicitly
 must terminate
 
-import ./calibration {
-  Calibration, distances_never_fall, measures_never_fall, snapping_keeps_order,
-}
+import ./calibration { Calibration, calibration_keeps_order, snapping_keeps_order }
 import ./errors
 import ./fixes as fixing { are_good_fixes, check_fixes, fix_distances }
 import ./marks as marking
@@ -57,13 +55,13 @@ pub type Route {
   // The largest coordinate that a series' points may have. A section keeps its route's, as it does
   // its rounding.
   series_limit: F64,
-} where measures.size == line.vertices.size and marks.size == calibration.distances.size
+} where measures.size == line.vertices.size and marks.size == calibration.marks.distances.size
   claim never_falls(@measures)
   claim @measures[0] < @measures[@measures.size - 1]
   claim every i, measure in @measures { measure == @calibration.measure_at(@line.distances[i]) }
   claim every i, mark in @marks {
-    marking.is_at(@line, mark.place, @calibration.distances[i])
-      and mark.measure == @calibration.measures[i]
+    marking.is_at(@line, mark.place, @calibration.marks.distances[i])
+      and mark.measure == @calibration.marks.measures[i]
       and @measures[0] <= mark.measure <= @measures[@measures.size - 1]
   }
 
@@ -78,9 +76,9 @@ pub fn Route.new(vertices: [Point], marks: [Mark] = []) -> Route fails RouteErro
 
   // Every mark is kept, at the place that it names, and gives exactly its measure there.
   claim if succeeds {
-    result.calibration.distances.size == marks.size and every i, mark in marks {
-      marking.is_at(result.line, mark.place, result.calibration.distances[i])
-        and result.calibration.measure_at(result.calibration.distances[i]) == mark.measure
+    result.calibration.marks.distances.size == marks.size and every i, mark in marks {
+      marking.is_at(result.line, mark.place, result.calibration.marks.distances[i])
+        and result.calibration.measure_at(result.calibration.marks.distances[i]) == mark.measure
     }
   }
 
@@ -93,7 +91,7 @@ pub fn Route.new(vertices: [Point], marks: [Mark] = []) -> Route fails RouteErro
   // Marks that are out of order, in either place or measure, are refused.
   claim if succeeds {
     every i in 1..marks.size {
-      result.calibration.distances[i - 1] < result.calibration.distances[i]
+      result.calibration.marks.distances[i - 1] < result.calibration.marks.distances[i]
         and marks[i - 1].measure < marks[i].measure
     }
   }
@@ -112,14 +110,14 @@ pub fn Route.new(vertices: [Point], marks: [Mark] = []) -> Route fails RouteErro
   prove every j in 0..measures.size {
     every i in 0..=j { measures[i] <= measures[j] }
   } by {
-    measures_never_fall(calibration, line.distances[i], line.distances[j])
+    calibration_keeps_order(calibration, line.distances[i], line.distances[j])
   }
 
-  prove every i, distance in calibration.distances {
+  prove every i, distance in calibration.marks.distances {
     measures[0] <= stated[i] <= measures[measures.size - 1]
   } by {
-    measures_never_fall(calibration, line.distances[0], distance)
-    measures_never_fall(calibration, distance, line.length())
+    calibration_keeps_order(calibration, line.distances[0], distance)
+    calibration_keeps_order(calibration, distance, line.length())
   }
 
   // Good marks leave the route's end with a greater measure than its start.
@@ -161,11 +159,14 @@ pub fn Route.distance_at(self, measure: F64) -> F64 fails QueryError {
   claim succeeds == (@start_measure() <= measure <= @end_measure())
   claim if succeeds { 0.0 <= result <= @length() }
   claim every i, mark in @marks {
-    if measure == mark.measure { succeeds and result == @calibration.distances[i] }
+    if measure == mark.measure { succeeds and result == @calibration.marks.distances[i] }
   }
 
   // A vertex beside a mark can round to the mark's measure, and then the cut is at that vertex.
-  if @calibration.mark_with(measure) is some(mark) { return @calibration.distances[mark] }
+  if @calibration.marks.index_of(measure) is some(mark) {
+    return @calibration.marks.distances[mark]
+  }
+
   @cut_at(measure).distance
 }
 
@@ -256,13 +257,13 @@ pub fn Route.section(self, from: F64, to: F64) -> Route fails QueryError | Secti
   stretch = @calibration.clear_of_marks(between, from, to, @length())
   line = @line.section(stretch, vertices, first.after)
   calibration = @calibration.of_section(stretch, from, to)
-  (first_mark, _) = @calibration.marks_within(from, to)
-  marks = List.filled_by(calibration.distances.size, index => {
+  (first_mark, _) = @calibration.marks.indexes_within(from, to)
+  marks = List.filled_by(calibration.marks.distances.size, index => {
     marking.on_section(
       @marks[first_mark + index],
       line,
       first.after - 1,
-      calibration.distances[index],
+      calibration.marks.distances[index],
     )
   })
 
@@ -270,7 +271,7 @@ pub fn Route.section(self, from: F64, to: F64) -> Route fails QueryError | Secti
   prove every j in 0..measures.size {
     every i in 0..=j { measures[i] <= measures[j] }
   } by {
-    measures_never_fall(calibration, line.distances[i], line.distances[j])
+    calibration_keeps_order(calibration, line.distances[i], line.distances[j])
   }
 
   Route { line, marks, calibration, measures, series_limit: @series_limit }
@@ -320,8 +321,8 @@ pub fn Route.locate(self, point: Point, tolerance: F64 = 0.0) -> List<Placement>
 
   prove every kept in placements { kept.measure == @calibration.measure_at(kept.distance) }
   prove every i, _ in @marks {
-    if distances.has(@calibration.distances[i]) {
-      any at in all { at.distance == @calibration.distances[i] }
+    if distances.has(@calibration.marks.distances[i]) {
+      any at in all { at.distance == @calibration.marks.distances[i] }
     }
   }
 
@@ -486,8 +487,8 @@ fn Route.placement(self, point: Point, distance: F64) -> Placement {
 
   // A place between the route's ends has a measure between theirs.
   proof if @line.covers(snapped) {
-    measures_never_fall(@calibration, @line.distances[0], snapped)
-    measures_never_fall(@calibration, snapped, @length())
+    calibration_keeps_order(@calibration, @line.distances[0], snapped)
+    calibration_keeps_order(@calibration, snapped, @length())
   }
 
   measure = @calibration.measure_at(snapped)
@@ -533,7 +534,7 @@ fn Route.stance_at(self, measure: F64) -> (Point, F64) fails QueryError {
 fn Route.marked_vertex(self, measure: F64) -> Int? {
   claim if result is some(index) { 0 <= index < @measures.size }
 
-  marking.named_vertex(@line, @marks[try @calibration.mark_with(measure)].place)
+  marking.named_vertex(@line, @marks[try @calibration.marks.index_of(measure)].place)
 }
 
 // Where a measure divides the line. `vertices[..before]` come before the point, and
@@ -662,7 +663,7 @@ pub proof fn distance_at_keeps_order(route: Route, a: F64, b: F64) {
 
   claim route.distance_at(a) <= route.distance_at(b)
 
-  distances_never_fall(route.calibration, a, b)
+  calibration_keeps_order(route.calibration, a, b)
   is_between_vertices(route, a)
   is_between_vertices(route, b)
 }
@@ -685,8 +686,8 @@ proof fn is_between_vertices(route: Route, measure: F64) {
       })
   } by {
     // The same law gives both halves, for the vertices before the place and those after it.
-    if other <= distance { measures_never_fall(route.calibration, other, distance) }
-    if other >= distance { measures_never_fall(route.calibration, distance, other) }
+    if other <= distance { calibration_keeps_order(route.calibration, other, distance) }
+    if other >= distance { calibration_keeps_order(route.calibration, distance, other) }
   }
 }
 
@@ -702,5 +703,5 @@ proof fn order_is_kept(route: Route, a: F64, b: F64) {
 
   // A placement's measure comes from two steps, and each of them keeps the order.
   snapping_keeps_order(route.calibration, a, b)
-  measures_never_fall(route.calibration, route.calibration.snap(a), route.calibration.snap(b))
+  calibration_keeps_order(route.calibration, route.calibration.snap(a), route.calibration.snap(b))
 }

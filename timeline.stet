@@ -1,5 +1,5 @@
 // Where a trip was at each time. From one waypoint to the next, it moves evenly by distance.
-import ./calibration { Calibration, distances_never_fall }
+import ./calibration { Calibration, calibration_keeps_order }
 import ./errors { SpanError }
 import ./numbers { nearest_in, never_falls, on_line }
 
@@ -158,7 +158,7 @@ pub proof fn times_never_fall(timeline: Timeline, a: F64, b: F64) {
     earlier <= later
   }
 
-  distances_never_fall(timeline.calibration, a, b)
+  calibration_keeps_order(timeline.calibration, a, b)
   next = timeline.first_to_reach(a)
   if 0 < next < timeline.waypoints.size {
     moving_keeps_order(
