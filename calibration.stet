@@ -2,6 +2,9 @@
 import ./errors { RouteError }
 import ./interpolation { are_knots, is_in_range, knots_up_to }
 import ./numbers { is_usable, nearest_in }
+import ./rounding {
+  clearance_noise, is_ahead, magnification, mark_noise, measure_error, widest_noise,
+}
 import ./scale { Scale, scale_keeps_order }
 import ./stretch { Stretch, stretch_is_in_range }
 import ./window { Window, window_keeps_order }
@@ -10,22 +13,12 @@ pub type Calibration {
   pub readonly marks: Scale,
   // Only a section has one.
   window: Window?,
-  // The line's own rounding, as a distance.
+  // rounding.stet explains these two. A section keeps those of its route.
   noise: F64,
-  // No measure is within rounding of a place that's farther than this from its own. That's far more
-  // than it usually comes to, and only saves working it out.
-  pub readonly most_blur: F64,
+  pub readonly widest_noise: F64,
 }
   claim @noise >= 0.0
   claim if @window is some(window) { window.has_room_for(@marks) }
-
-// A place that's this near a mark can't be told from it, after rounding.
-fn mark_reach(noise: F64) -> F64 { 4.0 * noise }
-
-// Whether two marks are in order, and so far apart that no place is within reach of both.
-pub fn is_ahead(later: F64, earlier: F64, noise: F64) -> Bool {
-  later > earlier + 2.0 * mark_reach(noise)
-}
 
 pub fn Calibration.new(distances: [F64], measures: [F64], noise: F64) -> Calibration
     fails RouteError {
@@ -58,7 +51,7 @@ pub fn Calibration.new(distances: [F64], measures: [F64], noise: F64) -> Calibra
     marks: Scale(distances, measures),
     window: none,
     noise,
-    most_blur: most_blur(distances, measures, noise),
+    widest_noise: widest_noise(distances, measures, noise),
   }
 }
 
@@ -82,10 +75,10 @@ pub fn Calibration.clear_of_marks(
 
   // The new ends have to be distances that the original route can hold too.
   origin = @origin()
-  hair = @noise / 8.0
+  clearance = clearance_noise(@noise)
   Stretch {
-    start: nearest_in(0.0, stretch.start, (origin + after_start - hair) - origin),
-    end: nearest_in(stretch.end, length, (origin + before_end + hair) - origin),
+    start: nearest_in(0.0, stretch.start, (origin + after_start - clearance) - origin),
+    end: nearest_in(stretch.end, length, (origin + before_end + clearance) - origin),
   }
 }
 
@@ -103,7 +96,7 @@ pub fn Calibration.of_section(self, stretch: Stretch, from: F64, to: F64) -> Cal
   proof stretch_is_in_range(stretch)
   window = Window(@original(), @origin() + stretch.origin(), stretch.length(), from, to)
   marks = window.marks_from(@marks, stretch)
-  Calibration { marks, window, noise: @noise, most_blur: @most_blur }
+  Calibration { marks, window, noise: @noise, widest_noise: @widest_noise }
 }
 
 // These two return the original route's scale, and how far along it this one starts. A route that
@@ -137,10 +130,10 @@ pub fn Calibration.distance_between(self, behind: F64, ahead: F64, measure: F64)
 
   distance = nearest_in(behind, ahead, @distance_at(measure))
   if distance <= behind + (ahead - behind) / 2.0 {
-    if distance <= behind + @most_blur and measure <= @greatest_near(behind) {
+    if distance <= behind + @widest_noise and measure <= @greatest_near(behind) {
       return nearest_in(behind, distance, @stop_at_marks(measure, behind))
     }
-  } else if distance >= ahead - @most_blur and measure >= @least_near(ahead) {
+  } else if distance >= ahead - @widest_noise and measure >= @least_near(ahead) {
     return nearest_in(distance, ahead, @stop_at_marks(measure, ahead))
   }
 
@@ -161,51 +154,22 @@ pub fn Calibration.snap(self, distance: F64) -> F64 {
   claim if @marks.distances.has(distance) { result == distance }
 
   next = knots_up_to(@marks.distances, distance)
-  reach = mark_reach(@noise)
-  if @marks.distances.get(next - 1) is some(behind) and distance <= behind + reach { return behind }
-  if @marks.distances.get(next) is some(ahead) and distance >= ahead - reach { return ahead }
+  near = mark_noise(@noise)
+  if @marks.distances.get(next - 1) is some(behind) and distance <= behind + near { return behind }
+  if @marks.distances.get(next) is some(ahead) and distance >= ahead - near { return ahead }
   distance
 }
 
 // These two return the least and the greatest measure that's within rounding of a place.
-pub fn Calibration.least_near(self, distance: F64) -> F64 { @blur(distance, -1.0) }
+pub fn Calibration.least_near(self, distance: F64) -> F64 { @farthest_near(distance, -1.0) }
 
-pub fn Calibration.greatest_near(self, distance: F64) -> F64 { @blur(distance, 1.0) }
+pub fn Calibration.greatest_near(self, distance: F64) -> F64 { @farthest_near(distance, 1.0) }
 
 // Both the place and its measure round, and either may be much the coarser.
-fn Calibration.blur(self, distance: F64, direction: F64) -> F64 {
-  scale = direction * magnification(@original().distances, @origin() + distance)
-  measure = @measure_at(distance + scale * @noise)
-  measure + scale * measure_noise(measure)
-}
-
-// Returns a bound on how far rounding can put a measure that's been stated or worked out.
-fn measure_noise(measure: F64) -> F64 { 4.0 * F64.epsilon() * measure.abs() }
-
-fn most_blur(distances: [F64], measures: [F64], noise: F64) -> F64 {
-  require distances.size == measures.size
-
-  var coarsest = if measures.size == 1 { measure_noise(measures[0]) } else { 0.0 }
-  for index in 1..measures.size {
-    (run, rise) = (distances[index] - distances[index - 1], measures[index] - measures[index - 1])
-    size = max(measures[index - 1].abs(), measures[index].abs())
-    coarsest = max(coarsest, measure_noise(size) / rise * run)
-  }
-
-  2.0 * most_magnification * (noise + coarsest)
-}
-
-// If the outermost marks are a hair apart, rounding could explain any measure at all beyond them.
-// But more than this many times the usual rounding is always taken to be real.
-const most_magnification = 1e4
-
-// Beyond the marks, an error in the nearest two grows with the distance from them.
-fn magnification(marks: [F64], distance: F64) -> F64 {
-  if marks.size < 2 { return 1.0 }
-  last = marks.size - 1
-  before = (marks[0] - distance) / (marks[1] - marks[0])
-  after = (distance - marks[last]) / (marks[last] - marks[last - 1])
-  nearest_in(1.0, most_magnification, 1.0 + max(before, after) / 2.0)
+fn Calibration.farthest_near(self, distance: F64, direction: F64) -> F64 {
+  factor = direction * magnification(@original().distances, @origin() + distance)
+  measure = @measure_at(distance + factor * @noise)
+  measure + factor * measure_error(measure)
 }
 
 // However they round, a place that's farther along never has a smaller measure, and a greater

@@ -14,8 +14,9 @@ import ./fixes as fixing { are_good_fixes, check_fixes, fix_distances }
 import ./marks as marking
 import ./numbers { is_usable, nearest_in, never_falls }
 import ./passes { nearest_passes }
-import ./plane { is_usable_point, point_noise }
+import ./plane { is_usable_point }
 import ./polyline { Polyline }
+import ./rounding { point_noise }
 import ./series { place_in_order, series_limit }
 import ./stretch { Stretch }
 import ./timeline { Timeline, Waypoint, are_in_order, can_follow }
@@ -494,7 +495,7 @@ fn Route.placement(self, point: Point, distance: F64) -> Placement {
   measure = @calibration.measure_at(snapped)
 
   // Nearly every place is well clear of the vertices, and then its own segment gives the offset.
-  (segment, margin) = (@line.segments[index], @calibration.most_blur + point_noise(point))
+  (segment, margin) = (@line.segments[index], @calibration.widest_noise + point_noise(point))
   is_clear = segment.start + margin < distance < segment.end - margin
   Placement {
     measure,

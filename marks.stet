@@ -1,9 +1,9 @@
 // Calibration marks, and finding where on a line they are.
-import ./calibration { is_ahead }
 import ./errors { RouteError }
 import ./passes { nearest_passes }
 import ./plane { Point, is_usable_point }
 import ./polyline { Polyline }
+import ./rounding { is_ahead }
 
 // Where a mark is.
 pub type Place =

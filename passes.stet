@@ -1,8 +1,9 @@
 // Finds the passes that a line makes by a point. A pass is a place where the line stops getting
 // nearer to the point, and then moves away or ends.
 import ./numbers { always_rises }
-import ./plane { Point, drift }
+import ./plane { Point }
 import ./polyline { Polyline }
+import ./rounding { pass_noise }
 
 type Pass { segment: Int, distance: F64, gap: F64 }
 
@@ -77,7 +78,7 @@ fn is_on_the_way(line: Polyline, point: Point, pass: Pass) -> Bool {
 
   noise = line.noise_at(point)
   segment = line.segments[pass.segment]
-  slack = drift(segment, pass.gap, noise)
+  slack = pass_noise(segment, pass.gap, noise)
   as_near = pass.gap + noise / 2.0
   if segment.end - pass.distance <= slack
       and line.segments.get(pass.segment + 1) is some(next)
@@ -90,7 +91,7 @@ fn is_on_the_way(line: Polyline, point: Point, pass: Pass) -> Bool {
   // counted.
   pass.distance - segment.start <= slack
     and line.segments.get(pass.segment - 1) is some(previous)
-    and previous.end - previous.abreast(point) > drift(previous, previous.gap_to(point), noise)
+    and previous.end - previous.abreast(point) > pass_noise(previous, previous.gap_to(point), noise)
     and previous.gap_to(point) <= as_near
 }
 
@@ -100,8 +101,8 @@ fn is_same_pass(line: Polyline, point: Point, earlier: Pass, later: Pass) -> Boo
   require 0 <= earlier.segment <= later.segment < line.segments.size
 
   noise = line.noise_at(point)
-  spread = drift(line.segments[earlier.segment], earlier.gap, noise)
-    + drift(line.segments[later.segment], later.gap, noise)
+  spread = pass_noise(line.segments[earlier.segment], earlier.gap, noise)
+    + pass_noise(line.segments[later.segment], later.gap, noise)
   if later.distance - earlier.distance > spread { return false }
   radius = max(earlier.gap, later.gap) + noise
   between = line.segments[earlier.segment..later.segment]

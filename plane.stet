@@ -1,9 +1,6 @@
 // Points in a flat plane, and the straight segments between them.
 import ./numbers { is_usable }
 
-// Returns a bound on what a few steps of arithmetic can lose on numbers of this size.
-pub fn rounding_noise(size: F64) -> F64 { 16.0 * F64.epsilon() * size }
-
 pub data Point { x: F64, y: F64 }
 
 pub fn Point.new(x: F64, y: F64) -> Point { Point { x, y } }
@@ -18,8 +15,6 @@ pub fn is_usable_point(point: Point) -> Bool {
 
   is_usable(point.x) and is_usable(point.y)
 }
-
-pub fn point_noise(point: Point) -> F64 { rounding_noise(point.size()) }
 
 // One leg of a polyline. `start` and `end` are the distances along the whole polyline at which it
 // leaves `from` and reaches `to`, and `heading` is a unit vector.
@@ -66,10 +61,4 @@ pub fn Segment.gap_to(self, point: Point) -> F64 {
   if abreast <= @start { return point.distance_to(@start_point()) }
   if abreast >= @end { return point.distance_to(@to) }
   @offset_of(point).abs()
-}
-
-// Returns how far rounding can move a pass along a segment. An error in the segment's ends tilts
-// it, which moves the pass by more if the point is far away.
-pub fn drift(segment: Segment, gap: F64, noise: F64) -> F64 {
-  noise * (1.0 + gap / (segment.end - segment.start))
 }

@@ -2,11 +2,11 @@
 import ./box_tree { BoxTree }
 import ./errors { RouteError }
 import ./numbers { nearest_in, never_falls }
-import ./plane { Point, Segment, drift, is_usable_point, point_noise, rounding_noise }
+import ./plane { Point, Segment, is_usable_point }
+import ./rounding {
+  least_noise, noise_is_bounded, pass_noise, point_noise, rounding_error, stated_noise, sum_noise,
+}
 import ./stretch { Stretch, stretch_is_in_range, stretch_keeps_order }
-
-// Far below this, the squares of distances would underflow.
-const least_noise = 1e-100
 
 // No list could hold enough usable vertices to make a line this long.
 const longest = 1e300
@@ -45,26 +45,14 @@ pub spec fn fits_within(vertices: [Point], size: F64) -> Bool {
   every vertex in vertices { vertex.x.abs() <= size and vertex.y.abs() <= size }
 }
 
-// What NOTES.md says that rounding can come to, for coordinates and lengths up to this size.
-pub spec fn most_noise(size: F64) -> F64 { max(4e-15 * size, 1e-100) }
-
-proof fn noise_is_bounded(number: F64) {
-  require 0.0 <= number <= longest
-
-  claim rounding_noise(number) >= 0.0
-  claim every size: F64 {
-    if number <= size { rounding_noise(number) <= most_noise(size) }
-  }
-}
-
 pub fn Polyline.new(vertices: [Point]) -> Polyline fails RouteError {
   claim if succeeds { identical(result.vertices, vertices) }
 
   // Any usable vertices will do, if one of them is more than rounding away from the first.
   claim every size: F64 {
-    if fits_within(vertices, size)
-        and size <= 1e100
-        and any i in 1..vertices.size { vertices[0].distance_to(vertices[i]) > most_noise(size) } {
+    if fits_within(vertices, size) and size <= 1e100 and any i in 1..vertices.size {
+      vertices[0].distance_to(vertices[i]) > stated_noise(size)
+    } {
       succeeds
     }
   }
@@ -73,7 +61,7 @@ pub fn Polyline.new(vertices: [Point]) -> Polyline fails RouteError {
   claim if succeeds {
     every size: F64 {
       if fits_within(vertices, size) and result.length() <= size {
-        result.noise <= most_noise(size)
+        result.noise <= stated_noise(size)
       }
     }
   }
@@ -87,7 +75,7 @@ pub fn Polyline.new(vertices: [Point]) -> Polyline fails RouteError {
   for index, vertex in vertices {
     invariant noise >= least_noise
     invariant every size: F64 {
-      if fits_within(vertices, size) { noise <= most_noise(size) }
+      if fits_within(vertices, size) { noise <= stated_noise(size) }
     }
 
     proof noise_is_bounded(max(vertex.x.abs(), vertex.y.abs()))
@@ -111,7 +99,7 @@ pub fn Polyline.new(vertices: [Point]) -> Polyline fails RouteError {
     end = if segments.is_empty() {
       length
     } else {
-      start + (length + making_up(lost, start, noise))
+      start + (length + making_up(lost, sum_noise(start, noise)))
     }
 
     if length > noise and end > start {
@@ -129,16 +117,12 @@ pub fn Polyline.new(vertices: [Point]) -> Polyline fails RouteError {
   if not (start <= longest) { panic("usable vertices made a line of unusable length") }
   proof noise_is_bounded(start)
   tree = BoxTree(segments)
-  Polyline { vertices, distances, segments, tree, noise: max(noise, rounding_noise(start)) }
+  Polyline { vertices, distances, segments, tree, noise: max(noise, rounding_error(start)) }
 }
 
 // What's lost in adding up lengths would grow with the number of vertices. Returns how much of it
-// to add back now. A part of the noise is let go, so that a short line's distances are just the
-// plain sums that a caller may have worked out for its marks.
-fn making_up(lost: F64, sum: F64, noise: F64) -> F64 {
-  allowed = max(noise, rounding_noise(sum)) / 4.0
-  lost - nearest_in(-allowed, allowed, lost)
-}
+// to add back now, to leave no more than is allowed.
+fn making_up(lost: F64, allowed: F64) -> F64 { lost - nearest_in(-allowed, allowed, lost) }
 
 // Returns a stretch as a line of its own. Its vertices are the stretch's two ends, and between them
 // those of this line from `first_inner` on. Its segments are cut from this line's, and not measured
@@ -296,7 +280,7 @@ fn Polyline.turn_abreast_of(self, point: Point, index: Int, distance: F64) -> F6
 
   (noise, gap) = (@noise_at(point), entering.offset_of(point).abs())
   (slack, leaving_slack) =
-    (noise + drift(entering, gap, @noise), noise + drift(leaving, gap, @noise))
+    (noise + pass_noise(entering, gap, @noise), noise + pass_noise(leaving, gap, @noise))
   if entering.end - distance <= slack
       and -slack <= leaving.abreast(point) - leaving.start <= leaving_slack
       and left_turn(entering, leaving, 2.0 * noise) == 0.0 {

@@ -12,8 +12,9 @@
 // they place differently.
 import math
 import ./numbers { nearest_in, never_falls }
-import ./plane { Point, Segment, rounding_noise }
+import ./plane { Point, Segment }
 import ./polyline { Polyline }
+import ./rounding { rounding_error }
 
 // No list can be longer than this.
 const most_points = 1 << 48
@@ -181,7 +182,7 @@ fn SeriesCosts.offer_ahead(
   var next = behind.segment
   while next < until {
     // A segment that's farther from the point than this can't improve on what's been found.
-    spare = @least + rounding_noise(@least - behind.earlier_cost) - level
+    spare = @least + rounding_error(@least - behind.earlier_cost) - level
     if spare < 0.0 { return }
     index = line.tree.next_near(point, spare.sqrt() + noise, next, until) else return
     segment = line.segments[index]

@@ -5,8 +5,9 @@
 // gets the least cost of the stride behind it. Then each place pays for its gap from the fix.
 import ./numbers { nearest_in }
 import ./parabola { Parabola }
-import ./plane { Point, rounding_noise }
+import ./plane { Point }
 import ./polyline { Polyline }
+import ./rounding { rounding_error }
 
 // The first fixes of a placement. Two placements are compared by just the fixes after those that
 // they share, so that what those cost doesn't blur the choice.
@@ -210,7 +211,7 @@ pub spec fn is_within_stride(from: F64, to: F64, stride: F64) -> Bool {
 fn TripCosts.rounding(self, cost: F64, shared: Prefix, noise: F64) -> F64 {
   count = @so_far.count - shared.count
   gaps = (@so_far.gaps - shared.gaps) + (count * (cost - shared.excess).abs()).sqrt()
-  noise * (2.0 * gaps + count * noise) + rounding_noise(cost)
+  noise * (2.0 * gaps + count * noise) + rounding_error(cost)
 }
 
 // Collects pieces in path order. `shared` is what the last one has in common with everything that's

@@ -7,8 +7,9 @@
 // less in the trip than it does on its own. So the bounds come from solving small blocks, which
 // makes larger ones quick to solve, and so on up to the whole trip.
 import ./numbers { never_falls }
-import ./plane { Point, rounding_noise }
+import ./plane { Point }
 import ./polyline { Polyline }
+import ./rounding { rounding_error }
 import ./trip_costs { TripCosts, is_within_stride }
 
 // One fix of a trip.
@@ -112,7 +113,7 @@ fn Search.solve(self, stages: [Stage], initial: TripCosts, bound: F64) -> Sweep 
 // At the edge of the budget, rounding could drop the earlier of two equal answers and keep the
 // later one. So an answer only counts if it's this far inside.
 fn Search.margin(self, cost: F64, count: F64) -> F64 {
-  8.0 * @noise * ((count * cost.abs()).sqrt() + count * @noise) + count * rounding_noise(cost)
+  8.0 * @noise * ((count * cost.abs()).sqrt() + count * @noise) + count * rounding_error(cost)
 }
 
 // One run forward through a block's fixes, within a budget. The cost is infinite if nothing was

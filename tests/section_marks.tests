@@ -87,7 +87,7 @@ fn cut_measure(edit rng: random.Rng, route: Route, special: [F64]) -> F64 {
 
 // A measure goes to a vertex or a section's end that it's within rounding of, and the route knows
 // nothing of those ends. Returns a bound on how far along the route that can move it.
-fn blur(route: Route, measure: F64) -> F64 {
+fn most_moved(route: Route, measure: F64) -> F64 {
   low = max(measure - 1e-14 * measure.abs(), route.start_measure())
   high = min(measure + 1e-14 * measure.abs(), route.end_measure())
   place = route.point_at(measure)
@@ -112,7 +112,7 @@ test "sections of sections agree with the route, and exactly at its marks and ve
     cuts = List.filled_by(2, _ => cut_measure(edit rng, outer, special)).sorted()
     (from, to) = (cuts[0], cuts[1])
     (start, end) = (route.distance_at(from), route.distance_at(to))
-    moved = blur(route, from) + blur(route, to)
+    moved = most_moved(route, from) + most_moved(route, to)
     section = outer.section(from, to) catch SectionError.no_length {
       expect end - start < 3e-8 + moved
       outer = route
