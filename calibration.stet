@@ -1,10 +1,8 @@
 // Converts between distances along a line and its official measures.
 import ./errors { RouteError }
-import ./interpolation { are_knots, is_in_range, knots_up_to }
-import ./numbers { is_usable, nearest_in }
-import ./rounding {
-  clearance_noise, is_ahead, magnification, mark_noise, measure_error, widest_noise,
-}
+import ./interpolation { are_knots, is_in_range }
+import ./numbers { is_usable }
+import ./rounding { is_ahead, magnification, measure_error, widest_noise }
 import ./scale { Scale, scale_keeps_order }
 import ./stretch { Stretch, stretch_is_in_range }
 import ./window { Window, window_keeps_order }
@@ -14,7 +12,7 @@ pub type Calibration {
   // Only a section has one.
   window: Window?,
   // rounding.stet explains these two. A section keeps those of its route.
-  noise: F64,
+  pub readonly noise: F64,
   pub readonly widest_noise: F64,
 }
   claim @noise >= 0.0
@@ -55,33 +53,6 @@ pub fn Calibration.new(distances: [F64], measures: [F64], noise: F64) -> Calibra
   }
 }
 
-// Measures can be finer than distances, so a section's end can have a mark's very place but not its
-// measure. This widens the stretch by a part of rounding if so, to give each a distance of its own.
-pub fn Calibration.clear_of_marks(
-  self,
-  stretch: Stretch,
-  from: F64,
-  to: F64,
-  length: F64,
-) -> Stretch {
-  proved require 0.0 <= stretch.start < stretch.end <= length
-
-  claim 0.0 <= result.start < result.end <= length
-
-  // A mark that has one end's measure still has to be clear of the other end.
-  after_start = @marks.distances.get(knots_up_to(@marks.measures, from)) else F64.infinity()
-  before_end = @marks.distances.get(@marks.measures.partition_point(measure => measure < to) - 1)
-    else -F64.infinity()
-
-  // The new ends have to be distances that the original route can hold too.
-  origin = @origin()
-  clearance = clearance_noise(@noise)
-  Stretch {
-    start: nearest_in(0.0, stretch.start, (origin + after_start - clearance) - origin),
-    end: nearest_in(stretch.end, length, (origin + before_end + clearance) - origin),
-  }
-}
-
 // Returns the calibration of a stretch that runs from one measure to another.
 pub fn Calibration.of_section(self, stretch: Stretch, from: F64, to: F64) -> Calibration {
   proved require from < to, 0.0 <= stretch.start < stretch.end <= 1e300
@@ -103,7 +74,7 @@ pub fn Calibration.of_section(self, stretch: Stretch, from: F64, to: F64) -> Cal
 // isn't a section is its own original.
 fn Calibration.original(self) -> read Scale { @window?.original else @marks }
 
-fn Calibration.origin(self) -> F64 { @window?.origin else 0.0 }
+pub fn Calibration.origin(self) -> F64 { @window?.origin else 0.0 }
 
 pub fn Calibration.measure_at(self, distance: F64) -> F64 {
   claim every i, mark in @marks.distances {
@@ -121,43 +92,6 @@ pub fn Calibration.measure_at(self, distance: F64) -> F64 {
 
 pub fn Calibration.distance_at(self, measure: F64) -> F64 {
   @window?.distance_at(@marks, measure) else @marks.distance_at(measure)
-}
-
-// Returns the distance of a measure that's between those of two neighboring vertices. Rounding
-// mustn't take it past either of them, or leave it a hair short of one.
-pub fn Calibration.distance_between(self, behind: F64, ahead: F64, measure: F64) -> F64 {
-  claim if behind <= ahead { behind <= result <= ahead }
-
-  distance = nearest_in(behind, ahead, @distance_at(measure))
-  if distance <= behind + (ahead - behind) / 2.0 {
-    if distance <= behind + @widest_noise and measure <= @greatest_near(behind) {
-      return nearest_in(behind, distance, @stop_at_marks(measure, behind))
-    }
-  } else if distance >= ahead - @widest_noise and measure >= @least_near(ahead) {
-    return nearest_in(distance, ahead, @stop_at_marks(measure, ahead))
-  }
-
-  distance
-}
-
-// A mark's measure is exactly at the mark, and no other measure is carried past it.
-fn Calibration.stop_at_marks(self, measure: F64, distance: F64) -> F64 {
-  next = knots_up_to(@marks.measures, measure)
-  if next > 0 and measure == @marks.measures[next - 1] { return @marks.distances[next - 1] }
-  behind = @marks.distances.get(next - 1) else -F64.infinity()
-  nearest_in(behind, @marks.distances.get(next) else F64.infinity(), distance)
-}
-
-// Returns a mark's own distance in place of one that differs from it only by rounding, so that
-// locating a mark's point gives exactly its measure.
-pub fn Calibration.snap(self, distance: F64) -> F64 {
-  claim if @marks.distances.has(distance) { result == distance }
-
-  next = knots_up_to(@marks.distances, distance)
-  near = mark_noise(@noise)
-  if @marks.distances.get(next - 1) is some(behind) and distance <= behind + near { return behind }
-  if @marks.distances.get(next) is some(ahead) and distance >= ahead - near { return ahead }
-  distance
 }
 
 // These two return the least and the greatest measure that's within rounding of a place.
@@ -182,10 +116,4 @@ pub proof fn calibration_keeps_order(calibration: Calibration, a: F64, b: F64) {
 
   scale_keeps_order(calibration.marks, a, b)
   if calibration.window is some(window) { window_keeps_order(window, calibration.marks, a, b) }
-}
-
-pub proof fn snapping_keeps_order(calibration: Calibration, a: F64, b: F64) {
-  require a <= b
-
-  claim calibration.snap(a) <= calibration.snap(b)
 }

@@ -3,6 +3,7 @@ import ./errors { TripError }
 import ./numbers { is_usable }
 import ./plane { Point, is_usable_point }
 import ./polyline { Polyline }
+import ./snapping { restore_order, snap_to_turn_or_vertex, snap_to_vertex }
 import ./timeline { Waypoint }
 import ./trip_search { Step, place_trip }
 
@@ -77,12 +78,12 @@ pub fn fix_distances(
   }
 
   cheapest = place_trip(line, steps, reach, start?.distance)
-  limits = List.filled_by(steps.size, index => {
+  snapped = List.filled_by(steps.size, index => {
     before = cheapest.get(index - 1) else start?.distance else F64.infinity()
-    before + steps[index].stride
+    snap_within_stride(line, steps[index], cheapest[index], before)
   })
 
-  found = line.snap_to_vertices(cheapest, steps.map(step => step.point), limits)
+  found = restore_order(line, snapped)
   var distances = List<F64?>.filled(fixes.size, none)
   for index, distance in found {
     invariant every i, placed in distances {
@@ -95,4 +96,13 @@ pub fn fix_distances(
   }
 
   distances
+}
+
+// A turn can draw a fix from much farther than a vertex can, but not if that would take it more
+// than a stride from the place before it.
+fn snap_within_stride(line: Polyline, step: Step, distance: F64, before: F64) -> F64 {
+  claim if line.covers(distance) { line.covers(result) }
+
+  snapped = snap_to_turn_or_vertex(line, step.point, distance)
+  if snapped <= before + step.stride { snapped } else { snap_to_vertex(line, distance) }
 }

@@ -8,7 +8,7 @@ pub module
 must only panic explicitly
 must terminate
 
-import ./calibration { Calibration, calibration_keeps_order, snapping_keeps_order }
+import ./calibration { Calibration, calibration_keeps_order }
 import ./errors
 import ./fixes as fixing { are_good_fixes, check_fixes, fix_distances }
 import ./marks as marking
@@ -18,6 +18,10 @@ import ./plane { is_usable_point }
 import ./polyline { Polyline }
 import ./rounding { point_noise }
 import ./series { place_in_order, series_limit }
+import ./snapping {
+  clear_of_marks, restore_order, snap_measure_to_vertex, snap_to_mark, snap_to_turn_or_vertex,
+  snap_to_vertex, snapping_keeps_order,
+}
 import ./stretch { Stretch }
 import ./timeline { Timeline, Waypoint, are_in_order, can_follow }
 
@@ -234,7 +238,9 @@ pub fn Route.section(self, from: F64, to: F64) -> Route fails QueryError | Secti
   // It's refused just where the slice is, or where the slice's ends are only rounding apart.
   claim succeeds
     == (@start_measure() <= from < to <= @end_measure()
-      and @line.snap(@cut_at(to).distance) - @line.snap(@cut_at(from).distance) > @line.noise)
+      and snap_to_vertex(@line, @cut_at(to).distance)
+          - snap_to_vertex(@line, @cut_at(from).distance)
+        > @line.noise)
   claim if @slice(from, to) fails QueryError.backward { fails QueryError.backward }
   claim if @slice(from, to) fails QueryError.off_path(_) { fails QueryError.off_path(_) }
 
@@ -252,10 +258,14 @@ pub fn Route.section(self, from: F64, to: F64) -> Route fails QueryError | Secti
 
   // A cut stops at a mark that's within rounding of a corner, but the shape has to reach the
   // corner.
-  between = Stretch { start: @line.snap(first.distance), end: @line.snap(last.distance) }
+  between = Stretch {
+    start: snap_to_vertex(@line, first.distance),
+    end: snap_to_vertex(@line, last.distance),
+  }
+
   if from == to or not (between.length() > @line.noise) { fail SectionError.no_length }
   prove between.start < between.end
-  stretch = @calibration.clear_of_marks(between, from, to, @length())
+  stretch = clear_of_marks(@calibration, between, from, to, @length())
   line = @line.section(stretch, vertices, first.after)
   calibration = @calibration.of_section(stretch, from, to)
   (first_mark, _) = @calibration.marks.indexes_within(from, to)
@@ -347,7 +357,9 @@ pub fn Route.locate_series(self, points: [Point]) -> List<Placement> fails Query
 
   if points.find_where(point => @is_too_far(point)) is some(index) { fail :too_far(index) }
 
-  distances = @line.snap_to_vertices(place_in_order(@line, points), points)
+  closest = place_in_order(@line, points)
+  snapped = List.filled_by(points.size, i => snap_to_turn_or_vertex(@line, points[i], closest[i]))
+  distances = restore_order(@line, snapped)
   prove every j in 0..distances.size {
     every i in 0..=j { @keeps_order(distances[i], distances[j]) }
   } by {
@@ -478,13 +490,13 @@ fn Route.place_fix(self, fix: Fix, distance: F64?, reach: F64, latest: Waypoint?
 fn Route.placement(self, point: Point, distance: F64) -> Placement {
   proved require @line.covers(distance)
 
-  claim identical(result.distance, @calibration.snap(distance))
+  claim identical(result.distance, snap_to_mark(@calibration, distance))
   claim identical(result.measure, @calibration.measure_at(result.distance))
   claim @has(result)
 
   index = @line.segment_at(distance)
   place = @line.point_on(index, distance)
-  snapped = @calibration.snap(distance)
+  snapped = snap_to_mark(@calibration, distance)
 
   // A place between the route's ends has a measure between theirs.
   proof if @line.covers(snapped) {
@@ -557,7 +569,7 @@ fn Route.cut_at(self, measure: F64) -> Cut fails QueryError {
   if next == 0 or @measures[next] == measure { return @cut_at_vertex(next) }
 
   distance =
-    @calibration.distance_between(@line.distances[next - 1], @line.distances[next], measure)
+    snap_measure_to_vertex(@calibration, measure, @line.distances[next - 1], @line.distances[next])
   Cut { distance, point: @line.point_at(distance), before: next, after: next }
 }
 
@@ -693,7 +705,7 @@ proof fn is_between_vertices(route: Route, measure: F64) {
 }
 
 spec fn Route.keeps_order(self, a: F64, b: F64) -> Bool {
-  (first, second) = (@calibration.snap(a), @calibration.snap(b))
+  (first, second) = (snap_to_mark(@calibration, a), snap_to_mark(@calibration, b))
   first <= second and @calibration.measure_at(first) <= @calibration.measure_at(second)
 }
 
@@ -704,5 +716,9 @@ proof fn order_is_kept(route: Route, a: F64, b: F64) {
 
   // A placement's measure comes from two steps, and each of them keeps the order.
   snapping_keeps_order(route.calibration, a, b)
-  calibration_keeps_order(route.calibration, route.calibration.snap(a), route.calibration.snap(b))
+  calibration_keeps_order(
+    route.calibration,
+    snap_to_mark(route.calibration, a),
+    snap_to_mark(route.calibration, b),
+  )
 }

@@ -4,6 +4,7 @@ import ./numbers { always_rises }
 import ./plane { Point }
 import ./polyline { Polyline }
 import ./rounding { pass_noise }
+import ./snapping { restore_order, snap_to_turn_or_vertex }
 
 type Pass { segment: Int, distance: F64, gap: F64 }
 
@@ -35,8 +36,8 @@ pub fn nearest_passes(line: Polyline, point: Point, tolerance: F64) -> List<F64>
 
   // Only rounding could hide every pass, and no input is known where it does.
   if passes.is_empty() { return [nearest_by_scan(line, point)] }
-  found = passes.map(pass => pass.distance)
-  var distances = line.snap_to_vertices(found, List.filled(found.size, point))
+  snapped = passes.map(pass => snap_to_turn_or_vertex(line, point, pass.distance))
+  var distances = restore_order(line, snapped)
   distances.dedup()
   distances
 }

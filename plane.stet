@@ -62,3 +62,15 @@ pub fn Segment.gap_to(self, point: Point) -> F64 {
   if abreast >= @end { return point.distance_to(@to) }
   @offset_of(point).abs()
 }
+
+// Rounding could tilt a tiny segment any way at all, but a turn of more than this many radians is
+// always taken to be real.
+const most_tilt = 1e-3
+
+// Returns the sine of a turn, or 0 if the line goes straight on or straight back, to within
+// rounding.
+pub fn left_turn(entering: Segment, leaving: Segment, noise: F64) -> F64 {
+  sine = entering.heading.x * leaving.heading.y - entering.heading.y * leaving.heading.x
+  shorter = min(entering.end - entering.start, leaving.end - leaving.start)
+  if sine.abs() <= min(noise / shorter, most_tilt) { 0.0 } else { sine }
+}

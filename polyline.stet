@@ -2,18 +2,14 @@
 import ./box_tree { BoxTree }
 import ./errors { RouteError }
 import ./numbers { nearest_in, never_falls }
-import ./plane { Point, Segment, is_usable_point }
+import ./plane { Point, Segment, is_usable_point, left_turn }
 import ./rounding {
-  least_noise, noise_is_bounded, pass_noise, point_noise, rounding_error, stated_noise, sum_noise,
+  least_noise, noise_is_bounded, point_noise, rounding_error, stated_noise, sum_noise,
 }
 import ./stretch { Stretch, stretch_is_in_range, stretch_keeps_order }
 
 // No list could hold enough usable vertices to make a line this long.
 const longest = 1e300
-
-// Rounding could tilt a tiny segment any way at all, but a turn of more than this many radians is
-// always taken to be real.
-const most_tilt = 1e-3
 
 pub type Polyline {
   pub readonly vertices: List<Point>,
@@ -211,85 +207,6 @@ pub fn Polyline.point_on(self, index: Int, distance: F64) -> Point {
   @segments[index].point_at(distance)
 }
 
-// Replaces each distance that differs from a vertex's only by rounding with the vertex's own, so
-// that locating a vertex gives exactly that vertex. `points` has the point that each was found for.
-// A turn can draw one from farther than the noise, but not past its limit, if `limits` has one.
-pub fn Polyline.snap_to_vertices(
-  self,
-  distances: [F64],
-  points: [Point],
-  limits: [F64] = [],
-) -> List<F64> {
-  require points.size == distances.size
-  proved require distances.all(distance => @covers(distance))
-
-  claim result.size == distances.size and never_falls(result)
-  claim every distance in result { @covers(distance) }
-
-  var snapped = List.filled(distances.size, 0.0), next = @length()
-  for index in reverse 0..distances.size {
-    invariant snapped.size == distances.size and @covers(next) and never_falls(snapped[index..])
-    invariant every i in index..snapped.size { next <= snapped[i] and @covers(snapped[i]) }
-
-    distance = distances[index]
-    leg = @segment_at(distance)
-    own = if @turn_abreast_of(points[index], leg, distance) is some(turn)
-        and turn <= (limits.get(index) else turn) {
-      turn
-    } else {
-      @snap_on(leg, distance)
-    }
-
-    // Of the points that share a place, only some may be abreast of a turn.
-    next = min(next, own)
-    snapped[index] = next
-  }
-
-  snapped
-}
-
-pub fn Polyline.snap(self, distance: F64) -> F64 {
-  claim if @covers(distance) { @covers(result) }
-
-  @snap_on(@segment_at(distance), distance)
-}
-
-fn Polyline.snap_on(self, index: Int, distance: F64) -> F64 {
-  require 0 <= index < @segments.size
-
-  claim if @covers(distance) { @covers(result) }
-
-  segment = @segments[index]
-  if distance <= segment.start { return segment.start }
-  if distance >= segment.end - @noise { return segment.end }
-  if distance <= segment.start + @noise { segment.start } else { distance }
-}
-
-// Rounding tilts a short segment, and so can leave a point that's abreast of its end well short of
-// it. If the line turns straight back there, that's the wrong side, so this returns the turn's
-// distance.
-fn Polyline.turn_abreast_of(self, point: Point, index: Int, distance: F64) -> F64? {
-  require 0 <= index < @segments.size
-
-  claim if result is some(turn) { @covers(turn) }
-
-  (entering, leaving) = (@segments[index], try @segments.get(index + 1))
-  if entering.heading.x * leaving.heading.x + entering.heading.y * leaving.heading.y >= 0.0 {
-    return none
-  }
-
-  (noise, gap) = (@noise_at(point), entering.offset_of(point).abs())
-  (slack, leaving_slack) =
-    (noise + pass_noise(entering, gap, @noise), noise + pass_noise(leaving, gap, @noise))
-  if entering.end - distance <= slack
-      and -slack <= leaving.abreast(point) - leaving.start <= leaving_slack
-      and left_turn(entering, leaving, 2.0 * noise) == 0.0 {
-    return entering.end
-  }
-
-  none
-}
-
 // Returns the noise in lengths that are measured between the line and a point.
 pub fn Polyline.noise_at(self, point: Point) -> F64 { max(@noise, point_noise(point)) }
 
@@ -337,12 +254,4 @@ fn corner_offset(entering: Segment, leaving: Segment, point: Point, noise: F64) 
   // do.
   (a, b) = (entering.offset_of(point), leaving.offset_of(point))
   point.distance_to(leaving.from).copysign(if turn > 0.0 { min(a, b) } else { max(a, b) })
-}
-
-// Returns the sine of a turn, or 0 if the line goes straight on or straight back, to within
-// rounding.
-fn left_turn(entering: Segment, leaving: Segment, noise: F64) -> F64 {
-  sine = entering.heading.x * leaving.heading.y - entering.heading.y * leaving.heading.x
-  shorter = min(entering.end - entering.start, leaving.end - leaving.start)
-  if sine.abs() <= min(noise / shorter, most_tilt) { 0.0 } else { sine }
 }
