@@ -8,6 +8,8 @@ pub module
 must only panic explicitly
 must terminate
 
+part route/cuts, route/lemmas, route/placements, route/terms, route/trips
+
 import ./calibration { Calibration, calibration_keeps_order }
 import ./errors
 import ./fixes as fixing { are_good_fixes, check_fixes, fix_distances }
@@ -442,283 +444,3 @@ pub fn Trip.measure_at(self, time: F64) -> F64 fails SpanError { @timeline.measu
 // Returns the first time that the trip reached a measure. A placed fix or the known start has
 // reached any measure that it's within rounding of.
 pub fn Trip.time_at(self, measure: F64) -> F64 fails SpanError { @timeline.time_at(measure) }
-
-fn Route.waypoint_of(self, start: Start) -> Waypoint fails TripError {
-  if not is_usable(start.time) { fail :bad_start_time }
-  distance = @distance_at(start.measure) catch _ { fail :start_off_path(start.measure) }
-
-  // A start isn't carried ahead to a vertex, so that a later fix there gets the vertex's measure.
-  is_carried = @calibration.measure_at(distance) > start.measure
-  own = if is_carried { @calibration.distance_at(start.measure) } else { distance }
-  Waypoint { time: start.time, distance: nearest_in(0.0, distance, own), measure: start.measure }
-}
-
-fn waypoint_at(fix: Fix, at: Placement) -> Waypoint {
-  Waypoint { time: fix.time, distance: at.distance, measure: at.measure }
-}
-
-// Returns a fix's placement at the distance that was found for it, or none if it's left out.
-fn Route.place_fix(self, fix: Fix, distance: F64?, reach: F64, latest: Waypoint?) -> Placement? {
-  proved require if distance is some(found) { @line.covers(found) }
-  proved require if latest is some(before) { @has_waypoint(before) and before.time <= fix.time }
-
-  claim if result is some(at) {
-    @has(at)
-      and at.gap < reach
-      and if latest is some(before) { can_follow(before, waypoint_at(fix, at)) }
-  }
-
-  at = @placement(fix.point, try distance)
-  if not (at.gap < reach) { return none }
-  before = latest else return at
-
-  // A known start's measure rounds on its way to a distance and back, and a fix may snap to a
-  // vertex or a mark. Neither may put the fix behind the start, or move it in no time.
-  if fix.time == before.time or at.distance <= before.distance {
-    offset = if at.measure == before.measure {
-      at.offset
-    } else {
-      @offset_at(fix.point, at.distance, before.measure)
-    }
-
-    return Placement { ..at, distance: before.distance, measure: before.measure, offset }
-  }
-
-  Placement { ..at, measure: max(at.measure, before.measure) }
-}
-
-fn Route.placement(self, point: Point, distance: F64) -> Placement {
-  proved require @line.covers(distance)
-
-  claim identical(result.distance, snap_to_mark(@calibration, distance))
-  claim identical(result.measure, @calibration.measure_at(result.distance))
-  claim @has(result)
-
-  index = @line.segment_at(distance)
-  place = @line.point_on(index, distance)
-  snapped = snap_to_mark(@calibration, distance)
-
-  // A place between the route's ends has a measure between theirs.
-  proof if @line.covers(snapped) {
-    calibration_keeps_order(@calibration, @line.distances[0], snapped)
-    calibration_keeps_order(@calibration, snapped, @length())
-  }
-
-  measure = @calibration.measure_at(snapped)
-
-  // Nearly every place is well clear of the vertices, and then its own segment gives the offset.
-  (segment, margin) = (@line.segments[index], @calibration.widest_noise + point_noise(point))
-  is_clear = segment.start + margin < distance < segment.end - margin
-  Placement {
-    measure,
-    offset: if is_clear { segment.offset_of(point) } else { @offset_at(point, distance, measure) },
-    gap: point.distance_to(place),
-    distance: snapped,
-    point: place,
-  }
-}
-
-// Returns the offset of a point that's placed at a distance, and given a measure for it. It goes by
-// the leg that `point_at` would use, so that the measure and the offset lead back to the point.
-fn Route.offset_at(self, point: Point, distance: F64, measure: F64) -> F64 {
-  proved require @start_measure() <= measure <= @end_measure()
-
-  (_, facing) = @stance_at(measure) catch _ { never }
-  @line.offset_of(point, distance, facing)
-}
-
-// Returns the point at a measure, and the distance whose heading an offset goes by.
-fn Route.stance_at(self, measure: F64) -> (Point, F64) fails QueryError {
-  // Of the vertices that share a measure, one with a mark is the one that's meant.
-  if @marked_vertex(measure) is some(index) {
-    return (@line.vertices[index], @line.distances[index])
-  }
-
-  cut = @cut_at(measure)
-  if @line.distances.get(cut.before) != some(cut.distance) { return (cut.point, cut.distance) }
-
-  // Vertices whose measures differ only by rounding make one corner, which is left from the last.
-  greatest = @calibration.greatest_near(cut.distance)
-  others = @measures[cut.before + 1..].partition_point(other => other <= greatest)
-  (cut.point, @line.distances[cut.before + others])
-}
-
-// Returns the index of the vertex that a mark gives this measure to, if one does.
-fn Route.marked_vertex(self, measure: F64) -> Int? {
-  claim if result is some(index) { 0 <= index < @measures.size }
-
-  marking.named_vertex(@line, @marks[try @calibration.marks.index_of(measure)].place)
-}
-
-// Where a measure divides the line. `vertices[..before]` come before the point, and
-// `vertices[after..]` come after it. If that leaves a vertex out, it's the point itself.
-type Cut { distance: F64, point: Point, before: Size, after: Size }
-
-// Several vertices can share a measure. The cut is then at the first of them, except at the end of
-// the route, so that a slice from start to end has them all.
-fn Route.cut_at(self, measure: F64) -> Cut fails QueryError {
-  claim succeeds == (@start_measure() <= measure <= @end_measure())
-  claim if succeeds { @line.covers(result.distance) }
-  claim if succeeds {
-    result.before <= @measures.size and 1 <= result.after <= @measures.size
-  }
-
-  if not (@start_measure() <= measure <= @end_measure()) { fail :off_path(measure) }
-  if measure == @end_measure() { return @cut_at_vertex(@measures.size - 1) }
-  next = @measures[..@measures.size - 1].partition_point(other => other < measure)
-  if next == 0 or @measures[next] == measure { return @cut_at_vertex(next) }
-
-  distance =
-    snap_measure_to_vertex(@calibration, measure, @line.distances[next - 1], @line.distances[next])
-  Cut { distance, point: @line.point_at(distance), before: next, after: next }
-}
-
-fn Route.cut_at_vertex(self, index: Int) -> Cut {
-  require 0 <= index < @measures.size
-
-  claim result.before == index
-
-  Cut {
-    distance: @line.distances[index],
-    point: @line.vertices[index],
-    before: index,
-    after: index + 1,
-  }
-}
-
-// The rest of this file is only for the claims above, and is never compiled.
-
-spec fn have_good_measures(line: Polyline, marks: [Mark]) -> Bool {
-  (every mark in marks { mark.measure.abs() <= 1e100 })
-    and (every i in 1..marks.size { marks[i - 1].measure < marks[i].measure })
-    // A lone mark mustn't be so large that the whole route would share it.
-    and (marks.size != 1
-      or (marking.only_distance(line, marks[0].place) is some(at)
-        and marks[0].measure + (0.0 - at) < marks[0].measure + (line.length() - at)))
-}
-
-// The first vertex that's at or after a measure. The route's end counts as its last vertex.
-spec fn Route.first_reaching(self, measure: F64) -> Int {
-  if measure == @end_measure() { return @measures.size - 1 }
-  @measures.find_where(other => other >= measure) else @measures.size
-}
-
-// The same, but passing over a vertex that a slice from this measure would start on.
-spec fn Route.first_beyond(self, measure: F64) -> Int {
-  index = @first_reaching(measure)
-  if @measures.get(index) == some(measure) { index + 1 } else { index }
-}
-
-// A slice is cut on a vertex if one has the measure. The cut is what `point_at` gives, except that
-// a mark can send `point_at` to another vertex with the same measure.
-spec fn Route.is_cut_point(self, measure: F64, point: Point) -> Bool {
-  index = @first_reaching(measure)
-  if @measures.get(index) == some(measure) {
-    if not identical(point, @line.vertices[index]) { return false }
-    if any mark in @marks { mark.measure == measure and mark.place is :vertex(_) } { return true }
-  }
-
-  @point_at(measure) returns found and identical(point, found)
-}
-
-// A placement is on the route, so the other calls accept its measure and its distance.
-pub spec fn Route.has(self, at: Placement) -> Bool {
-  @start_measure() <= at.measure <= @end_measure() and 0.0 <= at.distance <= @length()
-}
-
-spec fn Route.has_waypoint(self, at: Waypoint) -> Bool {
-  @start_measure() <= at.measure <= @end_measure() and 0.0 <= at.distance <= @length()
-}
-
-spec fn never_goes_back(fixes: [Fix], placements: [Placement?]) -> Bool {
-  placements.size <= fixes.size and every j, placed in placements {
-    every i in 0..j {
-      if placements[i] is some(earlier) and placed is some(later) {
-        can_follow(waypoint_at(fixes[i], earlier), waypoint_at(fixes[j], later))
-      }
-    }
-  }
-}
-
-// The waypoints are the known start and the placed fixes, and nothing else.
-spec fn are_waypoints(
-  waypoints: [Waypoint],
-  start: Start?,
-  fixes: [Fix],
-  placements: [Placement?],
-) -> Bool {
-  (if start is some(known) {
-    waypoints.size > 0 and waypoints[0].time == known.time and waypoints[0].measure == known.measure
-  })
-    and placements.size <= fixes.size
-    and every i, placed in placements {
-      if placed is some(at) {
-        any waypoint in waypoints { identical(waypoint, waypoint_at(fixes[i], at)) }
-      }
-    }
-    and every j, waypoint in waypoints {
-      (j == 0 and start is not none) or any i, placed in placements {
-        placed is some(at) and identical(waypoint, waypoint_at(fixes[i], at))
-      }
-    }
-}
-
-pub spec fn is_in_path_order(placements: [Placement]) -> Bool {
-  every i in 1..placements.size {
-    placements[i - 1].distance <= placements[i].distance
-      and placements[i - 1].measure <= placements[i].measure
-  }
-}
-
-// A greater measure is never nearer the start.
-pub proof fn distance_at_keeps_order(route: Route, a: F64, b: F64) {
-  require route.start_measure() <= a <= b <= route.end_measure()
-
-  claim route.distance_at(a) <= route.distance_at(b)
-
-  calibration_keeps_order(route.calibration, a, b)
-  is_between_vertices(route, a)
-  is_between_vertices(route, b)
-}
-
-proof fn is_between_vertices(route: Route, measure: F64) {
-  require route.start_measure() <= measure <= route.end_measure()
-
-  claim every i, other in route.measures {
-    (if other < measure { route.line.distances[i] <= route.distance_at(measure) })
-      and (if other > measure { route.line.distances[i] >= route.distance_at(measure) })
-  }
-
-  distance = route.distance_at(measure)
-  prove every other in route.line.distances {
-    (if other <= distance {
-      route.calibration.measure_at(other) <= route.calibration.measure_at(distance)
-    })
-      and (if other >= distance {
-        route.calibration.measure_at(other) >= route.calibration.measure_at(distance)
-      })
-  } by {
-    // The same law gives both halves, for the vertices before the place and those after it.
-    if other <= distance { calibration_keeps_order(route.calibration, other, distance) }
-    if other >= distance { calibration_keeps_order(route.calibration, distance, other) }
-  }
-}
-
-spec fn Route.keeps_order(self, a: F64, b: F64) -> Bool {
-  (first, second) = (snap_to_mark(@calibration, a), snap_to_mark(@calibration, b))
-  first <= second and @calibration.measure_at(first) <= @calibration.measure_at(second)
-}
-
-proof fn order_is_kept(route: Route, a: F64, b: F64) {
-  require a <= b
-
-  claim route.keeps_order(a, b)
-
-  // A placement's measure comes from two steps, and each of them keeps the order.
-  snapping_keeps_order(route.calibration, a, b)
-  calibration_keeps_order(
-    route.calibration,
-    snap_to_mark(route.calibration, a),
-    snap_to_mark(route.calibration, b),
-  )
-}

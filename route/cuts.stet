@@ -1,0 +1,38 @@
+// Finds the place on a route that a measure names.
+part of linref
+
+// Where a measure divides the line. `vertices[..before]` come before the point, and
+// `vertices[after..]` come after it. If that leaves a vertex out, it's the point itself.
+type Cut { distance: F64, point: Point, before: Size, after: Size }
+
+// Several vertices can share a measure. The cut is then at the first of them, except at the end of
+// the route, so that a slice from start to end has them all.
+fn Route.cut_at(self, measure: F64) -> Cut fails QueryError {
+  claim succeeds == (@start_measure() <= measure <= @end_measure())
+  claim if succeeds { @line.covers(result.distance) }
+  claim if succeeds {
+    result.before <= @measures.size and 1 <= result.after <= @measures.size
+  }
+
+  if not (@start_measure() <= measure <= @end_measure()) { fail :off_path(measure) }
+  if measure == @end_measure() { return @cut_at_vertex(@measures.size - 1) }
+  next = @measures[..@measures.size - 1].partition_point(other => other < measure)
+  if next == 0 or @measures[next] == measure { return @cut_at_vertex(next) }
+
+  distance =
+    snap_measure_to_vertex(@calibration, measure, @line.distances[next - 1], @line.distances[next])
+  Cut { distance, point: @line.point_at(distance), before: next, after: next }
+}
+
+fn Route.cut_at_vertex(self, index: Int) -> Cut {
+  require 0 <= index < @measures.size
+
+  claim result.before == index
+
+  Cut {
+    distance: @line.distances[index],
+    point: @line.vertices[index],
+    before: index,
+    after: index + 1,
+  }
+}
