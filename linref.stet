@@ -8,7 +8,7 @@ pub module
 must only panic explicitly
 must terminate
 
-part route/cuts, route/lemmas, route/placements, route/terms, route/trips
+part route/cuts, route/lemmas, route/offsets, route/placements, route/terms, route/trips
 
 import ./calibration { Calibration, calibration_keeps_order }
 import ./errors
@@ -16,7 +16,7 @@ import ./fixes as fixing { are_good_fixes, check_fixes, fix_distances }
 import ./marks as marking
 import ./numbers { is_usable, nearest_in, never_falls }
 import ./passes { nearest_passes }
-import ./plane { is_usable_point }
+import ./plane { Segment, is_usable_point, left_turn }
 import ./polyline { Polyline }
 import ./rounding { point_noise }
 import ./series { place_in_order, series_limit }
@@ -187,9 +187,9 @@ pub fn Route.point_at(self, measure: F64, offset: F64 = 0.0) -> Point fails Quer
     }
   }
 
-  (point, facing) = @stance_at(measure)
+  stance = @stance_at(measure)
   if not is_usable(offset) { fail :bad_offset }
-  if offset == 0.0 { point } else { @line.leg_at(facing).shift(point, offset) }
+  if offset == 0.0 { stance.point } else { stance.leg(@line).shift(stance.point, offset) }
 }
 
 // Returns the stretch between two measures: the point at `from`, the original vertices in between,

@@ -2,7 +2,7 @@
 import ./box_tree { BoxTree }
 import ./errors { RouteError }
 import ./numbers { nearest_in, never_falls }
-import ./plane { Point, Segment, is_usable_point, left_turn }
+import ./plane { Point, Segment, is_usable_point }
 import ./rounding {
   least_noise, noise_is_bounded, point_noise, rounding_error, stated_noise, sum_noise,
 }
@@ -219,39 +219,3 @@ pub fn Polyline.noise_among(self, points: [Point]) -> F64 {
 
 // Returns the distance from a point to the nearest place on the line.
 pub fn Polyline.gap_to(self, point: Point) -> F64 { @tree.gap_to(@segments, point) }
-
-// Returns the segment that an offset goes by. A place that's within rounding of a vertex counts as
-// the vertex. Where the line turns straight back, rounding would otherwise choose the side.
-pub fn Polyline.leg_at(self, distance: F64) -> Segment { @segments[@segment_at(distance + @noise)] }
-
-// Returns how far a point is to the left of the line, as seen from a distance along it. The offset
-// goes by the leg at `facing`, which differs from that distance only by rounding.
-pub fn Polyline.offset_of(self, point: Point, distance: F64, facing: F64) -> F64 {
-  noise = @noise_at(point)
-  (from, to) = (min(distance, facing) - noise, max(distance, facing) + noise)
-  index = @segment_at(to)
-  segment = @segments[index]
-  if index == 0 or from > segment.start { return segment.offset_of(point) }
-
-  // Several vertices can be within rounding of the place, and they make one corner.
-  entering = @segments[min(@segment_at(from), index - 1)]
-  corner_offset(entering, segment, point, to - from) else @leg_at(facing).offset_of(point)
-}
-
-// A point that's outside a corner is abreast of neither segment, so its offset is its distance
-// from the vertex. Returns none for any other point, or if the line goes straight on or straight
-// back.
-fn corner_offset(entering: Segment, leaving: Segment, point: Point, noise: F64) -> F64? {
-  if entering.abreast(point) < entering.end - noise
-      or leaving.abreast(point) > leaving.start + noise {
-    return none
-  }
-
-  turn = left_turn(entering, leaving, noise)
-  if turn == 0.0 { return none }
-
-  // To be left of a left turn, a point has to be left of both segments. At a right turn, one will
-  // do.
-  (a, b) = (entering.offset_of(point), leaving.offset_of(point))
-  point.distance_to(leaving.from).copysign(if turn > 0.0 { min(a, b) } else { max(a, b) })
-}

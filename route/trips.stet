@@ -36,7 +36,8 @@ fn Route.place_fix(self, fix: Fix, distance: F64?, reach: F64, latest: Waypoint?
     offset = if at.measure == before.measure {
       at.offset
     } else {
-      @offset_at(fix.point, at.distance, before.measure)
+      segment = @line.segments[@line.segment_at(at.distance)]
+      @offset_of(fix.point, segment, at.distance, before.measure)
     }
 
     return Placement { ..at, distance: before.distance, measure: before.measure, offset }
