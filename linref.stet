@@ -414,27 +414,13 @@ pub fn Route.locate_trip(
 
   if not (top_speed > 0.0 and is_usable(top_speed)) { fail :bad_speed }
   if not (reach > 0.0 and is_usable(reach)) { fail :bad_reach }
-  origin = if start is some(known) { some(@waypoint_of(known)) } else { none }
-  check_fixes(fixes, start)
-
-  distances = fix_distances(@line, fixes, top_speed, reach, origin)
-  var placements = List<Placement?>(), waypoints = List<Waypoint>()
-  if origin is some(waypoint) { waypoints.push(waypoint) }
-  for index, fix in fixes {
-    invariant are_in_order(waypoints) and are_waypoints(waypoints, start, fixes, placements)
-    invariant never_goes_back(fixes, placements)  // This is the claim, for the fixes so far.
-    invariant every waypoint in waypoints {
-      @has_waypoint(waypoint) and every i in index..fixes.size { waypoint.time <= fixes[i].time }
-    }
-
-    placed = @place_fix(fix, distances[index], reach, waypoints.last())
-    if placed is some(at) { waypoints.push(waypoint_at(fix, at)) }
-
-    placements.push(placed)
+  if start is some(known) {
+    if not is_usable(known.time) { fail :bad_start_time }
+    if not @covers(known.measure) { fail :start_off_path(known.measure) }
   }
 
-  timeline = Timeline(waypoints, @calibration, @start_measure(), @end_measure())
-  Trip { placements, timeline }
+  check_fixes(fixes, start)
+  @follow(fixes, top_speed, reach, start)
 }
 
 // Returns the trip's measure at a time. Only the placed fixes and the known start count, and

@@ -1,6 +1,20 @@
 // Finds the place on a route that a measure names.
 part of linref
 
+fn Route.covers(self, measure: F64) -> Bool { @start_measure() <= measure <= @end_measure() }
+
+// Returns a measure's distance, but doesn't carry it ahead to a vertex. So whatever is later found
+// at that vertex is still farther along, and gets the vertex's own measure.
+fn Route.distance_up_to(self, measure: F64) -> F64 {
+  proved require @covers(measure)
+
+  claim @line.covers(result)
+
+  distance = @distance_at(measure) catch _ { never }
+  is_carried = @calibration.measure_at(distance) > measure
+  nearest_in(0.0, distance, if is_carried { @calibration.distance_at(measure) } else { distance })
+}
+
 // Where a measure divides the line. `vertices[..before]` come before the point, and
 // `vertices[after..]` come after it. If that leaves a vertex out, it's the point itself.
 type Cut { distance: F64, point: Point, before: Size, after: Size }
@@ -14,7 +28,7 @@ fn Route.cut_at(self, measure: F64) -> Cut fails QueryError {
     result.before <= @measures.size and 1 <= result.after <= @measures.size
   }
 
-  if not (@start_measure() <= measure <= @end_measure()) { fail :off_path(measure) }
+  if not @covers(measure) { fail :off_path(measure) }
   if measure == @end_measure() { return @cut_at_vertex(@measures.size - 1) }
   next = @measures[..@measures.size - 1].partition_point(other => other < measure)
   if next == 0 or @measures[next] == measure { return @cut_at_vertex(next) }

@@ -37,7 +37,7 @@ fn Stance.leg(self, line: Polyline) -> Segment {
 
 // Returns the offset of a point that's placed at a distance on a segment, and given a measure.
 fn Route.offset_of(self, point: Point, segment: Segment, distance: F64, measure: F64) -> F64 {
-  proved require @start_measure() <= measure <= @end_measure()
+  proved require @covers(measure)
 
   // Nearly every place is so far from the vertices that its measure can only choose this segment.
   margin = @calibration.widest_noise + point_noise(point)

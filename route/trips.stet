@@ -1,14 +1,32 @@
-// Puts a trip together from the distances that were found for its fixes.
+// Puts a trip together, once its input has been checked.
 part of linref
 
-fn Route.waypoint_of(self, start: Start) -> Waypoint fails TripError {
-  if not is_usable(start.time) { fail :bad_start_time }
-  distance = @distance_at(start.measure) catch _ { fail :start_off_path(start.measure) }
+// The known start is just the first waypoint, and each placed fix adds another.
+fn Route.follow(self, fixes: [Fix], top_speed: F64, reach: F64, start: Start?) -> Trip {
+  proved require are_good_fixes(fixes, start?.time), 0.0 < top_speed <= 1e100
+  proved require if start is some(known) { is_usable(known.time) and @covers(known.measure) }
 
-  // A start isn't carried ahead to a vertex, so that a later fix there gets the vertex's measure.
-  is_carried = @calibration.measure_at(distance) > start.measure
-  own = if is_carried { @calibration.distance_at(start.measure) } else { distance }
-  Waypoint { time: start.time, distance: nearest_in(0.0, distance, own), measure: start.measure }
+  var placements = List<Placement?>(), waypoints = List<Waypoint>()
+  if start is some(Start { measure, time }) {
+    waypoints.push(Waypoint { time, distance: @distance_up_to(measure), measure })
+  }
+
+  distances = fix_distances(@line, fixes, top_speed, reach, waypoints.last())
+  for index, fix in fixes {
+    invariant are_in_order(waypoints) and are_waypoints(waypoints, start, fixes, placements)
+    invariant never_goes_back(fixes, placements)  // This is the claim, for the fixes so far.
+    invariant every waypoint in waypoints {
+      @has_waypoint(waypoint) and every i in index..fixes.size { waypoint.time <= fixes[i].time }
+    }
+
+    placed = @place_fix(fix, distances[index], reach, waypoints.last())
+    if placed is some(at) { waypoints.push(waypoint_at(fix, at)) }
+
+    placements.push(placed)
+  }
+
+  timeline = Timeline(waypoints, @calibration, @start_measure(), @end_measure())
+  Trip { placements, timeline }
 }
 
 fn waypoint_at(fix: Fix, at: Placement) -> Waypoint {
@@ -28,20 +46,25 @@ fn Route.place_fix(self, fix: Fix, distance: F64?, reach: F64, latest: Waypoint?
 
   at = @placement(fix.point, try distance)
   if not (at.gap < reach) { return none }
-  before = latest else return at
+  @keep_after(latest else return at, fix, at)
+}
 
-  // A known start's measure rounds on its way to a distance and back, and a fix may snap to a
-  // vertex or a mark. Neither may put the fix behind the start, or move it in no time.
-  if fix.time == before.time or at.distance <= before.distance {
-    offset = if at.measure == before.measure {
-      at.offset
-    } else {
-      segment = @line.segments[@line.segment_at(at.distance)]
-      @offset_of(fix.point, segment, at.distance, before.measure)
-    }
+// Snapping, and the rounding between a distance and its measure, mustn't put a fix behind the
+// waypoint before it or move it in no time. If they would, it shares that waypoint's place.
+fn Route.keep_after(self, before: Waypoint, fix: Fix, at: Placement) -> Placement {
+  proved require @has_waypoint(before)
 
-    return Placement { ..at, distance: before.distance, measure: before.measure, offset }
+  if fix.time != before.time and at.distance > before.distance {
+    return Placement { ..at, measure: max(at.measure, before.measure) }
   }
 
-  Placement { ..at, measure: max(at.measure, before.measure) }
+  // The offset goes by the measure, so it only has to be worked out again if that changes.
+  offset = if at.measure == before.measure {
+    at.offset
+  } else {
+    segment = @line.segments[@line.segment_at(at.distance)]
+    @offset_of(fix.point, segment, at.distance, before.measure)
+  }
+
+  Placement { ..at, distance: before.distance, measure: before.measure, offset }
 }
