@@ -113,19 +113,7 @@ pub fn Route.new(vertices: [Point], marks: [Mark] = []) -> Route fails RouteErro
   line = Polyline(vertices)
   stated = marks.map(mark => mark.measure)
   calibration = Calibration(marking.mark_distances(line, marks), stated, line.noise)
-  measures = line.distances.map(distance => calibration.measure_at(distance))
-  prove every j in 0..measures.size {
-    every i in 0..=j { measures[i] <= measures[j] }
-  } by {
-    calibration_keeps_order(calibration, line.distances[i], line.distances[j])
-  }
-
-  prove every i, distance in calibration.marks.distances {
-    measures[0] <= stated[i] <= measures[measures.size - 1]
-  } by {
-    calibration_keeps_order(calibration, line.distances[0], distance)
-    calibration_keeps_order(calibration, distance, line.length())
-  }
+  measures = vertex_measures(line, calibration)
 
   // Good marks leave the route's end with a greater measure than its start.
   prove if marks.is_empty() { measures[0] < measures[measures.size - 1] }
@@ -280,13 +268,7 @@ pub fn Route.section(self, from: F64, to: F64) -> Route fails QueryError | Secti
     )
   })
 
-  measures = line.distances.map(distance => calibration.measure_at(distance))
-  prove every j in 0..measures.size {
-    every i in 0..=j { measures[i] <= measures[j] }
-  } by {
-    calibration_keeps_order(calibration, line.distances[i], line.distances[j])
-  }
-
+  measures = vertex_measures(line, calibration)
   Route { line, marks, calibration, measures, series_limit: @series_limit }
 }
 
@@ -318,11 +300,7 @@ pub fn Route.locate(self, point: Point, tolerance: F64 = 0.0) -> List<Placement>
   if not is_usable_point(point) { fail :bad_point(0) }
   if not (tolerance >= 0.0) { fail :bad_tolerance }
   distances = nearest_passes(@line, point, tolerance)
-  prove every j in 0..distances.size {
-    every i in 0..=j { @keeps_order(distances[i], distances[j]) }
-  } by {
-    order_is_kept(self, distances[i], distances[j])
-  }
+  proof placing_keeps_order(self, distances)
 
   // Passes on either side of a mark can be so near it that they both get its place.
   var placements = distances.map(distance => @placement(point, distance))
@@ -362,12 +340,7 @@ pub fn Route.locate_series(self, points: [Point]) -> List<Placement> fails Query
   closest = place_in_order(@line, points)
   snapped = List.filled_by(points.size, i => snap_to_turn_or_vertex(@line, points[i], closest[i]))
   distances = restore_order(@line, snapped)
-  prove every j in 0..distances.size {
-    every i in 0..=j { @keeps_order(distances[i], distances[j]) }
-  } by {
-    order_is_kept(self, distances[i], distances[j])
-  }
-
+  proof placing_keeps_order(self, distances)
   List.filled_by(points.size, index => @placement(points[index], distances[index]))
 }
 

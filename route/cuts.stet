@@ -1,6 +1,30 @@
 // Finds the place on a route that a measure names.
 part of linref
 
+// Returns the measure of each vertex, which is what a cut searches.
+fn vertex_measures(line: Polyline, calibration: Calibration) -> List<F64> {
+  claim result.size == line.distances.size and never_falls(result)
+  claim every i, measure in result { measure == calibration.measure_at(line.distances[i]) }
+
+  // A mark that's on the line has a measure between those of its ends.
+  claim every i, distance in calibration.marks.distances {
+    if line.covers(distance) {
+      result[0] <= calibration.marks.measures[i] <= result[result.size - 1]
+    }
+  } by {
+    if line.covers(distance) { is_between_ends(line, calibration, distance) }
+  }
+
+  measures = line.distances.map(distance => calibration.measure_at(distance))
+  prove every j in 0..measures.size {
+    every i in 0..=j { measures[i] <= measures[j] }
+  } by {
+    calibration_keeps_order(calibration, line.distances[i], line.distances[j])
+  }
+
+  measures
+}
+
 fn Route.covers(self, measure: F64) -> Bool { @start_measure() <= measure <= @end_measure() }
 
 // Returns a measure's distance, but doesn't carry it ahead to a vertex. So whatever is later found

@@ -35,6 +35,29 @@ proof fn is_between_vertices(route: Route, measure: F64) {
   }
 }
 
+// A place between a line's ends has a measure between theirs.
+proof fn is_between_ends(line: Polyline, calibration: Calibration, distance: F64) {
+  require line.covers(distance)
+
+  claim calibration.measure_at(line.distances[0])
+    <= calibration.measure_at(distance)
+    <= calibration.measure_at(line.length())
+
+  calibration_keeps_order(calibration, line.distances[0], distance)
+  calibration_keeps_order(calibration, distance, line.length())
+}
+
+// Distances that are in order make placements that are in order.
+proof fn placing_keeps_order(route: Route, distances: [F64]) {
+  require never_falls(distances)
+
+  claim every j in 0..distances.size {
+    every i in 0..=j { route.keeps_order(distances[i], distances[j]) }
+  } by {
+    order_is_kept(route, distances[i], distances[j])
+  }
+}
+
 spec fn Route.keeps_order(self, a: F64, b: F64) -> Bool {
   (first, second) = (snap_to_mark(@calibration, a), snap_to_mark(@calibration, b))
   first <= second and @calibration.measure_at(first) <= @calibration.measure_at(second)

@@ -11,13 +11,7 @@ fn Route.placement(self, point: Point, distance: F64) -> Placement {
   index = @line.segment_at(distance)
   place = @line.point_on(index, distance)
   snapped = snap_to_mark(@calibration, distance)
-
-  // A place between the route's ends has a measure between theirs.
-  proof if @line.covers(snapped) {
-    calibration_keeps_order(@calibration, @line.distances[0], snapped)
-    calibration_keeps_order(@calibration, snapped, @length())
-  }
-
+  proof if @line.covers(snapped) { is_between_ends(@line, @calibration, snapped) }
   measure = @calibration.measure_at(snapped)
   Placement {
     measure,
