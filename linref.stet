@@ -299,25 +299,7 @@ pub fn Route.locate(self, point: Point, tolerance: F64 = 0.0) -> List<Placement>
 
   if not is_usable_point(point) { fail :bad_point(0) }
   if not (tolerance >= 0.0) { fail :bad_tolerance }
-  distances = nearest_passes(@line, point, tolerance)
-  proof placing_keeps_order(self, distances)
-
-  // Passes on either side of a mark can be so near it that they both get its place.
-  var placements = distances.map(distance => @placement(point, distance))
-  spec all = placements
-  placements.dedup_by(at => at.distance)
-  prove every at in all {
-    any kept in placements { kept.distance == at.distance }
-  }
-
-  prove every kept in placements { kept.measure == @calibration.measure_at(kept.distance) }
-  prove every i, _ in @marks {
-    if distances.has(@calibration.marks.distances[i]) {
-      any at in all { at.distance == @calibration.marks.distances[i] }
-    }
-  }
-
-  placements
+  @place_passes(point, nearest_passes(@line, point, tolerance))
 }
 
 // Returns one placement for each point of a series, such as a vehicle's positions over time. They
