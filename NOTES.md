@@ -57,7 +57,8 @@ None.
 ### Offsets and passes
 - At a vertex, an offset goes by the leg that leaves it. Vertices whose measures differ only by
   rounding make one corner, which is left from the last of them, but a `:vertex` mark's measure goes by
-  its own vertex.
+  its own vertex. A placement's offset goes by the same leg as its measure, so where the path turns
+  straight back, `point_at` of the two is on the point's side.
 - A pass is a place where the path stops nearing the point. So a point that's inside a corner, and
   equally near both sides, has two. One that's outside a corner is located at the vertex, with its
   whole gap as the offset.
@@ -68,7 +69,10 @@ None.
   there if that would pass the top speed.
 
 ### Slices and sections
-- A slice from a measure to itself is that point twice.
+- A slice from a measure to itself is that point twice. A slice's ends are the points that `point_at`
+  gives, unless a `:vertex` mark sends that to another vertex with the same measure.
+- A section answers every call that a route does, and knows nothing of the rest of the path. It's
+  refused with its slice's error, or else with `SectionError.no_length`.
 - A slice that's cut within rounding of a vertex lists the vertex too, if the vertex's own measure is
   inside it. A section that's cut there ends at the vertex, by the leg that's on the section.
 - A section keeps every mark whose measure it spans, however near an end. If rounding leaves the
@@ -85,5 +89,5 @@ None.
   reach itself is as small as rounding.
 - A fix that's at the known start's time or place gets exactly the start's measure. But a later one
   goes to a mark or a vertex that's within rounding ahead.
-- A trip with a known start and no placed fix answers for just the start's time and, to within
-  rounding, its measure.
+- A trip answers for the times that its placed fixes and known start span, even if that's the start
+  alone, and for their measures to within rounding. A measure that's off the route is always refused.
