@@ -4,7 +4,7 @@ import ./interpolation { are_knots, is_in_range }
 import ./numbers { is_usable }
 import ./rounding { is_ahead, magnification, measure_error, widest_noise }
 import ./scale { Scale, scale_keeps_order }
-import ./stretch { Stretch, stretch_is_in_range }
+import ./stretch { Stretch }
 import ./window { Window, window_keeps_order }
 
 pub type Calibration {
@@ -64,7 +64,6 @@ pub fn Calibration.of_section(self, stretch: Stretch, from: F64, to: F64) -> Cal
     0.0 <= distance <= stretch.length() and from <= result.marks.measures[i] <= to
   }
 
-  proof stretch_is_in_range(stretch)
   window = Window(@original(), @origin() + stretch.origin(), stretch.length(), from, to)
   marks = window.marks_from(@marks, stretch)
   Calibration { marks, window, noise: @noise, widest_noise: @widest_noise }

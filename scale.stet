@@ -53,5 +53,5 @@ pub proof fn scale_keeps_order(scale: Scale, a: F64, b: F64) {
   claim scale.distance_at(a) <= scale.distance_at(b)
 
   interpolating_keeps_order(scale.distances, scale.measures, a, b)
-  interpolating_keeps_order(scale.measures, scale.distances, a, b)
+  interpolating_keeps_order(scale.measures, scale.distances, a, b)  // The columns are swapped.
 }

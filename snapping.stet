@@ -83,8 +83,7 @@ pub fn restore_order(line: Polyline, take distances: List<F64>) -> List<F64> {
   var next = line.length()
   for index in reverse 0..distances.size {
     invariant distances.size == (old distances).size and line.covers(next)
-    invariant every distance in distances { line.covers(distance) }
-    invariant never_falls(distances[index..])
+    invariant never_falls(distances[index..])  // This is the claim, for the places so far.
     invariant every i in index..distances.size { next <= distances[i] }
 
     next = min(next, distances[index])

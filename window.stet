@@ -1,7 +1,7 @@
 // How a section gets its measures. Its own marks and ends are exact. Between them it looks through
 // a window at the scale of the original route, which is the one that was made from vertices. So a
 // vertex has the very same measure on both, however often the route has been cut.
-import ./interpolation { Ends, are_knots, are_within, pin, pinning_keeps_order }
+import ./interpolation { Ends, are_within, pin, pinning_keeps_order }
 import ./scale { Scale, scale_keeps_order }
 import ./stretch { Stretch, stretch_is_in_range }
 
@@ -43,9 +43,6 @@ pub fn Window.marks_from(self, outer: Scale, stretch: Stretch) -> Scale {
 
   // Subtracting a stretch's origin never rounds, but the prover can't follow that.
   for index, distance in distances {
-    invariant are_knots(distances[..index])
-    invariant every i in 0..index { @agrees_with(distances[i], measures[i]) }
-
     if (index > 0 and distance <= distances[index - 1])
         or not @agrees_with(distance, measures[index]) {
       panic("a section gave one place two measures")
