@@ -204,14 +204,8 @@ pub fn Route.slice(self, from: F64, to: F64) -> List<Point> fails QueryError {
     @is_cut_point(from, result[0]) and @is_cut_point(to, result[result.size - 1])
   }
 
-  first = @cut_at(from)
-  last = @cut_at(to)
-  if from > to { fail :backward }
-
-  var stretch: List<Point> = [first.point]
-  if first.after < last.before { stretch.extend(@line.vertices[first.after..last.before]) }
-  stretch.push(last.point)
-  stretch
+  (first, last) = @cuts_at(from, to)
+  @points_between(first, last)
 }
 
 // Returns the slice between two measures as a route of its own. It has the same measures and marks
@@ -243,8 +237,8 @@ pub fn Route.section(self, from: F64, to: F64) -> Route fails QueryError | Secti
     }
   }
 
-  vertices = @slice(from, to)
-  (first, last) = (@cut_at(from), @cut_at(to))
+  (first, last) = @cuts_at(from, to)
+  vertices = @points_between(first, last)
 
   // A cut stops at a mark that's within rounding of a corner, but the shape has to reach the
   // corner.

@@ -74,3 +74,19 @@ fn Route.cut_at_vertex(self, index: Int) -> Cut {
     after: index + 1,
   }
 }
+
+// Returns the cuts at the two ends of a slice.
+fn Route.cuts_at(self, from: F64, to: F64) -> (Cut, Cut) fails QueryError {
+  cuts = (@cut_at(from), @cut_at(to))
+  if from > to { fail :backward }
+  cuts
+}
+
+inline fn Route.points_between(self, first: Cut, last: Cut) -> List<Point> {
+  require last.before <= @line.vertices.size
+
+  var points: List<Point> = [first.point]
+  if first.after < last.before { points.extend(@line.vertices[first.after..last.before]) }
+  points.push(last.point)
+  points
+}
